@@ -1,0 +1,17 @@
+# Notes
+
+## Open questions
+SPEC.md names no country, so these were decided here.
+
+- **Does a closed year still owe extra tax?** Yes. The spec closes it to refunds only. Its lost refund isn't set against another year's tax, and a carryback from an open year doesn't reopen it, as it can in US law.
+- **Does "older first" hold across kinds of credit?** Yes. All credits wait in one queue, even where a newer one expires as a result.
+- **Is there more than one kind of loss?** No. A loss is what deductions exceed income by, and it offsets any income. Capital or passive losses, which offset only some income, aren't modeled.
+
+## Rules that must always hold
+1. Every loss or credit is used, expired or still available, and those parts add up to its original amount.
+2. No amount is used while an older one that the same year could use has something left.
+3. No amount is used after it expires, or further back than its rule allows, and none expires early.
+4. A year closed to refunds yields none, and closing it changes no figure or carryover in any year.
+5. A year uses all the losses and credits that it can, but never more than its income or its tax.
+6. Every year whose figures change is listed, no other is, and its balance is the change in its tax.
+7. The ripple runs to its end: once the corrected returns are filed, nothing more changes.
