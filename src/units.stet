@@ -1,0 +1,14 @@
+// The numbers that a return is made of.
+
+pub type Money = Decimal(2)
+
+// The largest round figure that can be added up over every Year and still fit in a Money.
+const max_figure: Money = 9_000_000_000_000
+
+pub type Amount = Money where 0 <= it <= max_figure
+pub type SignedAmount = Money where -max_figure <= it <= max_figure
+
+// A fraction, so 21% is 0.21.
+pub type Rate = Decimal(6) where 0 <= it <= 1
+
+pub type Year = Int where 1 <= it <= 9999
