@@ -1,10 +1,12 @@
 // The numbers that a return is made of.
 
 pub type Money = Decimal(2)
+pub type NonNegative = Money where it >= 0
 
 // The largest round figure that can be added up over every Year and still fit in a Money.
 const max_figure: Money = 9_000_000_000_000
 
+// A figure that a user supplies.
 pub type Amount = Money where 0 <= it <= max_figure
 pub type SignedAmount = Money where -max_figure <= it <= max_figure
 

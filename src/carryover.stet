@@ -1,0 +1,81 @@
+// One year's loss, or one year's credit of one kind, and what has become of it.
+import ./units { Money, NonNegative, Year }
+
+pub type Kind = loss | credit(Text)
+
+pub Kind is Shown {
+  fn text(self) -> Text {
+    match self {
+      :loss => "loss"
+      :credit(name) => "{name} credit"
+    }
+  }
+}
+
+// The years in which an amount may be used, including both ends. With no `last`, it never expires.
+pub data Window { first: Int, last: Int? }
+
+pub fn Window.covers(self, year: Int) -> Bool {
+  claim result == (@first <= year and if @last is some(last) { year <= last } else { true })
+
+  @first <= year and not @ends_before(year)
+}
+
+pub fn Window.ends_before(self, year: Int) -> Bool { @last is some(last) and last < year }
+
+pub data Use { year: Year, amount: Money }
+
+pub type Carryover {
+  pub readonly kind: Kind,
+  pub readonly origin: Year,
+  pub readonly window: Window,
+  pub readonly original: NonNegative,
+  pub readonly uses: List<Use>,
+  pub readonly expired: NonNegative,
+  pub readonly available: NonNegative,
+}
+  // No cent is lost or made up.
+  claim @uses.sum(use => use.amount) + @expired + @available == @original
+  // Nothing is used outside its window.
+  claim every use in @uses { use.amount > 0 and @window.covers(use.year) }
+
+pub fn Carryover.new(
+  take kind: Kind,
+  origin: Year,
+  window: Window,
+  amount: NonNegative,
+) -> Carryover {
+  Carryover { kind, origin, window, original: amount, uses: [], expired: 0, available: amount }
+}
+
+pub fn Carryover.used(self) -> Money { @uses.sum(use => use.amount) }
+
+pub spec fn Carryover.cents_used_in(self, year: Int) -> Int {
+  @uses.sum(use => if use.year == year { use.amount.units } else { 0 })
+}
+
+// Whether all of the amount was used, in `year` or earlier.
+pub spec fn Carryover.is_used_up_by(self, year: Int) -> Bool {
+  @available == 0 and @expired == 0 and every use in @uses { use.year <= year }
+}
+
+// Takes the amount through `year`, which uses as much as fits in `room`. If that was its last year,
+// the rest expires. Returns how much was used.
+pub fn Carryover.pass_through(edit self, year: Year, room: NonNegative) -> NonNegative {
+  claim result == if @window.covers(year) { min(room, old @available) } else { 0 }
+  claim @uses == if result > 0 { old @uses + [Use { year, amount: result }] } else { old @uses }
+  claim if @window.ends_before(year + 1) { @available == 0 } else { @expired == old @expired }
+
+  amount: Money = if @window.covers(year) { min(room, @available) } else { 0 }
+  if amount > 0 {
+    @uses.push(Use { year, amount })
+    @available -= amount
+  }
+
+  if @window.ends_before(year + 1) {
+    @expired += @available
+    @available = 0
+  }
+
+  amount
+}
