@@ -72,10 +72,14 @@ pub fn Carryover.pass_through(edit self, year: Year, room: NonNegative) -> NonNe
     @available -= amount
   }
 
-  if @window.ends_before(year + 1) {
+  @expire_before(year + 1)
+  amount
+}
+
+// Expires what's left, if its window has closed by the start of `year`.
+pub fn Carryover.expire_before(edit self, year: Int) {
+  if @window.ends_before(year) {
     @expired += @available
     @available = 0
   }
-
-  amount
 }

@@ -1,0 +1,72 @@
+// The amounts that compete for the same room in each year: all the losses, or all the credits.
+import ./carryover { Carryover, Kind, Window }
+import ./units { Money, NonNegative, Year }
+
+// An amount before any year has used it.
+pub data Entry { kind: Kind, origin: Year, window: Window, amount: NonNegative }
+
+pub type Pool { pub readonly carryovers: List<Carryover>, pub readonly next_year: Int }
+  claim is_oldest_first(@carryovers)
+  claim is_used_in_order(@carryovers)
+  claim every each in @carryovers { is_up_to_date(each, @next_year) }
+
+pub spec fn is_oldest_first(queue: [Carryover]) -> Bool {
+  every j in 0..queue.size {
+    every i in 0..j { queue[i].origin <= queue[j].origin }
+  }
+}
+
+pub spec fn is_used_in_order(queue: [Carryover]) -> Bool {
+  every j in 0..queue.size {
+    every i in 0..j { waits_for(queue[j], queue[i]) }
+  }
+}
+
+// Whenever `later` was used in a year that could use `earlier`, nothing was left of `earlier`.
+pub spec fn waits_for(later: Carryover, earlier: Carryover) -> Bool {
+  every use in later.uses {
+    if earlier.window.covers(use.year) { earlier.is_used_up_by(use.year) }
+  }
+}
+
+// As `next_year` begins, nothing is still available past its expiry, and nothing has expired early.
+pub spec fn is_up_to_date(amount: Carryover, next_year: Int) -> Bool {
+  (if amount.window.ends_before(next_year) { amount.available == 0 } else { amount.expired == 0 })
+    and every use in amount.uses { use.year < next_year }
+}
+
+// `entries` holds the amounts of every year, including later ones, since those may be carried back.
+// Of two amounts from the same year, the one that expires sooner goes first.
+pub fn Pool.new(entries: [Entry], first_year: Year) -> Pool {
+  claim result.next_year == first_year
+
+  queue = entries.sorted_by(entry => (entry.origin, entry.window.last else Int.max_value()))
+  Pool { carryovers: queue.map(entry => start(entry, first_year)), next_year: first_year }
+}
+
+fn start(entry: Entry, first_year: Year) -> Carryover {
+  var amount = Carryover(entry.kind, entry.origin, entry.window, entry.amount)
+  amount.expire_before(first_year)
+  amount
+}
+
+// Lets the next year use up to `room`, oldest amounts first, and returns how much it used.
+pub fn Pool.draw(edit self, year: Year, room: NonNegative) -> NonNegative {
+  require year == @next_year
+  claim @next_year == year + 1
+  claim result <= room
+
+  // What the year gets is what the amounts gave up.
+  claim result.units == @carryovers.sum(each => each.cents_used_in(year))
+
+  // Room is left over only if there was nothing more to use.
+  claim result == room or every each in @carryovers {
+    if each.window.covers(year) { each.is_used_up_by(year) }
+  }
+
+  var left = room
+  for at in 0..@carryovers.size { left -= @carryovers[at].pass_through(year, left) }
+
+  @next_year += 1
+  room - left
+}
