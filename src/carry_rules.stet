@@ -1,0 +1,32 @@
+// How far losses and credits may be carried, which depends on the law in their year of origin.
+import ./carryover { Kind, Window }
+import ./units { Year }
+
+pub type YearCount = Int where 0 <= it <= 9999
+
+// The rule for amounts that arise in the year `from` or later, until a later rule replaces it. With
+// no `expires_after`, they're carried forward without end.
+pub data Rule { from: Year = 1, carry_back: YearCount = 0, expires_after: YearCount? = none }
+
+pub type Rules = List<Rule>
+  where every at in 1..it.size { it[at - 1].from < it[at].from },
+    "must be in order, with each `from` later than the one before"
+
+// `credits` has the rules for each kind of credit, by its name.
+pub data CarryRules { losses: Rules = [], credits: Map<Text, Rules> = Map() }
+
+// Returns none if no rule covers such an amount.
+pub fn CarryRules.window(self, kind: Kind, origin: Year) -> Window? {
+  rule = try match kind {
+    :loss => rule_for(@losses, origin)
+    :credit(name) => rule_for(try @credits.get(name), origin)
+  }
+
+  rule.window(origin)
+}
+
+fn rule_for(rules: Rules, origin: Year) -> Rule? { rules.last_where(rule => rule.from <= origin) }
+
+fn Rule.window(self, origin: Year) -> Window {
+  Window { first: origin - @carry_back, last: @expires_after.map(years => origin + years) }
+}
