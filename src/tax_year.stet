@@ -1,0 +1,55 @@
+// One year's law and return, and the arithmetic of that return.
+import ./brackets { Brackets, tax_on }
+import ./pool { Pool }
+import ./units { Amount, Money, NonNegative, Rate, SignedAmount, Year }
+
+// An amount for each kind of credit, by its name.
+pub type Credits = Map<Text, Amount>
+
+// The first three fields are facts about the year, and the rest are worked out from them.
+pub data Return {
+  income: SignedAmount,
+  deductions: Amount = 0,
+  credits_earned: Credits = Map(),
+  loss_deduction: Amount = 0,  // losses carried in from other years
+  credits_used: Amount = 0,    // from this year and others
+  tax: Amount,                 // after credits
+}
+
+pub fn Return.loss(self) -> NonNegative { max(@deductions - @income, 0) }
+
+fn Return.net_income(self) -> Amount { max(@income - @deductions, 0) }
+
+pub fn Return.taxable_income(self) -> Amount { max(@net_income() - @loss_deduction, 0) }
+
+pub fn Return.tax_before_credits(self) -> Money { @tax + @credits_used }
+
+pub data TaxYear {
+  year: Year,
+  brackets: Brackets,
+  loss_limit: Rate = 1,    // the share of net income that carried losses may offset
+  credit_limit: Rate = 1,  // the share of tax that credits may offset
+  filed: Return,
+}
+
+// Works out this year's return from the facts in `draft`, and takes what it uses from the pools.
+pub fn TaxYear.prepare(self, draft: Return, edit losses: Pool, edit credits: Pool) -> Return {
+  require losses.next_year == @year, credits.next_year == @year
+  claim losses.next_year == @year + 1 and credits.next_year == @year + 1
+
+  // No loss or credit is spent on income or tax that isn't there.
+  claim result.loss_deduction <= max(draft.income - draft.deductions, 0)
+  claim result.tax + result.credits_used == tax_on(result.taxable_income(), @brackets)
+
+  loss_deduction = losses.draw(@year, share_of(draft.net_income(), @loss_limit))
+  tax_before_credits = tax_on(draft.net_income() - loss_deduction, @brackets)
+  credits_used = credits.draw(@year, share_of(tax_before_credits, @credit_limit))
+  Return { ..draft, loss_deduction, credits_used, tax: tax_before_credits - credits_used }
+}
+
+// This rounds down, so that a limit is never exceeded.
+fn share_of(amount: Amount, rate: Rate) -> Amount {
+  claim result <= amount
+
+  amount.mul(rate, :down) else panic("a share is no larger than the whole")
+}
