@@ -29,10 +29,21 @@ pub spec fn waits_for(later: Carryover, earlier: Carryover) -> Bool {
   }
 }
 
+// Nothing that `year` could use was left after it.
+pub spec fn is_drained(queue: [Carryover], year: Int) -> Bool {
+  every each in queue {
+    if each.window.covers(year) { each.is_used_up_by(year) }
+  }
+}
+
 // As `next_year` begins, nothing is still available past its expiry, and nothing has expired early.
 pub spec fn is_up_to_date(amount: Carryover, next_year: Int) -> Bool {
   (if amount.window.ends_before(next_year) { amount.available == 0 } else { amount.expired == 0 })
     and every use in amount.uses { use.year < next_year }
+}
+
+pub spec fn Pool.cents_used_in(self, year: Int) -> Int {
+  @carryovers.sum(each => each.cents_used_in(year))
 }
 
 // `entries` holds the amounts of every year, including later ones, since those may be carried back.
@@ -57,15 +68,26 @@ pub fn Pool.draw(edit self, year: Year, room: NonNegative) -> NonNegative {
   claim result <= room
 
   // What the year gets is what the amounts gave up.
-  claim result.units == @carryovers.sum(each => each.cents_used_in(year))
-
-  // Room is left over only if there was nothing more to use.
-  claim result == room or every each in @carryovers {
-    if each.window.covers(year) { each.is_used_up_by(year) }
+  claim result.units == @cents_used_in(year)
+  claim every other: Int {
+    other == year or @cents_used_in(other) == (old self).cents_used_in(other)
   }
 
+  // Room is left over only if there was nothing more to use.
+  claim result == room or is_drained(@carryovers, year)
+
   var left = room
-  for at in 0..@carryovers.size { left -= @carryovers[at].pass_through(year, left) }
+  for at in 0..@carryovers.size {
+    // While there's room, every older amount that this year can use has been used up.
+    invariant left == 0 or is_drained(@carryovers[..at], year)
+    invariant every each in @carryovers {
+      every use in each.uses { use.year <= year }
+    }
+
+    invariant is_used_in_order(@carryovers)
+
+    left -= @carryovers[at].pass_through(year, left)
+  }
 
   @next_year += 1
   room - left

@@ -1,0 +1,18 @@
+// The reasons for refusing to give an answer.
+import ./carryover { Kind }
+import ./units { Year }
+
+pub type Problem =
+  | no_rule(kind: Kind, origin: Year)
+  | needs_earlier_years(kind: Kind, origin: Year, back_to: Int)
+
+pub Problem is Shown {
+  fn text(self) -> Text {
+    match self {
+      :no_rule(kind, origin) => "no rule says how the {origin} {kind} is carried"
+      :needs_earlier_years(kind, origin, back_to) =>
+        "the {origin} {kind} is carried back to {back_to}, before the first year given. "
+          + "Add the earlier years, or set skip_earlier_years if they can't use any of it"
+    }
+  }
+}
