@@ -1,5 +1,5 @@
 // Works out every year of a history, and follows each loss and credit through them.
-import ./carryover { Kind }
+import ./carryover { Carryover, Kind }
 import ./history { History }
 import ./pool { Entry, Pool }
 import ./problem { Problem }
@@ -8,6 +8,8 @@ import ./units { NonNegative, Year }
 
 // A return for each year, and the pools as they stand after the last.
 pub data Ledger { prepared: List<Return>, losses: Pool, credits: Pool }
+
+pub fn Ledger.carryovers(self) -> List<Carryover> { @losses.carryovers + @credits.carryovers }
 
 // `drafts` has the facts for each year of `history`.
 //

@@ -3,12 +3,14 @@ import ./carryover { Kind }
 import ./units { Year }
 
 pub type Problem =
+  | no_such_year(Year)
   | no_rule(kind: Kind, origin: Year)
   | needs_earlier_years(kind: Kind, origin: Year, back_to: Int)
 
 pub Problem is Shown {
   fn text(self) -> Text {
     match self {
+      :no_such_year(year) => "there's no return for {year} to amend"
       :no_rule(kind, origin) => "no rule says how the {origin} {kind} is carried"
       :needs_earlier_years(kind, origin, back_to) =>
         "the {origin} {kind} is carried back to {back_to}, before the first year given. "

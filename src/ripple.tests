@@ -1,0 +1,49 @@
+import ./samples { history_of, solar }
+
+// The 2020 loss covers 2021 and half of 2022. The 2021 credit is used in 2022 and 2023.
+const start_up = history_of([
+  Return { income: -1_500, tax: 0 },
+  Return { income: 1_000, credits_earned: solar(120), loss_deduction: 1_000, tax: 0 },
+  Return { income: 1_000, loss_deduction: 500, credits_used: 50, tax: 0 },
+  Return { income: 1_000, credits_used: 70, tax: 30 },
+  Return { income: 1_000, tax: 100 },
+])
+
+fn Report.balances(self) -> List<(Int, Money)> {
+  @changes.map(change => (Int(change.year), change.balance))
+}
+
+test "a smaller loss uses a credit sooner, so a later year owes tax" {
+  report = amend(start_up, Amendment { year: 2020, income: -1_200 })
+  expect report.balances() == [(2020, 0), (2022, 0), (2023, 30)]
+  expect report.changes[2].filed == Return { income: 1_000, credits_used: 70, tax: 30 }
+  expect report.changes[2].corrected == Return { income: 1_000, credits_used: 40, tax: 60 }
+}
+
+test "a larger loss brings refunds, and lets a credit expire" {
+  report = amend(start_up, Amendment { year: 2020, deductions: 2_000 })
+  expect report.balances() == [(2020, 0), (2022, 0), (2023, -30), (2024, -50)]
+  expect report.balance == -80
+  expect report.carryovers_before.map(each => each.expired) == [0, 0]
+  expect report.carryovers_after.map(each => each.expired) == [0, 120]
+}
+
+test "a new loss ripples back into earlier years" {
+  report = amend(start_up, Amendment { year: 2024, income: -100 })
+  expect report.balances() == [(2022, 0), (2023, -10), (2024, -100)]
+}
+
+test "a credit can be withdrawn" {
+  report = amend(start_up, Amendment { year: 2021, credits_earned: solar(0) })
+  expect report.balances() == [(2021, 0), (2022, 50), (2023, 70)]
+}
+
+test "an amendment that changes nothing lists no year" {
+  report = amend(start_up, Amendment { year: 2022, income: 1_000, credits_earned: solar(0) })
+  expect report.changes.is_empty()
+  expect report.carryovers_after == report.carryovers_before
+}
+
+test "only a year in the history can be amended" {
+  expect amend(start_up, Amendment { year: 2019 }) fails :no_such_year(2019)
+}
