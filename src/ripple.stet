@@ -5,7 +5,7 @@ import ./history { History }
 import ./ledger
 import ./problem { Problem }
 import ./tax_year { Return, TaxYear }
-import ./units { Money, Year }
+import ./units { Money, NonNegative, Year }
 
 pub data Report {
   changes: List<Change>,  // earliest first
@@ -15,12 +15,27 @@ pub data Report {
   carryovers_after: List<Carryover>,
 }
 
-// A year that needs amendment. A positive balance is owed, and a negative one is a refund.
-pub data Change { year: Year, filed: Return, corrected: Return, balance: Money }
+// A year that needs amendment.
+pub data Change {
+  year: Year,
+  filed: Return,
+  corrected: Return,
+  balance: Money,              // owed if it's positive, and refunded if it's negative
+  barred_refund: NonNegative,  // all that stays overpaid because the year is closed
+}
 
 pub fn amend(history: History, amendment: Amendment) -> Report {
   claim if succeeds {
     result.balance == result.changes.sum(change => change.balance)
+  }
+
+  // A year that's closed to refunds yields none.
+  claim if succeeds {
+    every change in result.changes {
+      every each in history.years {
+        if each.year == change.year and each.closed_to_refunds { change.balance >= 0 }
+      }
+    }
   }
 
   amended = history.years.find_where(each => each.year == amendment.year)
@@ -41,6 +56,19 @@ pub fn amend(history: History, amendment: Amendment) -> Report {
 }
 
 fn list_changes(years: [TaxYear], corrected: [Return]) -> List<Change> {
+  require corrected.size == years.size
+
+  // Every year that changed is listed, and no other is.
+  claim every at, year in years {
+    corrected[at] == year.filed or result.any(change => change.year == year.year)
+  }
+
+  claim every change in result {
+    any at, year in years {
+      corrected[at] != year.filed and identical(change, settle(year, corrected[at]))
+    }
+  }
+
   var changes = List<Change>()
   for at, year in years {
     if corrected[at] != year.filed { changes.push(settle(year, corrected[at])) }
@@ -49,6 +77,25 @@ fn list_changes(years: [TaxYear], corrected: [Return]) -> List<Change> {
   changes
 }
 
+// This is the only place where it matters that a year is closed, so its carryovers flow as usual.
 fn settle(year: TaxYear, corrected: Return) -> Change {
-  Change { year: year.year, filed: year.filed, corrected, balance: corrected.tax - year.filed.tax }
+  claim result.year == year.year
+  claim identical(result.filed, year.filed) and identical(result.corrected, corrected)
+  claim if not year.closed_to_refunds { result.balance == corrected.tax - year.filed.tax }
+
+  // All that was ever paid comes to the right tax, plus what can't be refunded.
+  claim year.filed.tax + year.barred_refund + result.balance == corrected.tax + result.barred_refund
+
+  // Nobody is billed for a year that they've overpaid.
+  claim result.barred_refund == 0 or result.balance == 0
+
+  underpaid = corrected.tax - year.filed.tax - year.barred_refund
+  balance = if year.closed_to_refunds { max(underpaid, 0) } else { underpaid }
+  Change {
+    year: year.year,
+    filed: year.filed,
+    corrected,
+    balance,
+    barred_refund: balance - underpaid,
+  }
 }

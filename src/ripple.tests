@@ -47,3 +47,33 @@ test "an amendment that changes nothing lists no year" {
 test "only a year in the history can be amended" {
   expect amend(start_up, Amendment { year: 2019 }) fails :no_such_year(2019)
 }
+
+fn History.closing(self, year: Year) -> History {
+  History {
+    ..self,
+    years: @years.map(other => TaxYear { ..other, closed_to_refunds: other.year == year }),
+  }
+}
+
+test "a closed year yields no refund, but its carryovers flow onward" {
+  report = amend(start_up.closing(2023), Amendment { year: 2020, deductions: 2_000 })
+  expect report.balances() == [(2020, 0), (2022, 0), (2023, 0), (2024, -50)]
+  expect report.changes[2].barred_refund == 30
+  expect report.balance == -50
+}
+
+test "a closed year still owes extra tax" {
+  expect amend(start_up.closing(2023), Amendment { year: 2020, income: -1_200 }).balance == 30
+}
+
+test "tax that was never refunded isn't charged again" {
+  open = history_of([Return { income: 700, tax: 70 }])
+  overpaid = History {
+    years: [TaxYear { ..open.years[0], closed_to_refunds: true, barred_refund: 30 }],
+  }
+
+  partly = amend(overpaid, Amendment { year: 2020, income: 900 })
+  expect partly.balance == 0 and partly.changes[0].barred_refund == 10
+  beyond = amend(overpaid, Amendment { year: 2020, income: 1_100 })
+  expect beyond.balance == 10 and beyond.changes[0].barred_refund == 0
+}

@@ -30,7 +30,12 @@ pub data TaxYear {
   loss_limit: Rate = 1,    // the share of net income that carried losses may offset
   credit_limit: Rate = 1,  // the share of tax that credits may offset
   filed: Return,
+  closed_to_refunds: Bool = false,
+  // Tax that was paid beyond `filed.tax`, and that earlier amendments came too late to get back.
+  barred_refund: Amount = 0,
 }
+  where closed_to_refunds or barred_refund == 0,
+    "only a year that's closed_to_refunds can have a barred_refund"
 
 // Works out this year's return from the facts in `draft`, and takes what it uses from the pools.
 pub fn TaxYear.prepare(self, draft: Return, edit losses: Pool, edit credits: Pool) -> Return {
