@@ -8,6 +8,9 @@ pub data Amendment {
   income: SignedAmount? = none,
   deductions: Amount? = none,
   credits_earned: Credits = Map(),
+  // Also corrects every year whose filed lines don't follow from the filed facts and the rules.
+  // Without this, such a history is refused.
+  correct_miscalculations: Bool = false,
 }
 
 // Returns `filed` with its facts corrected. The lines that follow from them aren't updated.

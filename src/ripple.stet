@@ -43,6 +43,10 @@ pub fn amend(history: History, amendment: Amendment) -> Report {
 
   var drafts = history.years.map(year => year.filed)
   before = ledger.compute(history, drafts)
+  if not amendment.correct_miscalculations {
+    for at, year in history.years { check_filed(year, before.prepared[at]) }
+  }
+
   drafts[amended] = amendment.apply_to(drafts[amended])
   after = ledger.compute(history, drafts)
 
@@ -52,6 +56,17 @@ pub fn amend(history: History, amendment: Amendment) -> Report {
     balance: changes.sum(change => change.balance),
     carryovers_before: before.carryovers(),
     carryovers_after: after.carryovers(),
+  }
+}
+
+// Without this check, a mistyped bracket or rule would show up as a refund from the amendment.
+fn check_filed(year: TaxYear, computed: Return) {
+  for (line, filed, expected) in [
+    ("loss_deduction", year.filed.loss_deduction, computed.loss_deduction),
+    ("credits_used", year.filed.credits_used, computed.credits_used),
+    ("tax", year.filed.tax, computed.tax),
+  ] {
+    if filed != expected { fail Problem.miscalculated(year.year, line, filed, expected) }
   }
 }
 

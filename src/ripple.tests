@@ -77,3 +77,29 @@ test "tax that was never refunded isn't charged again" {
   beyond = amend(overpaid, Amendment { year: 2020, income: 1_100 })
   expect beyond.balance == 10 and beyond.changes[0].barred_refund == 0
 }
+
+test "a filed line that doesn't follow from the rules is refused" {
+  amendment = Amendment { year: 2020 }
+  expect amend(history_of([Return { income: 100, tax: 10.01 }]), amendment) fails :miscalculated(
+    2020,
+    "tax",
+    10.01,
+    10,
+  )
+  expect amend(
+    history_of([Return { income: 100, credits_used: 5, tax: 5 }]),
+    amendment,
+  ) fails :miscalculated(2020, "credits_used", 5, 0)
+}
+
+test "a forgotten carryover is corrected only on request" {
+  forgot = history_of([Return { income: -400, tax: 0 }, Return { income: 1_000, tax: 100 }])
+  expect amend(forgot, Amendment { year: 2021 }) fails :miscalculated(
+    2021,
+    "loss_deduction",
+    0,
+    400,
+  )
+  report = amend(forgot, Amendment { year: 2021, correct_miscalculations: true })
+  expect report.balances() == [(2021, -40)]
+}
