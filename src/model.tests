@@ -1,0 +1,106 @@
+// A slow model that works as an accountant would on paper, and calls none of the library's
+// functions. It places one amount at a time, cent by cent, and starts over until nothing changes.
+import ./carryover { Kind, Use }
+import ./history { History }
+import ./tax_year { Return, TaxYear }
+import ./units { Money }
+
+pub data Lot {
+  kind: Kind,
+  origin: Int,
+  first: Int,
+  last: Int,
+  original: Money,
+  uses: List<Use> = [],
+  left: Money,
+}
+
+pub data Outcome { prepared: List<Return>, lots: List<Lot> }
+
+pub fn work_out(history: History, drafts: [Return]) -> Outcome {
+  var outcome = Outcome { prepared: copy drafts, lots: [] }
+  loop {
+    next = one_round(history, outcome.prepared)
+    if next == outcome { return outcome }
+    outcome = next
+  }
+}
+
+// Credits are placed against the tax that the previous round found.
+fn one_round(history: History, previous: [Return]) -> Outcome {
+  var prepared = previous.map(draft => Return { ..draft, loss_deduction: 0, credits_used: 0 })
+  var lots = list_lots(history, previous)
+  for edit lot in lots {
+    for at, year in history.years {
+      if year.year < lot.first or year.year > lot.last { continue }
+      edit sheet = prepared[at]
+      var placed: Money = 0
+      while placed < lot.left and has_room(lot.kind, year, sheet, previous[at]) {
+        if lot.kind is :loss { sheet.loss_deduction += 0.01 } else { sheet.credits_used += 0.01 }
+        placed += 0.01
+      }
+
+      lot.left -= placed
+      if placed > 0 { lot.uses.push(Use { year: year.year, amount: placed }) }
+    }
+  }
+
+  for at, year in history.years {
+    edit sheet = prepared[at]
+    tax = tax_by_cents(year, sheet.income - sheet.deductions - sheet.loss_deduction)
+    sheet.credits_used = min(sheet.credits_used, tax)  // The next round places what this frees.
+    sheet.tax = tax - sheet.credits_used
+  }
+
+  Outcome { prepared, lots }
+}
+
+fn has_room(kind: Kind, year: TaxYear, sheet: Return, previous: Return) -> Bool {
+  match kind {
+    :loss => (sheet.loss_deduction.units + 1) * 1_000_000
+      <= (sheet.income - sheet.deductions).units * year.loss_limit.units
+    :credit(_) => (sheet.credits_used.units + 1) * 1_000_000
+      <= (previous.tax + previous.credits_used).units * year.credit_limit.units
+  }
+}
+
+fn tax_by_cents(year: TaxYear, taxable: Money) -> Money {
+  var millionths = 0
+  for cent in 0..taxable.units {
+    reached = year.brackets.filter(bracket => bracket.over.units <= cent)
+    millionths += reached[reached.size - 1].rate.units
+  }
+
+  Money.units((millionths + 500_000) / 1_000_000)
+}
+
+fn list_lots(history: History, drafts: [Return]) -> List<Lot> {
+  var arisen = List<(Kind, Int, Money)>()
+  for earlier in history.brought_forward {
+    arisen.push((:loss, earlier.origin, earlier.loss))
+    for name, amount in earlier.credits { arisen.push((:credit(name), earlier.origin, amount)) }
+  }
+
+  for at, draft in drafts {
+    origin = history.years[at].year
+    arisen.push((:loss, origin, draft.deductions - draft.income))
+    for name, amount in draft.credits_earned { arisen.push((:credit(name), origin, amount)) }
+  }
+
+  arisen
+    .filter(((_, _, amount)) => amount > 0)
+    .map(((kind, origin, amount)) => new_lot(history, kind, origin, amount))
+    .sorted_by(lot => (lot.kind is not :loss, lot.origin, lot.last, name_of(lot.kind)))
+}
+
+fn name_of(kind: Kind) -> Text {
+  if kind is :credit(name) { name } else { "" }
+}
+
+fn new_lot(history: History, kind: Kind, origin: Int, amount: Money) -> Lot {
+  rules = if kind is :credit(name) { history.rules.credits[name] } else { history.rules.losses }
+  begun = rules.filter(rule => rule.from <= origin)
+  latest = begun.max_by(rule => rule.from) else panic("every kind has a rule")
+  last = origin + (latest.expires_after else 1_000_000)
+  Lot { kind, origin, first: origin - latest.carry_back, last, original: amount, left: amount }
+}
