@@ -1,4 +1,5 @@
 // A correction to one year's facts.
+import json { Json }
 import ./tax_year { Credits, Return }
 import ./units { Amount, SignedAmount, Year }
 
@@ -12,6 +13,8 @@ pub data Amendment {
   // Without this, such a history is refused.
   correct_miscalculations: Bool = false,
 }
+
+Amendment is Json
 
 // Returns `filed` with its facts corrected. The lines that follow from them aren't updated.
 pub fn Amendment.apply_to(self, filed: Return) -> Return {

@@ -1,7 +1,10 @@
 // One year's loss, or one year's credit of one kind, and what has become of it.
+import json { Json }
 import ./units { Money, NonNegative, Year }
 
 pub type Kind = loss | credit(Text)
+
+pub Kind is Json
 
 pub Kind is Shown {
   fn text(self) -> Text {
@@ -38,6 +41,8 @@ pub type Carryover {
   claim @uses.sum(use => use.amount) + @expired + @available == @original
   // Nothing is used outside its window.
   claim every use in @uses { use.amount > 0 and @window.covers(use.year) }
+
+pub Carryover is Json
 
 pub fn Carryover.new(
   take kind: Kind,

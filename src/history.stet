@@ -1,4 +1,5 @@
 // All that's known of one taxpayer: the filed returns, and the law that they were filed under.
+import json { Json }
 import ./carry_rules { CarryRules }
 import ./tax_year { Credits, TaxYear }
 import ./units { Amount, Year }
@@ -12,6 +13,8 @@ pub data History {
 }
   where every each in brought_forward { each.origin < years[0].year },
     "brought_forward must come from before the first year"
+
+History is Json
 
 // A gap would hide a year that might use some of what's carried across it.
 pub type Years = List<TaxYear>

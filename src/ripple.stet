@@ -1,4 +1,5 @@
 // The library's entry point: amends one year, and reports on every year that this touches.
+import json { Json }
 import ./amendment { Amendment }
 import ./carryover { Carryover }
 import ./history { History }
@@ -14,6 +15,8 @@ pub data Report {
   carryovers_before: List<Carryover>,
   carryovers_after: List<Carryover>,
 }
+
+Report is Json
 
 // A year that needs amendment.
 pub data Change {
