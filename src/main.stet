@@ -1,4 +1,4 @@
-// ripple HISTORY AMENDMENT
+// ripple [--json] HISTORY AMENDMENT
 //
 // The command that drives the library. It exits with 1 if the library refuses the amendment, 2 if
 // the input can't be read, and 3 if output was lost.
@@ -8,12 +8,14 @@ import json { Json }
 import system
 import ./amendment { Amendment }
 import ./history { History }
+import ./layout
 import ./ripple
 
 // Amends one year's tax return, and lists every year that changes as a result.
 data Options {
   history: cli.File,          // JSON with the filed returns, the brackets and the carry rules
   amendment: cli.FileOrDash,  // JSON with the corrected figures, or - for standard input
+  json: Bool,                 // print the report as JSON
 }
 
 Options is cli.Cli { history as "HISTORY", amendment as "AMENDMENT" }
@@ -37,7 +39,12 @@ fn run(options: Options) {
     fail Failure { exit_code: 1, message: "{e}" }
   }
 
-  output = json.pretty(json.encode(report)) + "\n"
+  output = if options.json {
+    json.pretty(json.encode(report)) + "\n"
+  } else {
+    layout.report_text(report)
+  }
+
   io.with_stdout(add => add(output)) catch e {
     fail Failure { exit_code: 3, message: "the output is incomplete: {e}" }
   }

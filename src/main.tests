@@ -3,6 +3,7 @@ import server/scenarios { CommandResult, run_command, write_file }
 
 const example_history: [u8] = embed "../examples/history.json"
 const example_amendment: [u8] = embed "../examples/amendment.json"
+const example_report: [u8] = embed "../examples/report.txt"
 
 fn with_tool(scene: fn()) {
   scenarios.run(main, autostart: false, () => {
@@ -12,9 +13,15 @@ fn with_tool(scene: fn()) {
   })
 }
 
+test "the example prints its report" with scenarios {
+  with_tool(() => {
+    expect run_command("history amendment") == CommandResult { stdout: example_report.utf8_lossy() }
+  })
+}
+
 test "the report is written as JSON" with scenarios {
   with_tool(() => {
-    report = json.decode<ripple.Report>(run_command("history amendment").stdout)
+    report = json.decode<ripple.Report>(run_command("--json history amendment").stdout)
     expect report.changes.map(change => change.year) == [2021, 2022, 2023, 2025]
     expect report.changes.map(change => change.barred_refund) == [0, 1_000, 0, 0]
     expect report.balance == -1_600

@@ -22,7 +22,7 @@ cat > history <<'END'
 {"years": [{"year": 2020, "brackets": [{"over": 0, "rate": 0.1}], "filed": {"income": 500, "tax": 50}}]}
 END
 echo '{"year": 2020, "income": 800}' | expect_exit 0 "$PROGRAM" history -
-expect_text out '"balance": 30.00'
+expect_text out 'Net balance: 30.00 due'
 
 echo '{"year": 2019}' | expect_exit 1 "$PROGRAM" history -
 expect_text err 'no return for 2019'
