@@ -1,0 +1,28 @@
+#!/bin/sh
+# Runs every year that can be written, with the largest figures, through the built program.
+set -eu
+
+most=9000000000000
+
+# Prints a history of 9,999 years that are taxed at 100%. $1 is the fields of each filed return.
+long_history() {
+  echo '{"rules": {"losses": [{}], "credits": {"c": [{"carry_back": 9999}]}},'
+  echo '"skip_earlier_years": true, "years": ['
+  separator=
+  for year in $(seq 9999); do
+    echo "$separator{\"year\": $year, \"brackets\": [{\"over\": 0, \"rate\": 1}], \"filed\": {$1}}"
+    separator=,
+  done
+  echo ']}'
+}
+
+# The largest balance: no year paid any of its tax.
+long_history "\"income\": $most, \"tax\": 0" > unpaid
+echo '{"year": 1, "correct_miscalculations": true}' | "$PROGRAM" unpaid - > out
+grep -qFx 'Net balance: 89,991,000,000,000,000.00 due' out
+
+# The longest ripple: the largest loss wipes out three years, and moves every credit three years on.
+long_history "\"income\": $most, \"credits_earned\": {\"c\": $most}, \"credits_used\": $most, \"tax\": 0" > credits
+echo "{\"year\": 1, \"income\": -$most, \"deductions\": $most}" | "$PROGRAM" credits - > out
+grep -qFx 'Years to amend: 1, 2, 3' out
+grep -q '^  9996 c credit .* 9999: 9,000,000,000,000.00$' out
