@@ -15,3 +15,13 @@ SPEC.md names no country, so these were decided here.
 5. A year uses all the losses and credits that it can, but never more than its income or its tax.
 6. Every year whose figures change is listed, no other is, and its balance is the change in its tax.
 7. The ripple runs to its end: once the corrected returns are filed, nothing more changes.
+
+## Other rules
+- Losses are applied before credits, and each goes to the earliest year that can use it. To waive a carryback, give its year of origin a rule without one.
+- Of two credits from the same year, the one that expires sooner is used first, and then the first by name.
+- Credits only reduce tax. None is paid out.
+- "Expired" and "available" are as of the end of the last year given, so what's left of an amount whose last year that is has expired.
+- Tax is rounded once to the cent, with half a cent going up. The limits on losses and credits round down.
+- A year is listed if any of its figures changes, even if its tax doesn't or it's closed. A year that a changed carryover only passes through isn't.
+- Balances include no interest or penalties.
+- Years run from 1 to 9999 and figures up to 9 trillion, so that every total is exact.
