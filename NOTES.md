@@ -13,7 +13,7 @@ SPEC.md names no country, so these were decided here.
 3. No amount is used after it expires, or further back than its rule allows, and none expires early.
 4. A year closed to refunds yields none, and closing it changes no figure or carryover in any year.
 5. A year uses all the losses and credits that it can, but never more than its income or its tax.
-6. Every year whose figures change is listed, no other is, and its balance is the change in its tax.
+6. Every year whose figures change is listed, no other is, and an open year's balance is the change in its tax.
 7. The ripple runs to its end: once the corrected returns are filed, nothing more changes.
 
 ## Other rules

@@ -80,6 +80,8 @@ pub fn Pool.draw(edit self, year: Year, room: NonNegative) -> NonNegative {
   for at in 0..@carryovers.size {
     // While there's room, every older amount that this year can use has been used up.
     invariant left == 0 or is_drained(@carryovers[..at], year)
+
+    // No amount has a use in a later year, so drawing on this one keeps the order of use.
     invariant every each in @carryovers {
       every use in each.uses { use.year <= year }
     }
