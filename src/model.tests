@@ -1,9 +1,14 @@
 // A slow model that works as an accountant would on paper, and calls none of the library's
 // functions. It places one amount at a time, cent by cent, and starts over until nothing changes.
+import ./amendment { Amendment }
 import ./carryover { Kind, Use }
 import ./history { History }
+import ./ripple { Change }
 import ./tax_year { Return, TaxYear }
 import ./units { Money }
+
+// The life, in years, of an amount that never expires.
+pub const endless = 1_000_000
 
 pub data Lot {
   kind: Kind,
@@ -16,6 +21,47 @@ pub data Lot {
 }
 
 pub data Outcome { prepared: List<Return>, lots: List<Lot> }
+
+// The filed returns, with the amendment written over its year's facts.
+pub fn amended_drafts(history: History, amendment: Amendment) -> List<Return> {
+  history.years.map(year => {
+    var draft = year.filed
+    if year.year == amendment.year {
+      if amendment.income is some(income) { draft.income = income }
+      if amendment.deductions is some(deductions) { draft.deductions = deductions }
+      for name, amount in amendment.credits_earned {
+        if amount != (draft.credits_earned.get(name) else 0) { draft.credits_earned[name] = amount }
+      }
+    }
+
+    draft
+  })
+}
+
+// Goes by what has been paid for each year. In a closed year, that can only go up.
+pub fn changes(history: History, prepared: [Return]) -> List<Change> {
+  var listed = List<Change>()
+  for at, year in history.years {
+    corrected = prepared[at]
+    if corrected == year.filed { continue }
+    paid: Money = year.filed.tax + year.barred_refund
+    paid_after: Money = if year.closed_to_refunds and paid > corrected.tax {
+      paid
+    } else {
+      corrected.tax
+    }
+
+    listed.push(Change {
+      year: year.year,
+      filed: year.filed,
+      corrected,
+      balance: paid_after - paid,
+      barred_refund: paid_after - corrected.tax,
+    })
+  }
+
+  listed
+}
 
 pub fn work_out(history: History, drafts: [Return]) -> Outcome {
   var outcome = Outcome { prepared: copy drafts, lots: [] }
@@ -101,6 +147,6 @@ fn new_lot(history: History, kind: Kind, origin: Int, amount: Money) -> Lot {
   rules = if kind is :credit(name) { history.rules.credits[name] } else { history.rules.losses }
   begun = rules.filter(rule => rule.from <= origin)
   latest = begun.max_by(rule => rule.from) else panic("every kind has a rule")
-  last = origin + (latest.expires_after else 1_000_000)
+  last = origin + (latest.expires_after else endless)
   Lot { kind, origin, first: origin - latest.carry_back, last, original: amount, left: amount }
 }

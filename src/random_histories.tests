@@ -7,7 +7,7 @@ import ./carry_rules { CarryRules, Rule, Rules }
 import ./carryover { Carryover }
 import ./history { BroughtForward, History }
 import ./model
-import ./ripple { amend }
+import ./ripple { Report, amend }
 import ./tax_year { Credits, Return, TaxYear }
 import ./units { Money, Rate, Year }
 
@@ -37,6 +37,7 @@ fn random_rule(edit rng: Rng, from: Year) -> Rule {
 fn random_rules(edit rng: Rng) -> Rules { [random_rule(edit rng, 1), random_rule(edit rng, 2022)] }
 
 fn random_year(edit rng: Rng, year: Year) -> TaxYear {
+  closed_to_refunds = rng.below(3) == 0
   TaxYear {
     year,
     brackets: [
@@ -51,8 +52,29 @@ fn random_year(edit rng: Rng, year: Year) -> TaxYear {
       credits_earned: random_credits(edit rng),
       tax: 0,
     },
-    closed_to_refunds: rng.below(3) == 0,
+    closed_to_refunds,
+    barred_refund: if closed_to_refunds and rng.below(2) == 0 {
+      cents_below(edit rng, 20)
+    } else {
+      0
+    },
   }
+}
+
+// Each figure may be left out, and each credit may be left out, withdrawn or given an amount.
+fn random_amendment(edit rng: Rng, history: History) -> Amendment {
+  var amendment = Amendment { year: 2020 + rng.below(history.years.size) }
+  if rng.below(3) > 0 { amendment.income = cents_below(edit rng, 200) - 1 }
+  if rng.below(2) > 0 { amendment.deductions = cents_below(edit rng, 100) }
+  for name in credit_names {
+    match rng.below(3) {
+      0 => amendment.credits_earned[name] = 0
+      1 => amendment.credits_earned[name] = 0.01 + cents_below(edit rng, 30)
+      else => {}
+    }
+  }
+
+  amendment
 }
 
 fn History.filed(self) -> List<Return> { @years.map(year => year.filed) }
@@ -82,12 +104,7 @@ fn random_case(seed: u64) -> (History, Amendment) {
     years: List.filled_by(year_count, at => random_year(edit rng, 2020 + at)),
   }
 
-  amendment = Amendment {
-    year: 2020 + rng.below(year_count),
-    income: cents_below(edit rng, 200) - 1,
-    credits_earned: Map.of_pairs([("solar", 0.01 + cents_below(edit rng, 30))]),
-  }
-
+  amendment = random_amendment(edit rng, unfiled)
   (unfiled.refiled(model.work_out(unfiled, unfiled.filed()).prepared), amendment)
 }
 
@@ -97,39 +114,27 @@ fn expect_same(carryovers: [Carryover], lots: [model.Lot], last_year: Int) {
     actual = carryovers[at]
     expect actual.kind == lot.kind and actual.origin == lot.origin
     expect actual.original == lot.original and actual.uses == lot.uses
+    expect actual.window.first == lot.first
+      and (actual.window.last else lot.origin + model.endless) == lot.last
     expect (if lot.last <= last_year { actual.expired } else { actual.available }) == lot.left
   }
+}
+
+fn expect_as_modeled(report: Report, history: History, amendment: Amendment) {
+  before = model.work_out(history, history.filed())
+  after = model.work_out(history, model.amended_drafts(history, amendment))
+  changes = model.changes(history, after.prepared)
+  last_year = 2019 + history.years.size
+  expect report.changes == changes
+  expect report.balance == changes.sum(change => change.balance)
+  expect_same(report.carryovers_before, before.lots, last_year)
+  expect_same(report.carryovers_after, after.lots, last_year)
 }
 
 test "the whole report matches the model's" {
   for seed in 0..1_000 {
     (history, amendment) = random_case(u64(seed))
-    var drafts = history.filed()
-    edit amended = drafts[amendment.year - 2020]
-    amended.income = amendment.income else panic("each case amends the income")
-    amended.credits_earned["solar"] = amendment.credits_earned["solar"]
-    outcome = model.work_out(history, drafts)
-
-    var changes = List<ripple.Change>()
-    for at, year in history.years {
-      corrected = outcome.prepared[at]
-      if corrected == year.filed { continue }
-      owed = corrected.tax - year.filed.tax
-      is_barred = year.closed_to_refunds and owed < 0
-      changes.push(ripple.Change {
-        year: year.year,
-        filed: year.filed,
-        corrected,
-        balance: if is_barred { 0 } else { owed },
-        barred_refund: if is_barred { -owed } else { 0 },
-      })
-    }
-
-    report = amend(history, amendment)
-    last_year = 2019 + history.years.size
-    expect report.changes == changes
-    expect_same(report.carryovers_before, model.work_out(history, history.filed()).lots, last_year)
-    expect_same(report.carryovers_after, outcome.lots, last_year)
+    expect_as_modeled(amend(history, amendment), history, amendment)
   }
 }
 
@@ -146,7 +151,7 @@ test "once the corrected returns are filed, nothing more changes" (seed: u64) {
 
 test "closing years changes no figure or carryover" (seed: u64) {
   (history, amendment) = random_case(seed)
-  years = history.years.map(year => TaxYear { ..year, closed_to_refunds: false })
+  years = history.years.map(year => TaxYear { ..year, closed_to_refunds: false, barred_refund: 0 })
   open = amend(History { ..history, years }, amendment)
   closed = amend(history, amendment)
   expect closed.changes.map(change => change.corrected)
