@@ -1,5 +1,6 @@
 // A slow model that works as an accountant would on paper, and calls none of the library's
-// functions. It places one amount at a time, cent by cent, and starts over until nothing changes.
+// functions. It places one amount at a time, in ever smaller steps down to a cent, and starts over
+// until nothing changes.
 import ./amendment { Amendment }
 import ./carryover { Kind, Use }
 import ./history { History }
@@ -81,9 +82,14 @@ fn one_round(history: History, previous: [Return]) -> Outcome {
       if year.year < lot.first or year.year > lot.last { continue }
       edit sheet = prepared[at]
       var placed: Money = 0
-      while placed < lot.left and has_room(lot.kind, year, sheet, previous[at]) {
-        if lot.kind is :loss { sheet.loss_deduction += 0.01 } else { sheet.credits_used += 0.01 }
-        placed += 0.01
+      var step = lot.left
+      while step > 0 {
+        if placed + step <= lot.left and has_room(step, lot.kind, year, sheet, previous[at]) {
+          if lot.kind is :loss { sheet.loss_deduction += step } else { sheet.credits_used += step }
+          placed += step
+        } else {
+          step = Money.units(step.units / 2)
+        }
       }
 
       lot.left -= placed
@@ -93,7 +99,7 @@ fn one_round(history: History, previous: [Return]) -> Outcome {
 
   for at, year in history.years {
     edit sheet = prepared[at]
-    tax = tax_by_cents(year, sheet.income - sheet.deductions - sheet.loss_deduction)
+    tax = tax_by_steps(year, sheet.income - sheet.deductions - sheet.loss_deduction)
     sheet.credits_used = min(sheet.credits_used, tax)  // The next round places what this frees.
     sheet.tax = tax - sheet.credits_used
   }
@@ -101,16 +107,28 @@ fn one_round(history: History, previous: [Return]) -> Outcome {
   Outcome { prepared, lots }
 }
 
-fn has_room(kind: Kind, year: TaxYear, sheet: Return, previous: Return) -> Bool {
+fn has_room(more: Money, kind: Kind, year: TaxYear, sheet: Return, previous: Return) -> Bool {
   match kind {
-    :loss => (sheet.loss_deduction.units + 1) * 1_000_000
-      <= (sheet.income - sheet.deductions).units * year.loss_limit.units
-    :credit(_) => (sheet.credits_used.units + 1) * 1_000_000
-      <= (previous.tax + previous.credits_used).units * year.credit_limit.units
+    :loss => i128((sheet.loss_deduction + more).units) * 1_000_000
+      <= i128((sheet.income - sheet.deductions).units) * year.loss_limit.units
+    :credit(_) => i128((sheet.credits_used + more).units) * 1_000_000
+      <= i128((previous.tax + previous.credits_used).units) * year.credit_limit.units
   }
 }
 
-fn tax_by_cents(year: TaxYear, taxable: Money) -> Money {
+// Each bracket's step up or down in the rate applies to all of the income above it.
+pub fn tax_by_steps(year: TaxYear, taxable: Money) -> Money {
+  var millionths: i128 = 0, rate = 0
+  for bracket in year.brackets {
+    millionths += i128(max(taxable - bracket.over, 0).units) * (bracket.rate.units - rate)
+    rate = bracket.rate.units
+  }
+
+  Money.units(Int((millionths + 500_000) / 1_000_000))
+}
+
+// This is plainer still, but too slow for a large income.
+pub fn tax_by_cents(year: TaxYear, taxable: Money) -> Money {
   var millionths = 0
   for cent in 0..taxable.units {
     reached = year.brackets.filter(bracket => bracket.over.units <= cent)

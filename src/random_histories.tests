@@ -1,8 +1,8 @@
-// Tries the library on random histories. The amounts are a few cents, so that ties and rounding
-// come up often.
+// Tries the library on random histories. In some the amounts are a few cents, so that ties and
+// rounding come up often, and in others they go up to the largest figure.
 import random { Rng }
 import ./amendment { Amendment }
-import ./brackets { Bracket }
+import ./brackets { Bracket, Brackets }
 import ./carry_rules { CarryRules, Rule, Rules }
 import ./carryover { Carryover }
 import ./history { BroughtForward, History }
@@ -13,63 +13,83 @@ import ./units { Money, Rate, Year }
 
 const credit_names: List<Text> = ["wind", "solar"]
 
-fn cents_below(edit rng: Rng, limit: Int) -> Money { Money.units(rng.below(limit)) }
+// Amounts are drawn in lumps, and none is more than 100 of them. `lump` is its size in cents.
+type Dice { rng: Rng, lump: Int }
 
-fn random_rate(edit rng: Rng) -> Rate {
-  rates: List<Rate> = [0, 0.125, 0.333333, 0.5, 0.8, 1, 1]
-  rates[rng.below(rates.size)]
+const lumps: List<Int> = [1, 100_000, 9_000_000_000_000]
+
+fn Dice.new(seed: u64, lump: Int) -> Dice { Dice { rng: random.new(seed), lump } }
+
+fn Dice.below(edit self, limit: Int) -> Int { @rng.below(limit) }
+
+// Half of the amounts are whole lumps, so that large ones tie too.
+fn Dice.amount(edit self, low: Int, high: Int) -> Money {
+  if @below(2) == 0 { return Money.units((low + @below(high - low + 1)) * @lump) }
+  Money.units(low * @lump + @below((high - low) * @lump + 1))
 }
 
-fn random_credits(edit rng: Rng) -> Credits {
+fn random_rate(edit dice: Dice) -> Rate {
+  rates: List<Rate> = [0, 0.125, 0.333333, 0.5, 0.8, 1, 1, Rate.units(dice.below(1_000_000))]
+  rates[dice.below(rates.size)]
+}
+
+fn random_brackets(edit dice: Dice) -> Brackets {
+  var brackets: List<Bracket> = [Bracket { over: 0, rate: random_rate(edit dice) }]
+  for at in 0..dice.below(3) + 1 {
+    brackets.push(Bracket {
+      over: brackets[at].over + dice.amount(1, 30),
+      rate: random_rate(edit dice),
+    })
+  }
+
+  brackets
+}
+
+fn random_credits(edit dice: Dice) -> Credits {
   var credits: Credits = Map()
   for name in credit_names {
-    if rng.below(2) == 0 { credits[name] = cents_below(edit rng, 20) }
+    if dice.below(2) == 0 { credits[name] = dice.amount(0, 20) }
   }
 
   credits
 }
 
-fn random_rule(edit rng: Rng, from: Year) -> Rule {
-  life = rng.below(5)
-  Rule { from, carry_back: rng.below(4), expires_after: if life == 4 { none } else { life } }
+fn random_rule(edit dice: Dice, from: Year) -> Rule {
+  life = dice.below(5)
+  Rule { from, carry_back: dice.below(4), expires_after: if life == 4 { none } else { life } }
 }
 
-fn random_rules(edit rng: Rng) -> Rules { [random_rule(edit rng, 1), random_rule(edit rng, 2022)] }
+fn random_rules(edit dice: Dice) -> Rules {
+  [random_rule(edit dice, 1), random_rule(edit dice, 2022)]
+}
 
-fn random_year(edit rng: Rng, year: Year) -> TaxYear {
-  closed_to_refunds = rng.below(3) == 0
+fn random_year(edit dice: Dice, year: Year) -> TaxYear {
+  closed_to_refunds = dice.below(3) == 0
   TaxYear {
     year,
-    brackets: [
-      Bracket { over: 0, rate: random_rate(edit rng) },
-      Bracket { over: 0.01 + cents_below(edit rng, 40), rate: random_rate(edit rng) },
-    ],
-    loss_limit: random_rate(edit rng),
-    credit_limit: random_rate(edit rng),
+    brackets: random_brackets(edit dice),
+    loss_limit: random_rate(edit dice),
+    credit_limit: random_rate(edit dice),
     filed: Return {
-      income: cents_below(edit rng, 120) - 0.20,
-      deductions: cents_below(edit rng, 40),
-      credits_earned: random_credits(edit rng),
+      income: dice.amount(-20, 100),
+      deductions: dice.amount(0, 40),
+      credits_earned: random_credits(edit dice),
       tax: 0,
     },
     closed_to_refunds,
-    barred_refund: if closed_to_refunds and rng.below(2) == 0 {
-      cents_below(edit rng, 20)
-    } else {
-      0
-    },
+    barred_refund: if closed_to_refunds and dice.below(2) == 0 { dice.amount(0, 20) } else { 0 },
   }
 }
 
 // Each figure may be left out, and each credit may be left out, withdrawn or given an amount.
-fn random_amendment(edit rng: Rng, history: History) -> Amendment {
-  var amendment = Amendment { year: 2020 + rng.below(history.years.size) }
-  if rng.below(3) > 0 { amendment.income = cents_below(edit rng, 200) - 1 }
-  if rng.below(2) > 0 { amendment.deductions = cents_below(edit rng, 100) }
+fn random_amendment(edit dice: Dice, history: History) -> Amendment {
+  var amendment = Amendment { year: 2020 + dice.below(history.years.size) }
+  if dice.below(3) > 0 { amendment.income = dice.amount(-100, 100) }
+  if dice.below(2) > 0 { amendment.deductions = dice.amount(0, 100) }
   for name in credit_names {
-    match rng.below(3) {
+    match dice.below(3) {
       0 => amendment.credits_earned[name] = 0
-      1 => amendment.credits_earned[name] = 0.01 + cents_below(edit rng, 30)
+      1 => amendment.credits_earned[name] = dice.amount(1, 30)
       else => {}
     }
   }
@@ -87,24 +107,23 @@ fn History.refiled(self, filed: [Return]) -> History {
 }
 
 // A history that was filed correctly, according to the model, and an amendment to it.
-fn random_case(seed: u64) -> (History, Amendment) {
-  var rng = random.new(seed)
-  year_count = 1 + rng.below(7)
+fn random_case(edit dice: Dice) -> (History, Amendment) {
+  year_count = 1 + dice.below(7)
   unfiled = History {
     rules: CarryRules {
-      losses: random_rules(edit rng),
-      credits: Map.of(credit_names, name => (name, random_rules(edit rng))),
+      losses: random_rules(edit dice),
+      credits: Map.of(credit_names, name => (name, random_rules(edit dice))),
     },
     brought_forward: List.filled_by(2, at => BroughtForward {
       origin: 2017 + 2 * at,
-      loss: cents_below(edit rng, 30),
-      credits: random_credits(edit rng),
+      loss: dice.amount(0, 30),
+      credits: random_credits(edit dice),
     }),
     skip_earlier_years: true,
-    years: List.filled_by(year_count, at => random_year(edit rng, 2020 + at)),
+    years: List.filled_by(year_count, at => random_year(edit dice, 2020 + at)),
   }
 
-  amendment = random_amendment(edit rng, unfiled)
+  amendment = random_amendment(edit dice, unfiled)
   (unfiled.refiled(model.work_out(unfiled, unfiled.filed()).prepared), amendment)
 }
 
@@ -131,15 +150,25 @@ fn expect_as_modeled(report: Report, history: History, amendment: Amendment) {
   expect_same(report.carryovers_after, after.lots, last_year)
 }
 
+test "the model's tax is what each cent's rate adds up to" (seed: u64) {
+  var dice = Dice(seed, 1)
+  year = random_year(edit dice, 2020)
+  taxable = dice.amount(-20, 100)
+  expect model.tax_by_steps(year, taxable) == model.tax_by_cents(year, taxable)
+}
+
 test "the whole report matches the model's" {
+  lump = each(lumps)
   for seed in 0..1_000 {
-    (history, amendment) = random_case(u64(seed))
+    var dice = Dice(u64(seed), lump)
+    (history, amendment) = random_case(edit dice)
     expect_as_modeled(amend(history, amendment), history, amendment)
   }
 }
 
 test "once the corrected returns are filed, nothing more changes" (seed: u64) {
-  (history, amendment) = random_case(seed)
+  var dice = Dice(seed, each(lumps))
+  (history, amendment) = random_case(edit dice)
   first = amend(history, amendment)
   var filed = history.filed()
   for change in first.changes { filed[change.year - 2020] = change.corrected }
@@ -150,7 +179,8 @@ test "once the corrected returns are filed, nothing more changes" (seed: u64) {
 }
 
 test "closing years changes no figure or carryover" (seed: u64) {
-  (history, amendment) = random_case(seed)
+  var dice = Dice(seed, each(lumps))
+  (history, amendment) = random_case(edit dice)
   years = history.years.map(year => TaxYear { ..year, closed_to_refunds: false, barred_refund: 0 })
   open = amend(History { ..history, years }, amendment)
   closed = amend(history, amendment)
