@@ -2,11 +2,13 @@
 // functions. It places one amount at a time, in ever smaller steps down to a cent, and starts over
 // until nothing changes.
 import ./amendment { Amendment }
+import ./carry_rules { Rule }
 import ./carryover { Kind, Use }
 import ./history { History }
+import ./problem { Problem }
 import ./ripple { Change }
 import ./tax_year { Return, TaxYear }
-import ./units { Money }
+import ./units { Money, Year }
 
 // The life, in years, of an amount that never expires.
 pub const endless = 1_000_000
@@ -37,6 +39,52 @@ pub fn amended_drafts(history: History, amendment: Amendment) -> List<Return> {
 
     draft
   })
+}
+
+// Every reason to refuse the amendment. The library may give any one of them.
+pub fn problems(history: History, amendment: Amendment) -> List<Problem> {
+  filed = history.years.map(year => year.filed)
+  var found = carry_problems(history, filed)
+  if found.is_empty() and not amendment.correct_miscalculations {
+    for at, right in work_out(history, filed).prepared {
+      found += miscalculations(history.years[at].year, filed[at], right)
+    }
+  }
+
+  if history.years.all(year => year.year != amendment.year) {
+    found.push(:no_such_year(amendment.year))
+  }
+
+  found + carry_problems(history, amended_drafts(history, amendment))
+}
+
+fn miscalculations(year: Year, filed: Return, right: Return) -> List<Problem> {
+  [
+    Problem.miscalculated(year, "loss_deduction", filed.loss_deduction, right.loss_deduction),
+    Problem.miscalculated(year, "credits_used", filed.credits_used, right.credits_used),
+    Problem.miscalculated(year, "tax", filed.tax, right.tax),
+  ].filter(problem => problem is :miscalculated(_, _, was, should_be) and was != should_be)
+}
+
+fn carry_problems(history: History, drafts: [Return]) -> List<Problem> {
+  var found = List<Problem>()
+  for (kind, origin, _) in amounts(history, drafts) {
+    rule = rule_in_force(history, kind, origin) else {
+      found.push(:no_rule(kind, origin))
+      continue
+    }
+
+    // What's brought forward has already been through the years before the first.
+    is_given = history.years.any(year => year.year == origin)
+    reaches = origin - rule.carry_back
+    if is_given
+        and not history.skip_earlier_years
+        and history.years.all(year => year.year != reaches) {
+      found.push(:needs_earlier_years(kind, origin, reaches))
+    }
+  }
+
+  found
 }
 
 // Goes by what has been paid for each year. In a closed year, that can only go up.
@@ -138,8 +186,8 @@ pub fn tax_by_cents(year: TaxYear, taxable: Money) -> Money {
   Money.units((millionths + 500_000) / 1_000_000)
 }
 
-fn list_lots(history: History, drafts: [Return]) -> List<Lot> {
-  var arisen = List<(Kind, Int, Money)>()
+fn amounts(history: History, drafts: [Return]) -> List<(Kind, Year, Money)> {
+  var arisen = List<(Kind, Year, Money)>()
   for earlier in history.brought_forward {
     arisen.push((:loss, earlier.origin, earlier.loss))
     for name, amount in earlier.credits { arisen.push((:credit(name), earlier.origin, amount)) }
@@ -151,8 +199,11 @@ fn list_lots(history: History, drafts: [Return]) -> List<Lot> {
     for name, amount in draft.credits_earned { arisen.push((:credit(name), origin, amount)) }
   }
 
-  arisen
-    .filter(((_, _, amount)) => amount > 0)
+  arisen.filter(((_, _, amount)) => amount > 0)
+}
+
+fn list_lots(history: History, drafts: [Return]) -> List<Lot> {
+  amounts(history, drafts)
     .map(((kind, origin, amount)) => new_lot(history, kind, origin, amount))
     .sorted_by(lot => (lot.kind is not :loss, lot.origin, lot.last, name_of(lot.kind)))
 }
@@ -161,10 +212,18 @@ fn name_of(kind: Kind) -> Text {
   if kind is :credit(name) { name } else { "" }
 }
 
+fn rule_in_force(history: History, kind: Kind, origin: Int) -> Rule? {
+  rules = if kind is :credit(name) {
+    try history.rules.credits.get(name)
+  } else {
+    history.rules.losses
+  }
+
+  rules.filter(rule => rule.from <= origin).max_by(rule => rule.from)
+}
+
 fn new_lot(history: History, kind: Kind, origin: Int, amount: Money) -> Lot {
-  rules = if kind is :credit(name) { history.rules.credits[name] } else { history.rules.losses }
-  begun = rules.filter(rule => rule.from <= origin)
-  latest = begun.max_by(rule => rule.from) else panic("every kind has a rule")
+  latest = rule_in_force(history, kind, origin) else panic("every kind has a rule")
   last = origin + (latest.expires_after else endless)
   Lot { kind, origin, first: origin - latest.carry_back, last, original: amount, left: amount }
 }

@@ -9,7 +9,7 @@ import ./history { BroughtForward, History }
 import ./model
 import ./ripple { Report, amend }
 import ./tax_year { Credits, Return, TaxYear }
-import ./units { Money, Rate, Year }
+import ./units { Amount, Money, Rate, Year }
 
 const credit_names: List<Text> = ["wind", "solar"]
 
@@ -127,6 +127,29 @@ fn random_case(edit dice: Dice) -> (History, Amendment) {
   (unfiled.refiled(model.work_out(unfiled, unfiled.filed()).prepared), amendment)
 }
 
+// Makes a slip that a user might make. Some turn out to be harmless.
+fn make_slip(edit dice: Dice, edit history: History, edit amendment: Amendment) {
+  var filed = history.filed()
+  edit sheet = filed[dice.below(filed.size)]
+  match dice.below(9) {
+    0 => sheet.tax = nearby(edit dice, sheet.tax)
+    1 => sheet.credits_used = nearby(edit dice, sheet.credits_used)
+    2 => sheet.loss_deduction = nearby(edit dice, sheet.loss_deduction)
+    3 => sheet.income = dice.amount(-20, 100)
+    4 => history.skip_earlier_years = false
+    5 => history.rules.losses = [random_rule(edit dice, 2016 + dice.below(6))]
+    6 => _ = history.rules.credits.swap_remove("wind")
+    7 => amendment.credits_earned["tidal"] = dice.amount(0, 1)
+    else => amendment.year = 2019 + dice.below(9)
+  }
+
+  history = history.refiled(filed)
+}
+
+fn nearby(edit dice: Dice, figure: Amount) -> Amount {
+  Amount.of(figure + if dice.below(2) == 0 { 0.01 } else { -0.01 }) else figure
+}
+
 fn expect_same(carryovers: [Carryover], lots: [model.Lot], last_year: Int) {
   expect carryovers.size == lots.size
   for at, lot in lots {
@@ -164,6 +187,41 @@ test "the whole report matches the model's" {
     (history, amendment) = random_case(edit dice)
     expect_as_modeled(amend(history, amendment), history, amendment)
   }
+}
+
+test "a history with slips is refused or corrected, as the model says" {
+  lump = each(lumps)
+  var outcomes = Set<Text>()
+  for seed in 0..1_000 {
+    var dice = Dice(u64(seed), lump)
+    var (history, amendment) = random_case(edit dice)
+    amendment.correct_miscalculations = dice.below(2) == 0
+    for _ in 0..=dice.below(2) { make_slip(edit dice, edit history, edit amendment) }
+
+    problems = model.problems(history, amendment)
+    report = amend(history, amendment) catch problem {
+      expect problems.has(problem)
+      outcomes.add(match problem {
+        :no_such_year(_) => "no_such_year"
+        :miscalculated(_, line, _, _) => line
+        :no_rule(_, _) => "no_rule"
+        :needs_earlier_years(_, _, _) => "needs_earlier_years"
+      })
+
+      continue
+    }
+
+    expect problems.is_empty()
+    expect_as_modeled(report, history, amendment)
+    was_right = model.work_out(history, history.filed()).prepared == history.filed()
+    outcomes.add(if was_right { "harmless" } else { "corrected" })
+  }
+
+  // The slips have to reach every outcome, or the test says little.
+  expect outcomes.keys().sorted() == [
+    "corrected", "credits_used", "harmless", "loss_deduction", "needs_earlier_years", "no_rule",
+    "no_such_year", "tax",
+  ]
 }
 
 test "once the corrected returns are filed, nothing more changes" (seed: u64) {
