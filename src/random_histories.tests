@@ -8,6 +8,7 @@ import ./carryover { Carryover }
 import ./history { BroughtForward, History }
 import ./model
 import ./ripple { Report, amend }
+import ./samples { after_filing }
 import ./tax_year { Credits, Return, TaxYear }
 import ./units { Amount, Money, Rate, Year }
 
@@ -236,11 +237,49 @@ test "once the corrected returns are filed, nothing more changes" (seed: u64) {
   expect second.carryovers_after == first.carryovers_after
 }
 
+fn History.all_open(self) -> History {
+  History {
+    ..self,
+    years: @years.map(year => TaxYear { ..year, closed_to_refunds: false, barred_refund: 0 }),
+  }
+}
+
+// What's paid is added up from the reports' balances alone, and never from their barred refunds.
+test "over many amendments, an open year pays its tax, and a closed one its highest since closing" {
+  lump = each(lumps)
+  for seed in 0..200 {
+    var dice = Dice(u64(seed), lump)
+    var history = random_case(edit dice).0.all_open()
+    var right = history.filed()
+    var paid: List<Money> = right.map(each => each.tax), highest = copy paid
+    for _ in 0..6 {
+      history.years[dice.below(right.size)].closed_to_refunds = true
+      amendment = random_amendment(edit dice, history)
+      right =
+        model.work_out(history, model.amended_drafts(history.refiled(right), amendment)).prepared
+
+      report = amend(history, amendment)
+      for change in report.changes { paid[change.year - 2020] += change.balance }
+      history = after_filing(history, report)
+
+      for at, year in history.years {
+        highest[at] = if year.closed_to_refunds {
+          max(highest[at], right[at].tax)
+        } else {
+          right[at].tax
+        }
+      }
+
+      expect history.filed() == right
+      expect paid == highest
+    }
+  }
+}
+
 test "closing years changes no figure or carryover" (seed: u64) {
   var dice = Dice(seed, each(lumps))
   (history, amendment) = random_case(edit dice)
-  years = history.years.map(year => TaxYear { ..year, closed_to_refunds: false, barred_refund: 0 })
-  open = amend(History { ..history, years }, amendment)
+  open = amend(history.all_open(), amendment)
   closed = amend(history, amendment)
   expect closed.changes.map(change => change.corrected)
     == open.changes.map(change => change.corrected)

@@ -1,4 +1,4 @@
-import ./samples { history_of, solar }
+import ./samples { after_filing, history_of, solar }
 
 // The 2020 loss covers 2021 and half of 2022. The 2021 credit is used in 2022 and 2023.
 const start_up = history_of([
@@ -76,6 +76,26 @@ test "tax that was never refunded isn't charged again" {
   expect partly.balance == 0 and partly.changes[0].barred_refund == 10
   beyond = amend(overpaid, Amendment { year: 2020, income: 1_100 })
   expect beyond.balance == 10 and beyond.changes[0].barred_refund == 0
+}
+
+test "a closed year that's amended again and again is paid for once, at its highest tax" {
+  var history = start_up.closing(2023)
+  var paid: Money = 30
+  steps: List<(Amendment, Money, Money)> = [
+    (Amendment { year: 2020, deductions: 2_000 }, 0, 30),  // The refund is barred,
+    (Amendment { year: 2020, deductions: 0 }, 30, 30),     // so undoing this costs nothing.
+    (Amendment { year: 2023, income: 800 }, 10, 30),
+    (Amendment { year: 2023, income: 900 }, 20, 30),
+    (Amendment { year: 2021, credits_earned: solar(0) }, 90, 90),
+  ]
+  for (amendment, tax, paid_by_then) in steps {
+    report = amend(history, amendment)
+    history = after_filing(history, report)
+    paid += report.changes.sum(change => if change.year == 2023 { change.balance } else { 0 })
+    expect history.years[3].filed.tax == tax
+    expect paid == paid_by_then
+    expect history.years[3].barred_refund == paid - tax
+  }
 }
 
 test "a filed line that doesn't follow from the rules is refused" {

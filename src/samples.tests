@@ -2,6 +2,7 @@
 import ./brackets { Bracket }
 import ./carry_rules { CarryRules, Rule }
 import ./history { History }
+import ./ripple { Report }
 import ./tax_year { Credits, Return, TaxYear }
 import ./units { Amount }
 
@@ -22,4 +23,14 @@ pub fn history_of(filed: [Return]) -> History {
       filed: filed[at],
     }),
   }
+}
+
+// The history once a report's corrected returns have been filed, ready for the next amendment.
+pub fn after_filing(history: History, report: Report) -> History {
+  years = history.years.map(year => {
+    change = report.changes.first_where(each => each.year == year.year) else return year
+    TaxYear { ..year, filed: change.corrected, barred_refund: change.barred_refund }
+  })
+
+  History { ..history, years }
 }
