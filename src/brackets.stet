@@ -16,13 +16,39 @@ fn starts_at_zero_and_rises(brackets: [Bracket]) -> Bool {
 // A Rate counts in millionths.
 const million = 1_000_000
 
+// How many cents of the income fall in the bracket at `at`.
+spec fn cents_in_bracket(cents: Int, brackets: [Bracket], at: Int) -> Int {
+  bracket = brackets.get(at) else return 0
+  top = if at + 1 < brackets.size { min(cents, brackets[at + 1].over.units) } else { cents }
+  max(top - bracket.over.units, 0)
+}
+
+// The exact tax, in millionths of a cent, from the bracket at `from` and those above it.
+spec fn exact_tax(cents: Int, brackets: [Bracket], from: Int) -> Int {
+  decreases brackets.size - from
+
+  if not (0 <= from < brackets.size) { return 0 }
+  cents_in_bracket(cents, brackets, from) * brackets[from].rate.units
+    + exact_tax(cents, brackets, from + 1)
+}
+
+// The tax on an income, to the nearest cent, with half a cent going up.
+pub spec fn cents_of_tax(cents: Int, brackets: [Bracket]) -> Int {
+  (exact_tax(cents, brackets, 0) + 500_000) / 1_000_000
+}
+
 // Adds up the brackets exactly, and then rounds once, with half a cent going up.
 pub fn tax_on(income: Amount, brackets: Brackets) -> Amount {
+  claim result.units == cents_of_tax(income.units, brackets)
+
   // Nobody is taxed more than they earned.
   claim result <= income
 
   var untaxed = income.units, millionths: i128 = 0
-  for bracket in reverse brackets {
+  for at, bracket in reverse brackets {
+    invariant untaxed
+      == if at < brackets.size { min(income.units, brackets[at].over.units) } else { income.units }
+    invariant millionths == exact_tax(income.units, brackets, at)
     invariant 0 <= untaxed <= income.units
     invariant 0 <= millionths <= (income.units - untaxed) * million
 

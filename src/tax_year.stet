@@ -1,6 +1,6 @@
 // One year's law and return, and the arithmetic of that return.
-import ./brackets { Brackets, tax_on }
-import ./pool { Pool }
+import ./brackets { Brackets, cents_of_tax, tax_on }
+import ./pool { Pool, is_drained }
 import ./units { Amount, Money, NonNegative, Rate, SignedAmount, Year }
 
 // An amount for each kind of credit, by its name.
@@ -37,10 +37,43 @@ pub data TaxYear {
   where closed_to_refunds or barred_refund == 0,
     "only a year that's closed_to_refunds can have a barred_refund"
 
+pub spec fn has_same_facts(a: Return, b: Return) -> Bool {
+  a.income == b.income
+    and a.deductions == b.deductions
+    and identical(a.credits_earned, b.credits_earned)
+}
+
+// The most, in cents, that `sheet` may deduct for carried losses.
+pub spec fn TaxYear.room_for_losses(self, sheet: Return) -> Int {
+  max(sheet.income.units - sheet.deductions.units, 0) * @loss_limit.units / 1_000_000
+}
+
+// The most, in cents, that `sheet` may take off its tax for credits.
+pub spec fn TaxYear.room_for_credits(self, sheet: Return) -> Int {
+  (sheet.tax.units + sheet.credits_used.units) * @credit_limit.units / 1_000_000
+}
+
+// The return keeps to the year's limits, and its tax is what the brackets give, less its credits.
+pub spec fn TaxYear.adds_up(self, sheet: Return) -> Bool {
+  taxable = max(sheet.income.units - sheet.deductions.units, 0) - sheet.loss_deduction.units
+  taxable >= 0
+    and sheet.loss_deduction.units <= @room_for_losses(sheet)
+    and sheet.credits_used.units <= @room_for_credits(sheet)
+    and sheet.tax.units + sheet.credits_used.units == cents_of_tax(taxable, @brackets)
+}
+
 // Works out this year's return from the facts in `draft`, and takes what it uses from the pools.
 pub fn TaxYear.prepare(self, draft: Return, edit losses: Pool, edit credits: Pool) -> Return {
   require losses.next_year == @year, credits.next_year == @year
   claim losses.next_year == @year + 1 and credits.next_year == @year + 1
+
+  claim has_same_facts(result, draft) and @adds_up(result)
+
+  // Room is left over only if there was nothing more to use.
+  claim result.loss_deduction.units == @room_for_losses(result)
+    or is_drained(losses.carryovers, @year)
+  claim result.credits_used.units == @room_for_credits(result)
+    or is_drained(credits.carryovers, @year)
 
   // No loss or credit is spent on income or tax that isn't there.
   claim result.loss_deduction <= max(draft.income - draft.deductions, 0)
@@ -54,6 +87,7 @@ pub fn TaxYear.prepare(self, draft: Return, edit losses: Pool, edit credits: Poo
 
 // This rounds down, so that a limit is never exceeded.
 fn share_of(amount: Amount, rate: Rate) -> Amount {
+  claim result.units == amount.units * rate.units / 1_000_000
   claim result <= amount
 
   amount.mul(rate, :down) else panic("a share is no larger than the whole")
