@@ -1,6 +1,6 @@
 // A correction to one year's facts.
 import json { Json }
-import ./tax_year { Credits, Return }
+import ./tax_year { Credits, Return, cents_of_credit }
 import ./units { Amount, SignedAmount, Year }
 
 // Each figure replaces the filed one, and whatever is left out stays as it was filed.
@@ -16,10 +16,33 @@ pub data Amendment {
 
 Amendment is Json
 
+// Whether `sheet` has each figure that the amendment gives, and the filed one for all the others.
+pub spec fn Amendment.is_applied(self, filed: Return, sheet: Return) -> Bool {
+  sheet.income == (if @income is some(income) { income } else { filed.income })
+    and sheet.deductions
+      == (if @deductions is some(deductions) { deductions } else { filed.deductions })
+    and every name: Text {
+      source = if @credits_earned.has(name) { @credits_earned } else { filed.credits_earned }
+      cents_of_credit(sheet.credits_earned, name) == cents_of_credit(source, name)
+    }
+}
+
 // Returns `filed` with its facts corrected. The lines that follow from them aren't updated.
 pub fn Amendment.apply_to(self, filed: Return) -> Return {
+  claim @is_applied(filed, result)
+
   var credits_earned = filed.credits_earned
   for name, amount in @credits_earned {
+    invariant every other: Text {
+      is_done = @credits_earned.has(other) and not _rest.has(other)
+      cents_of_credit(credits_earned, other)
+        == if is_done {
+          cents_of_credit(@credits_earned, other)
+        } else {
+          cents_of_credit(filed.credits_earned, other)
+        }
+    }
+
     // Zero of a credit that was never claimed is no change.
     if amount > 0 or credits_earned.has(name) { credits_earned[name] = amount }
   }

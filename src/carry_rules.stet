@@ -15,8 +15,35 @@ pub type Rules = List<Rule>
 // `credits` has the rules for each kind of credit, by its name.
 pub data CarryRules { losses: Rules = [], credits: Map<Text, Rules> = Map() }
 
+spec fn CarryRules.rules_of(self, kind: Kind) -> [Rule] {
+  match kind {
+    :loss => @losses
+    :credit(name) => if @credits.get(name) is some(rules) { rules } else { [] }
+  }
+}
+
+pub spec fn CarryRules.has_rule(self, kind: Kind, origin: Int) -> Bool {
+  any rule in @rules_of(kind) { rule.from <= origin }
+}
+
+// Whether `window` is the one given by the latest rule that had begun by the year of origin.
+pub spec fn CarryRules.gives(self, kind: Kind, origin: Int, window: Window) -> Bool {
+  any rule in @rules_of(kind) {
+    rule.from <= origin
+      and (every other in @rules_of(kind) { other.from <= rule.from or other.from > origin })
+      and window.first == origin - rule.carry_back
+      and match rule.expires_after {
+        some(years) => window.last is some(last) and last == origin + years
+        none => window.last is none
+      }
+  }
+}
+
 // Returns none if no rule covers such an amount.
 pub fn CarryRules.window(self, kind: Kind, origin: Year) -> Window? {
+  claim (result is not none) == @has_rule(kind, origin)
+  claim if result is some(window) { @gives(kind, origin, window) }
+
   rule = try match kind {
     :loss => rule_for(@losses, origin)
     :credit(name) => rule_for(try @credits.get(name), origin)
@@ -25,7 +52,16 @@ pub fn CarryRules.window(self, kind: Kind, origin: Year) -> Window? {
   rule.window(origin)
 }
 
-fn rule_for(rules: Rules, origin: Year) -> Rule? { rules.last_where(rule => rule.from <= origin) }
+fn rule_for(rules: Rules, origin: Year) -> Rule? {
+  claim (result is not none) == rules.any(rule => rule.from <= origin)
+  claim if result is some(rule) {
+    rules.has(rule)
+      and rule.from <= origin
+      and every other in rules { other.from <= rule.from or other.from > origin }
+  }
+
+  rules.last_where(rule => rule.from <= origin)
+}
 
 fn Rule.window(self, origin: Year) -> Window {
   Window { first: origin - @carry_back, last: @expires_after.map(years => origin + years) }

@@ -24,7 +24,11 @@ pub fn Window.covers(self, year: Int) -> Bool {
   @first <= year and not @ends_before(year)
 }
 
-pub fn Window.ends_before(self, year: Int) -> Bool { @last is some(last) and last < year }
+pub fn Window.ends_before(self, year: Int) -> Bool {
+  claim result == if @last is some(last) { year > last } else { false }
+
+  @last is some(last) and last < year
+}
 
 pub data Use { year: Year, amount: Money }
 

@@ -6,6 +6,11 @@ import ./units { Amount, Money, NonNegative, Rate, SignedAmount, Year }
 // An amount for each kind of credit, by its name.
 pub type Credits = Map<Text, Amount>
 
+// A credit that's left out is the same as none of it.
+pub spec fn cents_of_credit(credits: Credits, name: Text) -> Int {
+  if credits.get(name) is some(amount) { amount.units } else { 0 }
+}
+
 // The first three fields are facts about the year, and the rest are worked out from them.
 pub data Return {
   income: SignedAmount,
