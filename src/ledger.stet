@@ -1,8 +1,9 @@
 // Works out every year of a history, and follows each loss and credit through them.
 import ./carryover { Carryover, Kind }
 import ./history { History }
-import ./pool { Entry, Pool }
+import ./pool { Entry, Pool, entries_of }
 import ./problem { Problem }
+import ./promises { cents_arisen, cents_of_kind, lists_each_once, times_listed }
 import ./tax_year { Credits, Return }
 import ./units { NonNegative, Year }
 
@@ -23,15 +24,30 @@ pub fn compute(history: History, drafts: [Return]) -> Ledger {
     is_backed(result.prepared, history.first_year(), result.losses, result.credits)
   }
 
+  claim if succeeds {
+    lists_each_once(
+      history,
+      drafts,
+      entries_of(result.losses.carryovers + result.credits.carryovers),
+    )
+  }
+
   entries = all_entries(history, drafts)
   var losses = Pool(entries.filter(entry => entry.kind is :loss), history.first_year())
   var credits = Pool(entries.filter(entry => entry.kind is :credit(_)), history.first_year())
+  spec first_losses = entries_of(losses.carryovers)
+  spec first_credits = entries_of(credits.carryovers)
+  prove is_permutation(first_losses + first_credits, entries)
+  prove lists_each_once(history, drafts, first_losses + first_credits)
+
   var prepared = List<Return>()
   for at, year in history.years {
     invariant prepared.size == at
     invariant losses.next_year == history.first_year() + at
       and credits.next_year == losses.next_year
     invariant is_backed(prepared, history.first_year(), losses, credits)
+    invariant identical(entries_of(losses.carryovers), first_losses)
+    invariant identical(entries_of(credits.carryovers), first_credits)
 
     prepared.push(year.prepare(drafts[at], edit losses, edit credits))
   }
@@ -48,16 +64,44 @@ spec fn is_backed(prepared: [Return], first_year: Int, losses: Pool, credits: Po
 }
 
 fn all_entries(history: History, drafts: [Return]) -> List<Entry> {
+  proved require drafts.size == history.years.size
+  claim if succeeds { lists_each_once(history, drafts, result) }
+
   var entries = List<Entry>()
-  for earlier in history.brought_forward {
+  for at, earlier in history.brought_forward {
+    invariant is_listed_before(
+      history,
+      drafts,
+      entries,
+      if at < history.brought_forward.size {
+        history.brought_forward[at].origin
+      } else {
+        history.years[0].year
+      },
+    )
+
     entries += entries_of_year(history, earlier.origin, earlier.loss, earlier.credits)
   }
 
   for at, draft in drafts {
+    invariant is_listed_before(history, drafts, entries, history.years[0].year + at)
+
     entries += entries_of_year(history, history.years[at].year, draft.loss(), draft.credits_earned)
   }
 
   entries
+}
+
+// `lists_each_once`, for just the amounts that arose before `year`.
+spec fn is_listed_before(history: History, drafts: [Return], entries: [Entry], year: Int) -> Bool {
+  (every kind: Kind, origin: Int {
+    times_listed(entries, kind, origin)
+      == Int(origin < year and cents_arisen(history, drafts, kind, origin) > 0)
+  })
+    and every entry in entries {
+      entry.amount.units == cents_arisen(history, drafts, entry.kind, entry.origin)
+        and history.rules.gives(entry.kind, entry.origin, entry.window)
+    }
 }
 
 // Credits are listed by name, so that the order in which they were typed can't decide a tie.
@@ -67,9 +111,31 @@ fn entries_of_year(
   loss: NonNegative,
   credits: Credits,
 ) -> List<Entry> {
+  claim if succeeds {
+    every kind: Kind, year: Int {
+      times_listed(result, kind, year)
+        == Int(year == origin and cents_of_kind(kind, loss.units, credits) > 0)
+    }
+  }
+
+  claim if succeeds {
+    every entry in result {
+      entry.origin == origin
+        and entry.amount.units == cents_of_kind(entry.kind, loss.units, credits)
+        and history.rules.gives(entry.kind, origin, entry.window)
+    }
+  }
+
   var entries = List<Entry>()
   if loss > 0 { entries.push(entry_for(history, :loss, origin, loss)) }
-  for name in credits.keys().sorted() {
+  names = credits.keys().sorted()
+  for at, name in names {
+    invariant every kind: Kind, year: Int {
+      is_done = if kind is :credit(other) { names[..at].has(other) } else { true }
+      times_listed(entries, kind, year)
+        == Int(is_done and year == origin and cents_of_kind(kind, loss.units, credits) > 0)
+    }
+
     if credits[name] > 0 {
       entries.push(entry_for(history, :credit(name), origin, credits[name]))
     }

@@ -42,6 +42,16 @@ pub spec fn is_up_to_date(amount: Carryover, next_year: Int) -> Bool {
     and every use in amount.uses { use.year < next_year }
 }
 
+// The amounts as they were before any year used them.
+pub spec fn entries_of(queue: [Carryover]) -> [Entry] {
+  queue.map(each => Entry {
+    kind: each.kind,
+    origin: each.origin,
+    window: each.window,
+    amount: each.original,
+  })
+}
+
 pub spec fn Pool.cents_used_in(self, year: Int) -> Int {
   @carryovers.sum(each => each.cents_used_in(year))
 }
@@ -50,6 +60,7 @@ pub spec fn Pool.cents_used_in(self, year: Int) -> Int {
 // Of two amounts from the same year, the one that expires sooner goes first.
 pub fn Pool.new(entries: [Entry], first_year: Year) -> Pool {
   claim result.next_year == first_year
+  claim is_permutation(entries_of(result.carryovers), entries)
 
   queue = entries.sorted_by(entry => (entry.origin, entry.window.last else Int.max_value()))
   Pool { carryovers: queue.map(entry => start(entry, first_year)), next_year: first_year }
@@ -66,6 +77,12 @@ pub fn Pool.draw(edit self, year: Year, room: NonNegative) -> NonNegative {
   require year == @next_year
   claim @next_year == year + 1
   claim result <= room
+  claim identical(entries_of(@carryovers), entries_of(old @carryovers))
+
+  // What an earlier year used up stays used up.
+  claim every earlier: Int {
+    if earlier < year and is_drained(old @carryovers, earlier) { is_drained(@carryovers, earlier) }
+  }
 
   // What the year gets is what the amounts gave up.
   claim result.units == @cents_used_in(year)
