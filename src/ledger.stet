@@ -3,7 +3,10 @@ import ./carryover { Carryover, Kind }
 import ./history { History }
 import ./pool { Entry, Pool, entries_of }
 import ./problem { Problem }
-import ./promises { cents_arisen, cents_of_kind, lists_each_once, times_listed }
+import ./promises {
+  cents_arisen, cents_of_kind, have_same_facts, is_right_for_year, is_unused_before, is_worked_out,
+  lists_each_once, times_listed,
+}
 import ./tax_year { Credits, Return }
 import ./units { NonNegative, Year }
 
@@ -24,12 +27,9 @@ pub fn compute(history: History, drafts: [Return]) -> Ledger {
     is_backed(result.prepared, history.first_year(), result.losses, result.credits)
   }
 
+  claim if succeeds { have_same_facts(result.prepared, drafts) }
   claim if succeeds {
-    lists_each_once(
-      history,
-      drafts,
-      entries_of(result.losses.carryovers + result.credits.carryovers),
-    )
+    is_worked_out(history, result.prepared, result.losses.carryovers + result.credits.carryovers)
   }
 
   entries = all_entries(history, drafts)
@@ -48,10 +48,25 @@ pub fn compute(history: History, drafts: [Return]) -> Ledger {
     invariant is_backed(prepared, history.first_year(), losses, credits)
     invariant identical(entries_of(losses.carryovers), first_losses)
     invariant identical(entries_of(credits.carryovers), first_credits)
+    invariant have_same_facts(prepared, drafts[..at])
+    invariant is_unused_before(losses.carryovers, history.years[0].year)
+    invariant is_unused_before(credits.carryovers, history.years[0].year)
+    invariant every done, sheet in prepared {
+      is_right_for_year(history.years[done], sheet, losses.carryovers, credits.carryovers)
+    }
 
     prepared.push(year.prepare(drafts[at], edit losses, edit credits))
   }
 
+  spec carryovers = losses.carryovers + credits.carryovers
+  prove every entry in first_losses { entry.kind is :loss }
+  prove every entry in first_credits { entry.kind is :credit(_) }
+  prove every each in losses.carryovers { each.kind is :loss }
+  prove every each in credits.carryovers { each.kind is :credit(_) }
+  proof promises.kinds_come_apart(losses.carryovers, credits.carryovers)
+  prove identical(entries_of(carryovers), first_losses + first_credits)
+  proof promises.only_facts_arise(history, drafts, prepared)
+  prove lists_each_once(history, prepared, entries_of(carryovers))
   Ledger { prepared, losses, credits }
 }
 

@@ -52,8 +52,20 @@ pub spec fn entries_of(queue: [Carryover]) -> [Entry] {
   })
 }
 
-pub spec fn Pool.cents_used_in(self, year: Int) -> Int {
-  @carryovers.sum(each => each.cents_used_in(year))
+pub spec fn cents_used(queue: [Carryover], year: Int) -> Int {
+  queue.sum(each => each.cents_used_in(year))
+}
+
+pub spec fn Pool.cents_used_in(self, year: Int) -> Int { cents_used(@carryovers, year) }
+
+// The years before `year` used as much as they had, and what they used up is still used up.
+pub spec fn keeps_the_past(before: [Carryover], after: [Carryover], year: Int) -> Bool {
+  every earlier: Int {
+    if earlier < year {
+      cents_used(after, earlier) == cents_used(before, earlier)
+        and (not is_drained(before, earlier) or is_drained(after, earlier))
+    }
+  }
 }
 
 // `entries` holds the amounts of every year, including later ones, since those may be carried back.
@@ -61,6 +73,7 @@ pub spec fn Pool.cents_used_in(self, year: Int) -> Int {
 pub fn Pool.new(entries: [Entry], first_year: Year) -> Pool {
   claim result.next_year == first_year
   claim is_permutation(entries_of(result.carryovers), entries)
+  claim every year: Int { result.cents_used_in(year) == 0 }
 
   queue = entries.sorted_by(entry => (entry.origin, entry.window.last else Int.max_value()))
   Pool { carryovers: queue.map(entry => start(entry, first_year)), next_year: first_year }
@@ -78,11 +91,7 @@ pub fn Pool.draw(edit self, year: Year, room: NonNegative) -> NonNegative {
   claim @next_year == year + 1
   claim result <= room
   claim identical(entries_of(@carryovers), entries_of(old @carryovers))
-
-  // What an earlier year used up stays used up.
-  claim every earlier: Int {
-    if earlier < year and is_drained(old @carryovers, earlier) { is_drained(@carryovers, earlier) }
-  }
+  claim keeps_the_past(old @carryovers, @carryovers, year)
 
   // What the year gets is what the amounts gave up.
   claim result.units == @cents_used_in(year)

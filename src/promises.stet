@@ -1,8 +1,10 @@
 // What a right answer is, in terms of the input. Only claims use these, and none of them is run.
 import ./carryover { Carryover, Kind }
 import ./history { History }
-import ./pool { Entry, entries_of }
-import ./tax_year { Credits, Return, cents_of_credit }
+import ./pool {
+  Entry, cents_used, entries_of, is_drained, is_oldest_first, is_up_to_date, is_used_in_order,
+}
+import ./tax_year { Credits, Return, TaxYear, cents_of_credit, has_same_facts }
 
 // Picks one kind's amount from a year's loss and credits.
 pub spec fn cents_of_kind(kind: Kind, cents_lost: Int, credits: Credits) -> Int {
@@ -36,4 +38,75 @@ pub spec fn lists_each_once(history: History, sheets: [Return], entries: [Entry]
       entry.amount.units == cents_arisen(history, sheets, entry.kind, entry.origin)
         and history.rules.gives(entry.kind, entry.origin, entry.window)
     }
+}
+
+// A return claims what the amounts record as used in its year. That's all of its room, unless there
+// was nothing more to use.
+spec fn claims_all_it_can(queue: [Carryover], year: Int, claimed: Int, room: Int) -> Bool {
+  claimed == cents_used(queue, year) and (claimed == room or is_drained(queue, year))
+}
+
+pub spec fn is_right_for_year(
+  year: TaxYear,
+  sheet: Return,
+  losses: [Carryover],
+  credits: [Carryover],
+) -> Bool {
+  year.adds_up(sheet)
+    and claims_all_it_can(
+      losses,
+      year.year,
+      sheet.loss_deduction.units,
+      year.room_for_losses(sheet),
+    )
+    and claims_all_it_can(
+      credits,
+      year.year,
+      sheet.credits_used.units,
+      year.room_for_credits(sheet),
+    )
+}
+
+pub spec fn is_unused_before(queue: [Carryover], first_year: Int) -> Bool {
+  every year: Int { year >= first_year or cents_used(queue, year) == 0 }
+}
+
+// The amounts were used oldest first and only in the history's years, and expired when they should.
+spec fn is_carried_through(history: History, queue: [Carryover]) -> Bool {
+  is_oldest_first(queue)
+    and is_used_in_order(queue)
+    and is_unused_before(queue, history.years[0].year)
+    and every each in queue {
+      is_up_to_date(each, history.years[0].year + history.years.size)
+    }
+}
+
+// The returns and the carryovers follow from the facts in those returns, and agree with each other.
+pub spec fn is_worked_out(history: History, sheets: [Return], carryovers: [Carryover]) -> Bool {
+  losses = carryovers.filter(each => each.kind is :loss)
+  credits = carryovers.filter(each => each.kind is :credit(_))
+  sheets.size == history.years.size
+    and lists_each_once(history, sheets, entries_of(carryovers))
+    and is_carried_through(history, losses)
+    and is_carried_through(history, credits)
+    and every at, year in history.years { is_right_for_year(year, sheets[at], losses, credits) }
+}
+
+pub spec fn have_same_facts(a: [Return], b: [Return]) -> Bool {
+  a.size == b.size and every at in 0..a.size { has_same_facts(a[at], b[at]) }
+}
+
+// What arises in a year depends on its facts alone.
+pub proof fn only_facts_arise(history: History, a: [Return], b: [Return]) {
+  require have_same_facts(a, b)
+  claim every kind: Kind, origin: Int {
+    cents_arisen(history, a, kind, origin) == cents_arisen(history, b, kind, origin)
+  }
+}
+
+pub proof fn kinds_come_apart(losses: [Carryover], credits: [Carryover]) {
+  require every each in losses { each.kind is :loss }
+  require every each in credits { each.kind is :credit(_) }
+  claim identical((losses + credits).filter(each => each.kind is :loss), losses)
+  claim identical((losses + credits).filter(each => each.kind is :credit(_)), credits)
 }

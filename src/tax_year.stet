@@ -1,6 +1,6 @@
 // One year's law and return, and the arithmetic of that return.
 import ./brackets { Brackets, cents_of_tax, tax_on }
-import ./pool { Pool, is_drained }
+import ./pool { Pool, is_drained, keeps_the_past }
 import ./units { Amount, Money, NonNegative, Rate, SignedAmount, Year }
 
 // An amount for each kind of credit, by its name.
@@ -43,9 +43,7 @@ pub data TaxYear {
     "only a year that's closed_to_refunds can have a barred_refund"
 
 pub spec fn has_same_facts(a: Return, b: Return) -> Bool {
-  a.income == b.income
-    and a.deductions == b.deductions
-    and identical(a.credits_earned, b.credits_earned)
+  a.income == b.income and a.deductions == b.deductions and a.credits_earned == b.credits_earned
 }
 
 // The most, in cents, that `sheet` may deduct for carried losses.
@@ -71,7 +69,11 @@ pub spec fn TaxYear.adds_up(self, sheet: Return) -> Bool {
 pub fn TaxYear.prepare(self, draft: Return, edit losses: Pool, edit credits: Pool) -> Return {
   require losses.next_year == @year, credits.next_year == @year
   claim losses.next_year == @year + 1 and credits.next_year == @year + 1
+  claim keeps_the_past(old losses.carryovers, losses.carryovers, @year)
+  claim keeps_the_past(old credits.carryovers, credits.carryovers, @year)
 
+  claim result.loss_deduction.units == losses.cents_used_in(@year)
+  claim result.credits_used.units == credits.cents_used_in(@year)
   claim has_same_facts(result, draft) and @adds_up(result)
 
   // Room is left over only if there was nothing more to use.
