@@ -17,6 +17,7 @@ pub data Amendment {
 Amendment is Json
 
 // Whether `sheet` has each figure that the amendment gives, and the filed one for all the others.
+// It gains no line for a credit of zero, since the year would then be listed for nothing.
 pub spec fn Amendment.is_applied(self, filed: Return, sheet: Return) -> Bool {
   sheet.income == (if @income is some(income) { income } else { filed.income })
     and sheet.deductions
@@ -24,6 +25,8 @@ pub spec fn Amendment.is_applied(self, filed: Return, sheet: Return) -> Bool {
     and every name: Text {
       source = if @credits_earned.has(name) { @credits_earned } else { filed.credits_earned }
       cents_of_credit(sheet.credits_earned, name) == cents_of_credit(source, name)
+        and sheet.credits_earned.has(name)
+          == (filed.credits_earned.has(name) or cents_of_credit(@credits_earned, name) > 0)
     }
 }
 
@@ -41,6 +44,12 @@ pub fn Amendment.apply_to(self, filed: Return) -> Return {
         } else {
           cents_of_credit(filed.credits_earned, other)
         }
+    }
+
+    invariant every other: Text {
+      credits_earned.has(other)
+        == (filed.credits_earned.has(other)
+          or (not _rest.has(other) and cents_of_credit(@credits_earned, other) > 0))
     }
 
     // Zero of a credit that was never claimed is no change.

@@ -1,9 +1,11 @@
 // What a right answer is, in terms of the input. Only claims use these, and none of them is run.
+import ./amendment { Amendment }
 import ./carryover { Carryover, Kind }
 import ./history { History }
 import ./pool {
   Entry, cents_used, entries_of, is_drained, is_oldest_first, is_up_to_date, is_used_in_order,
 }
+import ./ripple { Change }
 import ./tax_year { Credits, Return, TaxYear, cents_of_credit, has_same_facts }
 
 // Picks one kind's amount from a year's loss and credits.
@@ -96,6 +98,55 @@ pub spec fn have_same_facts(a: [Return], b: [Return]) -> Bool {
   a.size == b.size and every at in 0..a.size { has_same_facts(a[at], b[at]) }
 }
 
+pub spec fn are_equal(a: [Return], b: [Return]) -> Bool {
+  a.size == b.size and every at in 0..a.size { a[at] == b[at] }
+}
+
+pub spec fn filed_returns(history: History) -> [Return] { history.years.map(year => year.filed) }
+
+// The returns as they'll stand once the listed ones have been filed.
+pub spec fn corrected_returns(years: [TaxYear], changes: [Change]) -> [Return] {
+  years.map(year => if changes.first_where(each => each.year == year.year) is some(change) {
+    change.corrected
+  } else {
+    year.filed
+  })
+}
+
+// The amended year has the amendment's facts, and every other year has the ones that were filed.
+pub spec fn is_amended(history: History, amendment: Amendment, sheets: [Return]) -> Bool {
+  sheets.size == history.years.size and every at, year in history.years {
+    if year.year == amendment.year {
+      amendment.is_applied(year.filed, sheets[at])
+    } else {
+      has_same_facts(sheets[at], year.filed)
+    }
+  }
+}
+
+// The year really changes, and what has been paid for it becomes its corrected tax. If it's closed,
+// any more that was paid stays paid.
+pub spec fn settles(change: Change, year: TaxYear) -> Bool {
+  paid = year.filed.tax.units + year.barred_refund.units
+  paid_after = if year.closed_to_refunds {
+    max(paid, change.corrected.tax.units)
+  } else {
+    change.corrected.tax.units
+  }
+
+  change.year == year.year
+    and change.filed == year.filed
+    and change.corrected != year.filed
+    and change.balance.units == paid_after - paid
+    and change.barred_refund.units == paid_after - change.corrected.tax.units
+}
+
+pub spec fn is_earliest_first(changes: [Change]) -> Bool {
+  every j in 0..changes.size {
+    every i in 0..j { changes[i].year < changes[j].year }
+  }
+}
+
 // What arises in a year depends on its facts alone.
 pub proof fn only_facts_arise(history: History, a: [Return], b: [Return]) {
   require have_same_facts(a, b)
@@ -109,4 +160,33 @@ pub proof fn kinds_come_apart(losses: [Carryover], credits: [Carryover]) {
   require every each in credits { each.kind is :credit(_) }
   claim identical((losses + credits).filter(each => each.kind is :loss), losses)
   claim identical((losses + credits).filter(each => each.kind is :credit(_)), credits)
+}
+
+// Equal returns may still differ in the order of their credits, which makes no difference.
+pub proof fn equal_returns_are_worked_out(
+  history: History,
+  a: [Return],
+  b: [Return],
+  carryovers: [Carryover],
+) {
+  require are_equal(a, b), is_worked_out(history, a, carryovers)
+  claim is_worked_out(history, b, carryovers)
+
+  only_facts_arise(history, a, b)
+}
+
+pub proof fn same_facts_are_amended(
+  history: History,
+  amendment: Amendment,
+  a: [Return],
+  b: [Return],
+) {
+  require have_same_facts(b, a), is_amended(history, amendment, a)
+  claim is_amended(history, amendment, b)
+
+  prove every at in 0..a.size {
+    every name: Text {
+      b[at].credits_earned.get(name) == a[at].credits_earned.get(name)
+    }
+  }
 }

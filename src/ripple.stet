@@ -2,9 +2,14 @@
 import json { Json }
 import ./amendment { Amendment }
 import ./carryover { Carryover }
-import ./history { History }
+import ./history { History, Years }
 import ./ledger
+import ./pool { entries_of }
 import ./problem { Problem }
+import ./promises {
+  are_equal, corrected_returns, filed_returns, is_amended, is_earliest_first, is_worked_out,
+  lists_each_once, settles,
+}
 import ./tax_year { Return, TaxYear }
 import ./units { Money, NonNegative, Year }
 
@@ -28,6 +33,29 @@ pub data Change {
 }
 
 pub fn amend(history: History, amendment: Amendment) -> Report {
+  // With the listed returns in place of the filed ones, every year is right for the amended facts,
+  // and agrees with `carryovers_after`. So no year that needs amendment is left out.
+  claim if succeeds {
+    corrected = corrected_returns(history.years, result.changes)
+    is_amended(history, amendment, corrected)
+      and is_worked_out(history, corrected, result.carryovers_after)
+  }
+
+  // The filed returns agree with `carryovers_before`, unless they may have been miscalculated.
+  claim if succeeds {
+    lists_each_once(history, filed_returns(history), entries_of(result.carryovers_before))
+  }
+
+  claim if succeeds and not amendment.correct_miscalculations {
+    is_worked_out(history, filed_returns(history), result.carryovers_before)
+  }
+
+  claim if succeeds {
+    is_earliest_first(result.changes) and every change in result.changes {
+      any year in history.years { settles(change, year) }
+    }
+  }
+
   claim if succeeds {
     result.balance == result.changes.sum(change => change.balance)
   }
@@ -46,14 +74,36 @@ pub fn amend(history: History, amendment: Amendment) -> Report {
 
   var drafts = history.years.map(year => year.filed)
   before = ledger.compute(history, drafts)
+  proof promises.only_facts_arise(history, before.prepared, filed_returns(history))
   if not amendment.correct_miscalculations {
-    for at, year in history.years { check_filed(year, before.prepared[at]) }
+    for at, year in history.years {
+      invariant every done in 0..at { before.prepared[done] == history.years[done].filed }
+
+      check_filed(year, before.prepared[at])
+    }
+
+    proof promises.equal_returns_are_worked_out(
+      history,
+      before.prepared,
+      filed_returns(history),
+      before.losses.carryovers + before.credits.carryovers,
+    )
   }
 
   drafts[amended] = amendment.apply_to(drafts[amended])
   after = ledger.compute(history, drafts)
 
   changes = list_changes(history.years, after.prepared)
+  spec corrected = corrected_returns(history.years, changes)
+  prove is_amended(history, amendment, drafts)
+  proof promises.same_facts_are_amended(history, amendment, drafts, after.prepared)
+  proof promises.same_facts_are_amended(history, amendment, after.prepared, corrected)
+  proof promises.equal_returns_are_worked_out(
+    history,
+    after.prepared,
+    corrected,
+    after.losses.carryovers + after.credits.carryovers,
+  )
   Report {
     changes,
     balance: changes.sum(change => change.balance),
@@ -73,8 +123,13 @@ fn check_filed(year: TaxYear, computed: Return) {
   }
 }
 
-fn list_changes(years: [TaxYear], corrected: [Return]) -> List<Change> {
+fn list_changes(years: Years, corrected: [Return]) -> List<Change> {
   require corrected.size == years.size
+  claim are_equal(corrected, corrected_returns(years, result))
+  claim is_earliest_first(result)
+  claim every change in result {
+    any year in years { settles(change, year) }
+  }
 
   // Every year that changed is listed, and no other is.
   claim every at, year in years {
@@ -89,6 +144,8 @@ fn list_changes(years: [TaxYear], corrected: [Return]) -> List<Change> {
 
   var changes = List<Change>()
   for at, year in years {
+    invariant every change in changes { change.year < years[0].year + at }
+
     if corrected[at] != year.filed { changes.push(settle(year, corrected[at])) }
   }
 
