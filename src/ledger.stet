@@ -1,7 +1,7 @@
 // Works out every year of a history, and follows each loss and credit through them.
 import ./carryover { Carryover, Kind }
 import ./history { History }
-import ./pool { Entry, Pool, entries_of }
+import ./pool { Entry, Pool, entries_of, is_by_name, is_queued }
 import ./problem { Problem }
 import ./promises {
   cents_arisen, cents_of_kind, have_same_facts, is_right_for_year, is_unused_before, is_worked_out,
@@ -37,6 +37,7 @@ pub fn compute(history: History, drafts: [Return]) -> Ledger {
   var credits = Pool(entries.filter(entry => entry.kind is :credit(_)), history.first_year())
   spec first_losses = entries_of(losses.carryovers)
   spec first_credits = entries_of(credits.carryovers)
+  prove is_queued(first_losses) and is_queued(first_credits)
   prove is_permutation(first_losses + first_credits, entries)
   prove lists_each_once(history, drafts, first_losses + first_credits)
 
@@ -80,7 +81,9 @@ spec fn is_backed(prepared: [Return], first_year: Int, losses: Pool, credits: Po
 
 fn all_entries(history: History, drafts: [Return]) -> List<Entry> {
   proved require drafts.size == history.years.size
-  claim if succeeds { lists_each_once(history, drafts, result) }
+  claim if succeeds {
+    lists_each_once(history, drafts, result) and is_by_name(result)
+  }
 
   var entries = List<Entry>()
   for at, earlier in history.brought_forward {
@@ -113,8 +116,10 @@ spec fn is_listed_before(history: History, drafts: [Return], entries: [Entry], y
     times_listed(entries, kind, origin)
       == Int(origin < year and cents_arisen(history, drafts, kind, origin) > 0)
   })
+    and is_by_name(entries)
     and every entry in entries {
-      entry.amount.units == cents_arisen(history, drafts, entry.kind, entry.origin)
+      entry.origin < year
+        and entry.amount.units == cents_arisen(history, drafts, entry.kind, entry.origin)
         and history.rules.gives(entry.kind, entry.origin, entry.window)
     }
 }
@@ -126,6 +131,7 @@ fn entries_of_year(
   loss: NonNegative,
   credits: Credits,
 ) -> List<Entry> {
+  claim if succeeds { is_by_name(result) }
   claim if succeeds {
     every kind: Kind, year: Int {
       times_listed(result, kind, year)
@@ -145,6 +151,11 @@ fn entries_of_year(
   if loss > 0 { entries.push(entry_for(history, :loss, origin, loss)) }
   names = credits.keys().sorted()
   for at, name in names {
+    invariant is_by_name(entries)
+    invariant every entry in entries {
+      if entry.kind is :credit(other) { names[..at].has(other) }
+    }
+
     invariant every kind: Kind, year: Int {
       is_done = if kind is :credit(other) { names[..at].has(other) } else { true }
       times_listed(entries, kind, year)

@@ -16,6 +16,36 @@ pub spec fn is_oldest_first(queue: [Carryover]) -> Bool {
   }
 }
 
+// The older amount goes first. Of two from one year, it's the one that expires sooner, and then the
+// first by name.
+pub spec fn goes_before(a: Entry, b: Entry) -> Bool {
+  a_last = a.window.last else Int.max_value()
+  b_last = b.window.last else Int.max_value()
+  if a.origin != b.origin { return a.origin < b.origin }
+  if a_last != b_last { return a_last < b_last }
+  is_named_before(a.kind, b.kind)
+}
+
+spec fn is_named_before(a: Kind, b: Kind) -> Bool {
+  :credit(second) = b else return false
+  if a is :credit(first) { first < second } else { true }
+}
+
+pub spec fn is_queued(entries: [Entry]) -> Bool {
+  every j in 0..entries.size {
+    every i in 0..j { goes_before(entries[i], entries[j]) }
+  }
+}
+
+// Each year's loss comes first, and then its credits in order of name.
+pub spec fn is_by_name(entries: [Entry]) -> Bool {
+  every j in 0..entries.size {
+    every i in 0..j {
+      entries[i].origin != entries[j].origin or is_named_before(entries[i].kind, entries[j].kind)
+    }
+  }
+}
+
 pub spec fn is_used_in_order(queue: [Carryover]) -> Bool {
   every j in 0..queue.size {
     every i in 0..j { waits_for(queue[j], queue[i]) }
@@ -73,6 +103,7 @@ pub spec fn keeps_the_past(before: [Carryover], after: [Carryover], year: Int) -
 pub fn Pool.new(entries: [Entry], first_year: Year) -> Pool {
   claim result.next_year == first_year
   claim is_permutation(entries_of(result.carryovers), entries)
+  claim if is_by_name(entries) { is_queued(entries_of(result.carryovers)) }
   claim every year: Int { result.cents_used_in(year) == 0 }
 
   queue = entries.sorted_by(entry => (entry.origin, entry.window.last else Int.max_value()))

@@ -3,7 +3,8 @@ import ./amendment { Amendment }
 import ./carryover { Carryover, Kind }
 import ./history { History }
 import ./pool {
-  Entry, cents_used, entries_of, is_drained, is_oldest_first, is_up_to_date, is_used_in_order,
+  Entry, cents_used, entries_of, is_drained, is_oldest_first, is_queued, is_up_to_date,
+  is_used_in_order,
 }
 import ./ripple { Change }
 import ./tax_year { Credits, Return, TaxYear, cents_of_credit, has_same_facts }
@@ -76,6 +77,7 @@ pub spec fn is_unused_before(queue: [Carryover], first_year: Int) -> Bool {
 // The amounts were used oldest first and only in the history's years, and expired when they should.
 spec fn is_carried_through(history: History, queue: [Carryover]) -> Bool {
   is_oldest_first(queue)
+    and is_queued(entries_of(queue))
     and is_used_in_order(queue)
     and is_unused_before(queue, history.years[0].year)
     and every each in queue {
