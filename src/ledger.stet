@@ -4,8 +4,9 @@ import ./history { History }
 import ./pool { Entry, Pool, entries_of, is_by_name, is_queued }
 import ./problem { Problem }
 import ./promises {
-  cents_arisen, cents_of_kind, have_same_facts, is_right_for_year, is_unused_before, is_worked_out,
-  lists_each_once, times_listed,
+  cannot_carry, is_right_entry, reaches_unknown_year, stops_carrying, cents_arisen, cents_of_kind,
+  have_same_facts, is_right_for_year, is_unused_before, is_worked_out, lists_each_once,
+  times_listed,
 }
 import ./tax_year { Credits, Return }
 import ./units { NonNegative, Year }
@@ -27,6 +28,7 @@ pub fn compute(history: History, drafts: [Return]) -> Ledger {
     is_backed(result.prepared, history.first_year(), result.losses, result.credits)
   }
 
+  claim if fails problem { cannot_carry(history, drafts, problem) }
   claim if succeeds { have_same_facts(result.prepared, drafts) }
   claim if succeeds {
     is_worked_out(history, result.prepared, result.losses.carryovers + result.credits.carryovers)
@@ -81,22 +83,14 @@ spec fn is_backed(prepared: [Return], first_year: Int, losses: Pool, credits: Po
 
 fn all_entries(history: History, drafts: [Return]) -> List<Entry> {
   proved require drafts.size == history.years.size
+  claim if fails problem { cannot_carry(history, drafts, problem) }
   claim if succeeds {
     lists_each_once(history, drafts, result) and is_by_name(result)
   }
 
   var entries = List<Entry>()
   for at, earlier in history.brought_forward {
-    invariant is_listed_before(
-      history,
-      drafts,
-      entries,
-      if at < history.brought_forward.size {
-        history.brought_forward[at].origin
-      } else {
-        history.years[0].year
-      },
-    )
+    invariant is_listed_before(history, drafts, entries, next_origin(history, at))
 
     entries += entries_of_year(history, earlier.origin, earlier.loss, earlier.credits)
   }
@@ -110,6 +104,15 @@ fn all_entries(history: History, drafts: [Return]) -> List<Entry> {
   entries
 }
 
+// The year that comes next, after `done` of those that amounts are brought forward from.
+spec fn next_origin(history: History, done: Int) -> Int {
+  if history.brought_forward.get(done) is some(earlier) {
+    earlier.origin
+  } else {
+    history.years[0].year
+  }
+}
+
 // `lists_each_once`, for just the amounts that arose before `year`.
 spec fn is_listed_before(history: History, drafts: [Return], entries: [Entry], year: Int) -> Bool {
   (every kind: Kind, origin: Int {
@@ -118,9 +121,7 @@ spec fn is_listed_before(history: History, drafts: [Return], entries: [Entry], y
   })
     and is_by_name(entries)
     and every entry in entries {
-      entry.origin < year
-        and entry.amount.units == cents_arisen(history, drafts, entry.kind, entry.origin)
-        and history.rules.gives(entry.kind, entry.origin, entry.window)
+      entry.origin < year and is_right_entry(history, drafts, entry)
     }
 }
 
@@ -131,6 +132,13 @@ fn entries_of_year(
   loss: NonNegative,
   credits: Credits,
 ) -> List<Entry> {
+  claim if fails problem {
+    any kind: Kind {
+      cents_of_kind(kind, loss.units, credits) > 0
+        and stops_carrying(history, problem, kind, origin)
+    }
+  }
+
   claim if succeeds { is_by_name(result) }
   claim if succeeds {
     every kind: Kind, year: Int {
@@ -144,6 +152,7 @@ fn entries_of_year(
       entry.origin == origin
         and entry.amount.units == cents_of_kind(entry.kind, loss.units, credits)
         and history.rules.gives(entry.kind, origin, entry.window)
+        and not reaches_unknown_year(history, origin, entry.window.first)
     }
   }
 
@@ -171,6 +180,8 @@ fn entries_of_year(
 }
 
 fn entry_for(history: History, kind: Kind, origin: Year, amount: NonNegative) -> Entry {
+  claim if fails problem { stops_carrying(history, problem, kind, origin) }
+
   window = history.rules.window(kind, origin) else fail Problem.no_rule(kind, origin)
 
   // A year that wasn't given might use the amount first, and later years would then claim too much.

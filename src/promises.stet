@@ -1,13 +1,15 @@
 // What a right answer is, in terms of the input. Only claims use these, and none of them is run.
 import ./amendment { Amendment }
-import ./carryover { Carryover, Kind }
+import ./carryover { Carryover, Kind, Window }
 import ./history { History }
 import ./pool {
   Entry, cents_used, entries_of, is_drained, is_oldest_first, is_queued, is_up_to_date,
   is_used_in_order,
 }
+import ./problem { Problem }
 import ./ripple { Change }
 import ./tax_year { Credits, Return, TaxYear, cents_of_credit, has_same_facts }
+import ./units { Money }
 
 // Picks one kind's amount from a year's loss and credits.
 pub spec fn cents_of_kind(kind: Kind, cents_lost: Int, credits: Credits) -> Int {
@@ -31,16 +33,25 @@ pub spec fn times_listed(entries: [Entry], kind: Kind, origin: Int) -> Int {
   entries.count(entry => entry.kind == kind and entry.origin == origin)
 }
 
+// An amount from one of the given years is carried back to one that wasn't given and might use it.
+pub spec fn reaches_unknown_year(history: History, origin: Int, back_to: Int) -> Bool {
+  back_to < history.years[0].year
+    and origin >= history.years[0].year
+    and not history.skip_earlier_years
+}
+
+pub spec fn is_right_entry(history: History, sheets: [Return], entry: Entry) -> Bool {
+  entry.amount.units == cents_arisen(history, sheets, entry.kind, entry.origin)
+    and history.rules.gives(entry.kind, entry.origin, entry.window)
+    and not reaches_unknown_year(history, entry.origin, entry.window.first)
+}
+
 // Each loss and credit is listed once, at its full amount and with its rule's window. Nothing else
 // is.
 pub spec fn lists_each_once(history: History, sheets: [Return], entries: [Entry]) -> Bool {
   (every kind: Kind, origin: Int {
     times_listed(entries, kind, origin) == Int(cents_arisen(history, sheets, kind, origin) > 0)
-  })
-    and every entry in entries {
-      entry.amount.units == cents_arisen(history, sheets, entry.kind, entry.origin)
-        and history.rules.gives(entry.kind, entry.origin, entry.window)
-    }
+  }) and every entry in entries { is_right_entry(history, sheets, entry) }
 }
 
 // A return claims what the amounts record as used in its year. That's all of its room, unless there
@@ -146,6 +157,66 @@ pub spec fn settles(change: Change, year: TaxYear) -> Bool {
 pub spec fn is_earliest_first(changes: [Change]) -> Bool {
   every j in 0..changes.size {
     every i in 0..j { changes[i].year < changes[j].year }
+  }
+}
+
+// `problem` truly says why an amount of this kind and origin can't be carried.
+pub spec fn stops_carrying(history: History, problem: Problem, kind: Kind, origin: Int) -> Bool {
+  match problem {
+    :no_rule(of, from) => of == kind and from == origin and not history.rules.has_rule(kind, origin)
+    :needs_earlier_years(of, from, back_to) => of == kind
+      and from == origin
+      and reaches_unknown_year(history, origin, back_to)
+      and any window: Window {
+        history.rules.gives(kind, origin, window) and window.first == back_to
+      }
+    :no_such_year(_) | :miscalculated(_, _, _, _) => false
+  }
+}
+
+pub spec fn cannot_carry(history: History, sheets: [Return], problem: Problem) -> Bool {
+  match problem {
+    :no_rule(kind, origin) | :needs_earlier_years(kind, origin, _) => cents_arisen(
+      history, sheets, kind, origin,
+    ) > 0 and stops_carrying(history, problem, kind, origin)
+    :no_such_year(_) | :miscalculated(_, _, _, _) => false
+  }
+}
+
+pub spec fn is_line(sheet: Return, line: Text, figure: Money) -> Bool {
+  (line == "loss_deduction" and figure == sheet.loss_deduction)
+    or (line == "credits_used" and figure == sheet.credits_used)
+    or (line == "tax" and figure == sheet.tax)
+}
+
+// `problem` names a line that was filed with another figure than it has in `right`.
+pub spec fn is_miscalculation(year: TaxYear, right: Return, problem: Problem) -> Bool {
+  problem is :miscalculated(of, line, filed, computed)
+    and of == year.year
+    and filed != computed
+    and is_line(year.filed, line, filed)
+    and is_line(right, line, computed)
+}
+
+// What a refusal says is true.
+pub spec fn is_justified(history: History, amendment: Amendment, problem: Problem) -> Bool {
+  match problem {
+    :no_such_year(year) => year == amendment.year
+      and every each in history.years { each.year != year }
+    :miscalculated(_, _, _, _) => not amendment.correct_miscalculations
+      and any right: List<Return>, carryovers: List<Carryover> {
+        have_same_facts(right, filed_returns(history))
+          and is_worked_out(history, right, carryovers)
+          and any at, year in history.years { is_miscalculation(year, right[at], problem) }
+      }
+    :no_rule(_, _) | :needs_earlier_years(_, _, _) => cannot_carry(
+      history,
+      filed_returns(history),
+      problem,
+    )
+      or any sheets: List<Return> {
+        is_amended(history, amendment, sheets) and cannot_carry(history, sheets, problem)
+      }
   }
 }
 

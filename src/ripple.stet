@@ -7,8 +7,8 @@ import ./ledger
 import ./pool { entries_of }
 import ./problem { Problem }
 import ./promises {
-  are_equal, corrected_returns, filed_returns, is_amended, is_earliest_first, is_worked_out,
-  lists_each_once, settles,
+  are_equal, corrected_returns, filed_returns, is_amended, is_earliest_first, is_justified,
+  is_miscalculation, is_worked_out, lists_each_once, settles,
 }
 import ./tax_year { Return, TaxYear }
 import ./units { Money, NonNegative, Year }
@@ -33,6 +33,11 @@ pub data Change {
 }
 
 pub fn amend(history: History, amendment: Amendment) -> Report {
+  claim if fails problem { is_justified(history, amendment, problem) }
+  claim if succeeds {
+    any year in history.years { year.year == amendment.year }
+  }
+
   // With the listed returns in place of the filed ones, every year is right for the amended facts,
   // and agrees with `carryovers_after`. So no year that needs amendment is left out.
   claim if succeeds {
@@ -91,11 +96,11 @@ pub fn amend(history: History, amendment: Amendment) -> Report {
   }
 
   drafts[amended] = amendment.apply_to(drafts[amended])
+  prove is_amended(history, amendment, drafts)
   after = ledger.compute(history, drafts)
 
   changes = list_changes(history.years, after.prepared)
   spec corrected = corrected_returns(history.years, changes)
-  prove is_amended(history, amendment, drafts)
   proof promises.same_facts_are_amended(history, amendment, drafts, after.prepared)
   proof promises.same_facts_are_amended(history, amendment, after.prepared, corrected)
   proof promises.equal_returns_are_worked_out(
@@ -114,6 +119,8 @@ pub fn amend(history: History, amendment: Amendment) -> Report {
 
 // Without this check, a mistyped bracket or rule would show up as a refund from the amendment.
 fn check_filed(year: TaxYear, computed: Return) {
+  claim if fails problem { is_miscalculation(year, computed, problem) }
+
   for (line, filed, expected) in [
     ("loss_deduction", year.filed.loss_deduction, computed.loss_deduction),
     ("credits_used", year.filed.credits_used, computed.credits_used),
