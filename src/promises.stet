@@ -86,7 +86,7 @@ pub spec fn is_unused_before(queue: [Carryover], first_year: Int) -> Bool {
 }
 
 // The amounts were used oldest first and only in the history's years, and expired when they should.
-spec fn is_carried_through(history: History, queue: [Carryover]) -> Bool {
+pub spec fn is_carried_through(history: History, queue: [Carryover]) -> Bool {
   is_oldest_first(queue)
     and is_queued(entries_of(queue))
     and is_used_in_order(queue)
@@ -96,10 +96,18 @@ spec fn is_carried_through(history: History, queue: [Carryover]) -> Bool {
     }
 }
 
+pub spec fn losses_in(carryovers: [Carryover]) -> [Carryover] {
+  carryovers.filter(each => each.kind is :loss)
+}
+
+pub spec fn credits_in(carryovers: [Carryover]) -> [Carryover] {
+  carryovers.filter(each => each.kind is :credit(_))
+}
+
 // The returns and the carryovers follow from the facts in those returns, and agree with each other.
 pub spec fn is_worked_out(history: History, sheets: [Return], carryovers: [Carryover]) -> Bool {
-  losses = carryovers.filter(each => each.kind is :loss)
-  credits = carryovers.filter(each => each.kind is :credit(_))
+  losses = losses_in(carryovers)
+  credits = credits_in(carryovers)
   sheets.size == history.years.size
     and lists_each_once(history, sheets, entries_of(carryovers))
     and is_carried_through(history, losses)
@@ -113,6 +121,15 @@ pub spec fn have_same_facts(a: [Return], b: [Return]) -> Bool {
 
 pub spec fn are_equal(a: [Return], b: [Return]) -> Bool {
   a.size == b.size and every at in 0..a.size { a[at] == b[at] }
+}
+
+// The same amounts, with as much used in each year, as much expired and as much available.
+pub spec fn are_alike(a: [Carryover], b: [Carryover]) -> Bool {
+  identical(entries_of(a), entries_of(b)) and a.size == b.size and every at in 0..a.size {
+    a[at].expired == b[at].expired
+      and a[at].available == b[at].available
+      and every year: Int { a[at].cents_used_in(year) == b[at].cents_used_in(year) }
+  }
 }
 
 pub spec fn filed_returns(history: History) -> [Return] { history.years.map(year => year.filed) }
@@ -231,8 +248,8 @@ pub proof fn only_facts_arise(history: History, a: [Return], b: [Return]) {
 pub proof fn kinds_come_apart(losses: [Carryover], credits: [Carryover]) {
   require every each in losses { each.kind is :loss }
   require every each in credits { each.kind is :credit(_) }
-  claim identical((losses + credits).filter(each => each.kind is :loss), losses)
-  claim identical((losses + credits).filter(each => each.kind is :credit(_)), credits)
+  claim identical(losses_in(losses + credits), losses)
+  claim identical(credits_in(losses + credits), credits)
 }
 
 // Equal returns may still differ in the order of their credits, which makes no difference.

@@ -1,0 +1,261 @@
+// Proves that the promises leave no freedom: the same facts can only be worked out in one way.
+import ./carry_rules { CarryRules }
+import ./carryover { Carryover, Kind, Window }
+import ./history { History }
+import ./pool {
+  Entry, cents_used, entries_of, goes_before, is_drained, is_queued, is_up_to_date,
+  is_used_in_order,
+}
+import ./promises {
+  are_alike, are_equal, cents_arisen, credits_in, losses_in, is_carried_through, is_right_entry,
+  only_facts_arise, have_same_facts, is_unused_before, is_worked_out, lists_each_once, times_listed,
+}
+import ./tax_year { Return }
+import ./units { Year }
+
+spec fn used_before(amount: Carryover, year: Int) -> Int {
+  amount.uses.sum(use => if use.year < year { use.amount.units } else { 0 })
+}
+
+proof fn use_in_a_year(amount: Carryover, year: Int) {
+  claim used_before(amount, year + 1) == used_before(amount, year) + amount.cents_used_in(year)
+  claim used_before(amount, year + 1) <= amount.original.units
+  claim if amount.is_used_up_by(year) { used_before(amount, year + 1) == amount.original.units }
+  claim amount.cents_used_in(year) >= 0
+  claim (amount.cents_used_in(year) > 0) == any use in amount.uses { use.year == year }
+}
+
+// The year used as much of `room` as it could, in the queue's order.
+spec fn fills(queue: [Carryover], year: Int, room: Int) -> Bool {
+  is_used_in_order(queue)
+    and cents_used(queue, year) <= room
+    and (cents_used(queue, year) == room or is_drained(queue, year))
+}
+
+spec fn agree_before(a: [Carryover], b: [Carryover], year: Int) -> Bool {
+  a.size == b.size
+    and every at in 0..a.size { used_before(a[at], year) == used_before(b[at], year) }
+}
+
+proof fn totals_compare(a: [Carryover], b: [Carryover], year: Int) {
+  require a.size == b.size
+  require every at in 0..a.size { a[at].cents_used_in(year) >= b[at].cents_used_in(year) }
+  claim cents_used(a, year) >= cents_used(b, year)
+  claim every at in 0..a.size {
+    a[at].cents_used_in(year) == b[at].cents_used_in(year)
+      or cents_used(a, year) > cents_used(b, year)
+  }
+
+  if a.size > 0 { totals_compare(a[..a.size - 1], b[..b.size - 1], year) }
+}
+
+// If `a` used more of one amount, `b` left some of it, and so filled its room without touching any
+// later amount. But `a` used up every earlier one too, so it would have used more than the room.
+proof fn uses_no_more(a: [Carryover], b: [Carryover], year: Int, room: Int, at: Int) {
+  require identical(entries_of(a), entries_of(b)), agree_before(a, b, year), 0 <= at < a.size
+  require fills(a, year, room), fills(b, year, room)
+  claim a[at].cents_used_in(year) <= b[at].cents_used_in(year)
+
+  if a[at].cents_used_in(year) > b[at].cents_used_in(year) {
+    use_in_a_year(a[at], year)
+    use_in_a_year(b[at], year)
+    prove identical(entries_of(a)[at], entries_of(b)[at])
+    prove b[at].window.covers(year) and not b[at].is_used_up_by(year)
+    prove every other in 0..a.size {
+      a[other].cents_used_in(year) >= b[other].cents_used_in(year)
+    } by {
+      use_in_a_year(a[other], year)
+      use_in_a_year(b[other], year)
+      prove identical(entries_of(a)[other], entries_of(b)[other])
+    }
+
+    totals_compare(a, b, year)
+  }
+}
+
+proof fn nothing_is_used_before(queue: [Carryover], first_year: Int, at: Int) {
+  require is_unused_before(queue, first_year), 0 <= at < queue.size
+  claim every use in queue[at].uses { use.year >= first_year }
+  claim used_before(queue[at], first_year) == 0
+
+  prove every use in queue[at].uses { use.year >= first_year } by {
+    prove every each in queue { each.cents_used_in(use.year) >= 0 }
+    use_in_a_year(queue[at], use.year)
+    prove cents_used(queue, use.year) > 0
+  }
+}
+
+// `rooms` has one for each year, starting at `first_year`.
+spec fn fills_each_year(queue: [Carryover], first_year: Int, rooms: [Int]) -> Bool {
+  is_unused_before(queue, first_year)
+    and every at, room in rooms { fills(queue, first_year + at, room) }
+}
+
+proof fn agree_each_year(a: [Carryover], b: [Carryover], first_year: Year, rooms: [Int]) {
+  require identical(entries_of(a), entries_of(b)), rooms.size <= 9999
+  require fills_each_year(a, first_year, rooms), fills_each_year(b, first_year, rooms)
+  claim agree_before(a, b, first_year + rooms.size)
+  claim every year in first_year..first_year + rooms.size {
+    every at in 0..a.size { a[at].cents_used_in(year) == b[at].cents_used_in(year) }
+  }
+
+  if rooms.last() is some(room) {
+    year = first_year + rooms.size - 1
+    agree_each_year(a, b, first_year, rooms[..rooms.size - 1])
+    prove every at in 0..a.size {
+      a[at].cents_used_in(year) == b[at].cents_used_in(year)
+        and used_before(a[at], year + 1) == used_before(b[at], year + 1)
+    } by {
+      uses_no_more(a, b, year, room, at)
+      uses_no_more(b, a, year, room, at)
+      use_in_a_year(a[at], year)
+      use_in_a_year(b[at], year)
+    }
+  } else {
+    prove every at in 0..a.size {
+      used_before(a[at], first_year) == used_before(b[at], first_year)
+    } by {
+      nothing_is_used_before(a, first_year, at)
+      nothing_is_used_before(b, first_year, at)
+    }
+  }
+}
+
+// Rooms settle all that becomes of a queue.
+proof fn queues_are_alike(history: History, a: [Carryover], b: [Carryover], rooms: [Int]) {
+  require identical(entries_of(a), entries_of(b)), rooms.size == history.years.size
+  require is_carried_through(history, a), fills_each_year(a, history.years[0].year, rooms)
+  require is_carried_through(history, b), fills_each_year(b, history.years[0].year, rooms)
+  claim are_alike(a, b)
+  claim every year: Int { cents_used(a, year) == cents_used(b, year) }
+
+  first_year = history.years[0].year
+  end = first_year + rooms.size
+  prove history.years[rooms.size - 1].year <= 9999
+  agree_each_year(a, b, first_year, rooms)
+  prove every at in 0..a.size {
+    every year: Int { a[at].cents_used_in(year) == b[at].cents_used_in(year) }
+  } by {
+    nothing_is_used_before(a, first_year, at)
+    nothing_is_used_before(b, first_year, at)
+  }
+
+  prove every at in 0..a.size {
+    a[at].expired == b[at].expired and a[at].available == b[at].available
+  } by {
+    prove identical(entries_of(a)[at], entries_of(b)[at])
+    all_is_used_before(a[at], end)
+    all_is_used_before(b[at], end)
+  }
+
+  prove every year: Int { cents_used(a, year) == cents_used(b, year) } by {
+    totals_compare(a, b, year)
+    totals_compare(b, a, year)
+  }
+}
+
+proof fn all_is_used_before(amount: Carryover, end: Int) {
+  require every use in amount.uses { use.year < end }
+  claim used_before(amount, end) + amount.expired.units + amount.available.units
+    == amount.original.units
+}
+
+proof fn one_window(rules: CarryRules, kind: Kind, origin: Int, a: Window, b: Window) {
+  require rules.gives(kind, origin, a), rules.gives(kind, origin, b)
+  claim identical(a, b)
+}
+
+proof fn is_listed_in_both(
+  history: History,
+  sheets: [Return],
+  a: [Entry],
+  b: [Entry],
+  entry: Entry,
+) {
+  require lists_each_once(history, sheets, a), lists_each_once(history, sheets, b), a.has(entry)
+  claim any other in b { identical(other, entry) }
+
+  prove times_listed(a, entry.kind, entry.origin) > 0
+  prove times_listed(b, entry.kind, entry.origin) > 0
+
+  if b.first_where(each => each.kind == entry.kind and each.origin == entry.origin) is some(other) {
+    one_window(history.rules, entry.kind, entry.origin, entry.window, other.window)
+  }
+}
+
+proof fn entries_by_kind(queue: [Carryover]) {
+  claim identical(
+    entries_of(losses_in(queue)),
+    entries_of(queue).filter(each => each.kind is :loss),
+  )
+  claim identical(
+    entries_of(credits_in(queue)),
+    entries_of(queue).filter(each => each.kind is :credit(_)),
+  )
+}
+
+proof fn takes_same_entries(history: History, sheets: [Return], a: [Carryover], b: [Carryover]) {
+  require lists_each_once(history, sheets, entries_of(a)),
+    lists_each_once(history, sheets, entries_of(b))
+  claim every entry in entries_of(losses_in(a)) {
+    any other in entries_of(losses_in(b)) { identical(other, entry) }
+  }
+
+  claim every entry in entries_of(credits_in(a)) {
+    any other in entries_of(credits_in(b)) { identical(other, entry) }
+  }
+
+  entries_by_kind(a)
+  entries_by_kind(b)
+  prove every entry in entries_of(a) {
+    any other in entries_of(b) { identical(other, entry) }
+  } by {
+    is_listed_in_both(history, sheets, entries_of(a), entries_of(b), entry)
+  }
+}
+
+proof fn one_order(a: [Entry], b: [Entry]) {
+  require is_queued(a), is_queued(b)
+  require every entry in a {
+    any other in b { identical(other, entry) }
+  }
+
+  require every entry in b {
+    any other in a { identical(other, entry) }
+  }
+
+  claim identical(a, b)
+
+  same_members_sorted(a, b, (x, y) => goes_before(x, y))
+}
+
+pub proof fn is_the_only_answer(
+  history: History,
+  a_sheets: [Return],
+  a: [Carryover],
+  b_sheets: [Return],
+  b: [Carryover],
+) {
+  require have_same_facts(a_sheets, b_sheets)
+  require is_worked_out(history, a_sheets, a), is_worked_out(history, b_sheets, b)
+  claim are_equal(a_sheets, b_sheets)
+  claim are_alike(losses_in(a), losses_in(b)) and are_alike(credits_in(a), credits_in(b))
+
+  only_facts_arise(history, a_sheets, b_sheets)
+  takes_same_entries(history, a_sheets, a, b)
+  takes_same_entries(history, a_sheets, b, a)
+  one_order(entries_of(losses_in(a)), entries_of(losses_in(b)))
+  one_order(entries_of(credits_in(a)), entries_of(credits_in(b)))
+
+  // The facts settle the room for losses, and the losses then settle the room for credits.
+  positions = range_list(0, history.years.size)
+  loss_rooms = positions.map(at => history.years[at].room_for_losses(a_sheets[at]))
+  queues_are_alike(history, losses_in(a), losses_in(b), loss_rooms)
+  prove every at in 0..a_sheets.size { a_sheets[at].loss_deduction == b_sheets[at].loss_deduction }
+  prove every at, year in history.years {
+    year.room_for_credits(a_sheets[at]) == year.room_for_credits(b_sheets[at])
+  }
+
+  credit_rooms = positions.map(at => history.years[at].room_for_credits(a_sheets[at]))
+  queues_are_alike(history, credits_in(a), credits_in(b), credit_rooms)
+}
