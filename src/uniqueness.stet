@@ -160,7 +160,7 @@ proof fn all_is_used_before(amount: Carryover, end: Int) {
     == amount.original.units
 }
 
-proof fn one_window(rules: CarryRules, kind: Kind, origin: Int, a: Window, b: Window) {
+pub proof fn one_window(rules: CarryRules, kind: Kind, origin: Int, a: Window, b: Window) {
   require rules.gives(kind, origin, a), rules.gives(kind, origin, b)
   claim identical(a, b)
 }

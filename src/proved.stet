@@ -1,0 +1,157 @@
+// Rules that compare two calls of `amend`.
+import ./amendment { Amendment }
+import ./carryover { Carryover, Window }
+import ./history { History }
+import ./pool { Entry, entries_of }
+import ./problem { Problem }
+import ./promises {
+  are_alike, are_equal, cannot_carry, cents_arisen, corrected_returns, credits_in, filed_returns,
+  have_same_facts, is_amended, is_justified, is_worked_out, lists_each_once, losses_in,
+  only_facts_arise, times_listed,
+}
+import ./ripple { Report, amend }
+import ./tax_year { Return }
+import ./uniqueness { is_the_only_answer, one_window }
+
+// Two histories differ at most in what was filed, which years are closed and their barred refunds.
+spec fn have_same_law(a: History, b: History) -> Bool {
+  identical(a.rules, b.rules)
+    and identical(a.brought_forward, b.brought_forward)
+    and a.skip_earlier_years == b.skip_earlier_years
+    and a.years.size == b.years.size
+    and every at, year in a.years {
+      other = b.years[at]
+      year.year == other.year
+        and identical(year.brackets, other.brackets)
+        and year.loss_limit == other.loss_limit
+        and year.credit_limit == other.credit_limit
+    }
+}
+
+spec fn carry_alike(a: [Carryover], b: [Carryover]) -> Bool {
+  are_alike(losses_in(a), losses_in(b)) and are_alike(credits_in(a), credits_in(b))
+}
+
+pub proof fn closing_changes_no_figure(a: History, b: History, amendment: Amendment) {
+  require have_same_law(a, b), identical(filed_returns(a), filed_returns(b))
+  claim if amend(a, amendment) returns one and amend(b, amendment) returns other {
+    are_equal(corrected_returns(a.years, one.changes), corrected_returns(b.years, other.changes))
+      and carry_alike(one.carryovers_after, other.carryovers_after)
+  }
+
+  if amend(a, amendment) returns one and amend(b, amendment) returns other {
+    a_sheets = corrected_returns(a.years, one.changes)
+    b_sheets = corrected_returns(b.years, other.changes)
+    prove every at in 0..a.years.size { identical(a.years[at].filed, filed_returns(b)[at]) }
+    prove is_amended(b, amendment, a_sheets)
+    amends_one_way(b, amendment, a_sheets, b_sheets)
+    only_law_matters(a, b, a_sheets, one.carryovers_after)
+    is_the_only_answer(b, a_sheets, one.carryovers_after, b_sheets, other.carryovers_after)
+  }
+}
+
+// Once the corrected returns are filed, the same amendment is accepted and changes nothing.
+pub proof fn nothing_more_changes(history: History, refiled: History, amendment: Amendment) {
+  require have_same_law(history, refiled)
+  claim if amend(history, amendment) returns first
+      and identical(filed_returns(refiled), corrected_returns(history.years, first.changes)) {
+    not (amend(refiled, amendment) fails)
+      and (if amend(refiled, amendment) returns second {
+        second.changes.is_empty() and carry_alike(first.carryovers_after, second.carryovers_after)
+      })
+  }
+
+  if amend(history, amendment) returns first
+      and identical(filed_returns(refiled), corrected_returns(history.years, first.changes)) {
+    filed = filed_returns(refiled)
+    only_law_matters(history, refiled, filed, first.carryovers_after)
+    amending_again_changes_nothing(history, refiled, amendment)
+    if amend(refiled, amendment) fails problem {
+      nothing_justifies_refusal(refiled, amendment, first.carryovers_after, problem)
+    }
+
+    if amend(refiled, amendment) returns second {
+      sheets = corrected_returns(refiled.years, second.changes)
+      amends_one_way(refiled, amendment, filed, sheets)
+      is_the_only_answer(refiled, filed, first.carryovers_after, sheets, second.carryovers_after)
+      if second.changes.first() is some(change) {
+        at = change.year - refiled.years[0].year
+        prove change.corrected != refiled.years[at].filed
+        prove identical(sheets[at], change.corrected)
+        prove filed[at] == sheets[at]
+      }
+    }
+  }
+}
+
+proof fn nothing_justifies_refusal(
+  history: History,
+  amendment: Amendment,
+  carryovers: [Carryover],
+  problem: Problem,
+) {
+  require is_worked_out(history, filed_returns(history), carryovers)
+  require is_amended(history, amendment, filed_returns(history))
+  require any year in history.years { year.year == amendment.year }
+  claim not is_justified(history, amendment, problem)
+
+  filed = filed_returns(history)
+  prove every right: List<Return>, others: List<Carryover> {
+    if have_same_facts(right, filed) and is_worked_out(history, right, others) {
+      are_equal(right, filed)
+    }
+  } by {
+    is_the_only_answer(history, right, others, filed, carryovers)
+  }
+
+  all_can_be_carried(history, filed, entries_of(carryovers), problem)
+  prove every sheets: List<Return> {
+    if is_amended(history, amendment, sheets) { not cannot_carry(history, sheets, problem) }
+  } by {
+    amends_one_way(history, amendment, sheets, filed)
+    only_facts_arise(history, sheets, filed)
+  }
+}
+
+proof fn all_can_be_carried(
+  history: History,
+  sheets: [Return],
+  entries: [Entry],
+  problem: Problem,
+) {
+  require lists_each_once(history, sheets, entries)
+  claim not cannot_carry(history, sheets, problem)
+
+  if problem is :no_rule(kind, origin) | :needs_earlier_years(kind, origin, _)
+      and cents_arisen(history, sheets, kind, origin) > 0 {
+    prove times_listed(entries, kind, origin) > 0
+    if entries.first_where(each => each.kind == kind and each.origin == origin) is some(entry) {
+      prove every window: Window {
+        if history.rules.gives(kind, origin, window) { window.first == entry.window.first }
+      } by {
+        one_window(history.rules, kind, origin, window, entry.window)
+      }
+    }
+  }
+}
+
+proof fn amending_again_changes_nothing(history: History, refiled: History, amendment: Amendment) {
+  require have_same_law(history, refiled), is_amended(history, amendment, filed_returns(refiled))
+  claim is_amended(refiled, amendment, filed_returns(refiled))
+}
+
+proof fn amends_one_way(history: History, amendment: Amendment, a: [Return], b: [Return]) {
+  require is_amended(history, amendment, a), is_amended(history, amendment, b)
+  claim have_same_facts(a, b)
+
+  prove every at in 0..a.size {
+    every name: Text {
+      a[at].credits_earned.get(name) == b[at].credits_earned.get(name)
+    }
+  }
+}
+
+proof fn only_law_matters(a: History, b: History, sheets: [Return], carryovers: [Carryover]) {
+  require have_same_law(a, b), is_worked_out(a, sheets, carryovers)
+  claim is_worked_out(b, sheets, carryovers)
+}
