@@ -11,7 +11,7 @@ import ./promises {
   is_miscalculation, is_worked_out, lists_each_once, settles,
 }
 import ./tax_year { Return, TaxYear }
-import ./units { Money, NonNegative, Year }
+import ./units { Money, NonNegative, Year, max_figure }
 
 pub data Report {
   changes: List<Change>,  // earliest first
@@ -33,6 +33,7 @@ pub data Change {
 }
 
 pub fn amend(history: History, amendment: Amendment) -> Report {
+  claim never panics
   claim if fails problem { is_justified(history, amendment, problem) }
   claim if succeeds {
     any year in history.years { year.year == amendment.year }
@@ -111,10 +112,20 @@ pub fn amend(history: History, amendment: Amendment) -> Report {
   )
   Report {
     changes,
-    balance: changes.sum(change => change.balance),
+    balance: net_balance(changes),
     carryovers_before: before.carryovers(),
     carryovers_after: after.carryovers(),
   }
+}
+
+// The sum can't overflow, since there are only so many years and no balance exceeds a figure.
+fn net_balance(changes: [Change]) -> Money {
+  proved require changes.size <= 9999
+  proved require every change in changes { -max_figure <= change.balance <= max_figure }
+  claim never panics
+  claim result == changes.sum(change => change.balance)
+
+  changes.sum(change => change.balance)
 }
 
 // Without this check, a mistyped bracket or rule would show up as a refund from the amendment.
@@ -133,7 +144,7 @@ fn check_filed(year: TaxYear, computed: Return) {
 fn list_changes(years: Years, corrected: [Return]) -> List<Change> {
   require corrected.size == years.size
   claim are_equal(corrected, corrected_returns(years, result))
-  claim is_earliest_first(result)
+  claim is_earliest_first(result) and result.size <= years.size
   claim every change in result {
     any year in years { settles(change, year) }
   }

@@ -4,7 +4,7 @@ pub type Money = Decimal(2)
 pub type NonNegative = Money where it >= 0
 
 // The largest round figure that can be added up over every Year and still fit in a Money.
-const max_figure: Money = 9_000_000_000_000
+pub const max_figure: Money = 9_000_000_000_000
 
 // A figure that a user supplies.
 pub type Amount = Money where 0 <= it <= max_figure
