@@ -7,8 +7,8 @@ import ./ledger
 import ./pool { entries_of }
 import ./problem { Problem }
 import ./promises {
-  are_equal, corrected_returns, filed_returns, is_amended, is_earliest_first, is_justified,
-  is_miscalculation, is_worked_out, lists_each_once, settles,
+  are_equal, corrected_returns, filed_returns, have_same_facts, is_amended, is_earliest_first,
+  is_justified, is_miscalculation, is_worked_out, lists_each_once, settles,
 }
 import ./tax_year { Return, TaxYear }
 import ./units { Money, NonNegative, Year, max_figure }
@@ -47,7 +47,15 @@ pub fn amend(history: History, amendment: Amendment) -> Report {
       and is_worked_out(history, corrected, result.carryovers_after)
   }
 
-  // The filed returns agree with `carryovers_before`, unless they may have been miscalculated.
+  // `carryovers_before` follows from the filed facts. It agrees with the other filed lines too,
+  // unless those may have been miscalculated.
+  claim if succeeds {
+    any right: List<Return> {
+      have_same_facts(right, filed_returns(history))
+        and is_worked_out(history, right, result.carryovers_before)
+    }
+  }
+
   claim if succeeds {
     lists_each_once(history, filed_returns(history), entries_of(result.carryovers_before))
   }
