@@ -1,5 +1,6 @@
 // These tests run the real main on a simulated machine.
 import server/scenarios { CommandResult, run_command, write_file }
+import ./samples { after_filing }
 
 const example_history: [u8] = embed "../examples/history.json"
 const example_amendment: [u8] = embed "../examples/amendment.json"
@@ -26,6 +27,21 @@ test "the report is written as JSON" with scenarios {
     expect report.changes.map(change => change.barred_refund) == [0, 1_000, 0, 0]
     expect report.balance == -1_600
     expect report.carryovers_after[1].expired == 1_400
+  })
+}
+
+test "undoing an amendment takes back the refund that was paid, but not the barred one"
+    with scenarios {
+  with_tool(() => {
+    first = json.decode<ripple.Report>(run_command("--json history amendment").stdout)
+    write_file("refiled", json.encode(after_filing(json.decode<History>(example_history), first)))
+    undo = run_command("--json refiled -", input: `{"year":2021,"deductions":80000}`)
+    second = json.decode<ripple.Report>(undo.stdout)
+    expect second.changes.map(change => change.corrected)
+      == first.changes.map(change => change.filed)
+    expect second.changes.map(change => change.balance) == [0, 0, 0, 1_600]
+    expect second.changes.all(change => change.barred_refund == 0)
+    expect second.carryovers_after == first.carryovers_before
   })
 }
 

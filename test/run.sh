@@ -32,3 +32,12 @@ expect_text err 'no such file or folder'
 
 expect_exit 0 "$PROGRAM" --help
 expect_text out usage
+
+expect_exit 2 "$PROGRAM" history
+expect_text err AMENDMENT
+
+# A report that couldn't be written mustn't look like a success.
+if [ -w /dev/full ]; then
+  echo '{"year": 2020}' | expect_exit 3 sh -c '"$PROGRAM" history - > /dev/full'
+  expect_text err 'the output is incomplete'
+fi
