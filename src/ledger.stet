@@ -159,6 +159,16 @@ fn entries_of_year(
   var entries = List<Entry>()
   if loss > 0 { entries.push(entry_for(history, :loss, origin, loss)) }
   names = credits.keys().sorted()
+
+  // A Map's keys all differ, so no credit is listed twice.
+  prove every j in 0..names.size {
+    every i in 0..j { names[i] != names[j] }
+  }
+
+  prove every j in 0..names.size {
+    every i in 0..j { names[i] < names[j] }
+  }
+
   for at, name in names {
     invariant is_by_name(entries)
     invariant every entry in entries {
