@@ -49,7 +49,6 @@ pub fn tax_on(income: Amount, brackets: Brackets) -> Amount {
     invariant untaxed
       == if at < brackets.size { min(income.units, brackets[at].over.units) } else { income.units }
     invariant millionths == exact_tax(income.units, brackets, at)
-    invariant 0 <= untaxed <= income.units
     invariant 0 <= millionths <= (income.units - untaxed) * million
 
     if untaxed > bracket.over.units {

@@ -143,6 +143,7 @@ pub fn Pool.draw(edit self, year: Year, room: NonNegative) -> NonNegative {
       every use in each.uses { use.year <= year }
     }
 
+    // Together, those keep the rule itself.
     invariant is_used_in_order(@carryovers)
 
     left -= @carryovers[at].pass_through(year, left)

@@ -273,10 +273,4 @@ pub proof fn same_facts_are_amended(
 ) {
   require have_same_facts(b, a), is_amended(history, amendment, a)
   claim is_amended(history, amendment, b)
-
-  prove every at in 0..a.size {
-    every name: Text {
-      b[at].credits_earned.get(name) == a[at].credits_earned.get(name)
-    }
-  }
 }

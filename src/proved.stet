@@ -11,7 +11,7 @@ import ./promises {
 }
 import ./ripple { Report, amend }
 import ./tax_year { Return }
-import ./uniqueness { is_the_only_answer, one_window }
+import ./uniqueness { is_the_only_answer }
 
 // Two histories differ at most in what was filed, which years are closed and their barred refunds.
 spec fn have_same_law(a: History, b: History) -> Bool {
@@ -43,7 +43,6 @@ pub proof fn closing_changes_no_figure(a: History, b: History, amendment: Amendm
     a_sheets = corrected_returns(a.years, one.changes)
     b_sheets = corrected_returns(b.years, other.changes)
     prove every at in 0..a.years.size { identical(a.years[at].filed, filed_returns(b)[at]) }
-    prove is_amended(b, amendment, a_sheets)
     amends_one_way(b, amendment, a_sheets, b_sheets)
     only_law_matters(a, b, a_sheets, one.carryovers_after)
     is_the_only_answer(b, a_sheets, one.carryovers_after, b_sheets, other.carryovers_after)
@@ -128,8 +127,6 @@ proof fn all_can_be_carried(
     if entries.first_where(each => each.kind == kind and each.origin == origin) is some(entry) {
       prove every window: Window {
         if history.rules.gives(kind, origin, window) { window.first == entry.window.first }
-      } by {
-        one_window(history.rules, kind, origin, window, entry.window)
       }
     }
   }

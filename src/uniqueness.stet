@@ -37,18 +37,6 @@ spec fn agree_before(a: [Carryover], b: [Carryover], year: Int) -> Bool {
     and every at in 0..a.size { used_before(a[at], year) == used_before(b[at], year) }
 }
 
-proof fn totals_compare(a: [Carryover], b: [Carryover], year: Int) {
-  require a.size == b.size
-  require every at in 0..a.size { a[at].cents_used_in(year) >= b[at].cents_used_in(year) }
-  claim cents_used(a, year) >= cents_used(b, year)
-  claim every at in 0..a.size {
-    a[at].cents_used_in(year) == b[at].cents_used_in(year)
-      or cents_used(a, year) > cents_used(b, year)
-  }
-
-  if a.size > 0 { totals_compare(a[..a.size - 1], b[..b.size - 1], year) }
-}
-
 // If `a` used more of one amount, `b` left some of it, and so filled its room without touching any
 // later amount. But `a` used up every earlier one too, so it would have used more than the room.
 proof fn uses_no_more(a: [Carryover], b: [Carryover], year: Int, room: Int, at: Int) {
@@ -59,17 +47,13 @@ proof fn uses_no_more(a: [Carryover], b: [Carryover], year: Int, room: Int, at: 
   if a[at].cents_used_in(year) > b[at].cents_used_in(year) {
     use_in_a_year(a[at], year)
     use_in_a_year(b[at], year)
-    prove identical(entries_of(a)[at], entries_of(b)[at])
     prove b[at].window.covers(year) and not b[at].is_used_up_by(year)
     prove every other in 0..a.size {
       a[other].cents_used_in(year) >= b[other].cents_used_in(year)
     } by {
       use_in_a_year(a[other], year)
       use_in_a_year(b[other], year)
-      prove identical(entries_of(a)[other], entries_of(b)[other])
     }
-
-    totals_compare(a, b, year)
   }
 }
 
@@ -79,8 +63,6 @@ proof fn nothing_is_used_before(queue: [Carryover], first_year: Int, at: Int) {
   claim used_before(queue[at], first_year) == 0
 
   prove every use in queue[at].uses { use.year >= first_year } by {
-    prove every each in queue { each.cents_used_in(use.year) >= 0 }
-    use_in_a_year(queue[at], use.year)
     prove cents_used(queue, use.year) > 0
   }
 }
@@ -106,10 +88,10 @@ proof fn agree_each_year(a: [Carryover], b: [Carryover], first_year: Year, rooms
       a[at].cents_used_in(year) == b[at].cents_used_in(year)
         and used_before(a[at], year + 1) == used_before(b[at], year + 1)
     } by {
+      // Neither uses more than the other.
       uses_no_more(a, b, year, room, at)
       uses_no_more(b, a, year, room, at)
       use_in_a_year(a[at], year)
-      use_in_a_year(b[at], year)
     }
   } else {
     prove every at in 0..a.size {
@@ -130,37 +112,17 @@ proof fn queues_are_alike(history: History, a: [Carryover], b: [Carryover], room
   claim every year: Int { cents_used(a, year) == cents_used(b, year) }
 
   first_year = history.years[0].year
-  end = first_year + rooms.size
-  prove history.years[rooms.size - 1].year <= 9999
   agree_each_year(a, b, first_year, rooms)
   prove every at in 0..a.size {
     every year: Int { a[at].cents_used_in(year) == b[at].cents_used_in(year) }
   } by {
+    // Outside the history's years, neither uses anything.
     nothing_is_used_before(a, first_year, at)
     nothing_is_used_before(b, first_year, at)
   }
-
-  prove every at in 0..a.size {
-    a[at].expired == b[at].expired and a[at].available == b[at].available
-  } by {
-    prove identical(entries_of(a)[at], entries_of(b)[at])
-    all_is_used_before(a[at], end)
-    all_is_used_before(b[at], end)
-  }
-
-  prove every year: Int { cents_used(a, year) == cents_used(b, year) } by {
-    totals_compare(a, b, year)
-    totals_compare(b, a, year)
-  }
 }
 
-proof fn all_is_used_before(amount: Carryover, end: Int) {
-  require every use in amount.uses { use.year < end }
-  claim used_before(amount, end) + amount.expired.units + amount.available.units
-    == amount.original.units
-}
-
-pub proof fn one_window(rules: CarryRules, kind: Kind, origin: Int, a: Window, b: Window) {
+proof fn one_window(rules: CarryRules, kind: Kind, origin: Int, a: Window, b: Window) {
   require rules.gives(kind, origin, a), rules.gives(kind, origin, b)
   claim identical(a, b)
 }
@@ -175,7 +137,6 @@ proof fn is_listed_in_both(
   require lists_each_once(history, sheets, a), lists_each_once(history, sheets, b), a.has(entry)
   claim any other in b { identical(other, entry) }
 
-  prove times_listed(a, entry.kind, entry.origin) > 0
   prove times_listed(b, entry.kind, entry.origin) > 0
 
   if b.first_where(each => each.kind == entry.kind and each.origin == entry.origin) is some(other) {
@@ -225,8 +186,6 @@ proof fn one_order(a: [Entry], b: [Entry]) {
   }
 
   claim identical(a, b)
-
-  same_members_sorted(a, b, (x, y) => goes_before(x, y))
 }
 
 pub proof fn is_the_only_answer(
