@@ -1,11 +1,12 @@
 // Works out every year of a history, and follows each loss and credit through them.
 import ./carryover { Carryover, Kind }
 import ./history { History }
+import ./lemmas
 import ./pool { Entry, Pool, entries_of, is_by_name, is_queued }
 import ./problem { Problem }
 import ./promises {
-  cannot_carry, is_right_entry, reaches_unknown_year, stops_carrying, cents_arisen, cents_of_kind,
-  have_same_facts, is_right_for_year, is_unused_before, is_worked_out, lists_each_once,
+  cannot_carry, cents_arisen, cents_of_kind, have_same_facts, is_right_entry, is_right_for_year,
+  is_unused_before, is_worked_out, lists_each_once, reaches_unknown_year, stops_carrying,
   times_listed,
 }
 import ./tax_year { Credits, Return }
@@ -66,9 +67,9 @@ pub fn compute(history: History, drafts: [Return]) -> Ledger {
   prove every entry in first_credits { entry.kind is :credit(_) }
   prove every each in losses.carryovers { each.kind is :loss }
   prove every each in credits.carryovers { each.kind is :credit(_) }
-  proof promises.kinds_come_apart(losses.carryovers, credits.carryovers)
+  proof lemmas.kinds_come_apart(losses.carryovers, credits.carryovers)
   prove identical(entries_of(carryovers), first_losses + first_credits)
-  proof promises.only_facts_arise(history, drafts, prepared)
+  proof lemmas.only_facts_arise(history, drafts, prepared)
   prove lists_each_once(history, prepared, entries_of(carryovers))
   Ledger { prepared, losses, credits }
 }

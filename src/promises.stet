@@ -1,4 +1,5 @@
 // What a right answer is, in terms of the input. Only claims use these, and none of them is run.
+// Start at `is_worked_out`. A `sheet` is one year's Return, since `return` and `returns` are taken.
 import ./amendment { Amendment }
 import ./carryover { Carryover, Kind, Window }
 import ./history { History }
@@ -193,14 +194,15 @@ pub spec fn stops_carrying(history: History, problem: Problem, kind: Kind, origi
 
 pub spec fn cannot_carry(history: History, sheets: [Return], problem: Problem) -> Bool {
   match problem {
-    :no_rule(kind, origin) | :needs_earlier_years(kind, origin, _) => cents_arisen(
-      history, sheets, kind, origin,
-    ) > 0 and stops_carrying(history, problem, kind, origin)
+    :no_rule(kind, origin) | :needs_earlier_years(kind, origin, _) => {
+      has_arisen = cents_arisen(history, sheets, kind, origin) > 0
+      has_arisen and stops_carrying(history, problem, kind, origin)
+    }
     :no_such_year(_) | :miscalculated(_, _, _, _) => false
   }
 }
 
-pub spec fn is_line(sheet: Return, line: Text, figure: Money) -> Bool {
+spec fn is_line(sheet: Return, line: Text, figure: Money) -> Bool {
   (line == "loss_deduction" and figure == sheet.loss_deduction)
     or (line == "credits_used" and figure == sheet.credits_used)
     or (line == "tax" and figure == sheet.tax)
@@ -226,51 +228,10 @@ pub spec fn is_justified(history: History, amendment: Amendment, problem: Proble
           and is_worked_out(history, right, carryovers)
           and any at, year in history.years { is_miscalculation(year, right[at], problem) }
       }
-    :no_rule(_, _) | :needs_earlier_years(_, _, _) => cannot_carry(
-      history,
-      filed_returns(history),
-      problem,
-    )
-      or any sheets: List<Return> {
+    :no_rule(_, _) | :needs_earlier_years(_, _, _) => {
+      cannot_carry(history, filed_returns(history), problem) or any sheets: List<Return> {
         is_amended(history, amendment, sheets) and cannot_carry(history, sheets, problem)
       }
+    }
   }
-}
-
-// What arises in a year depends on its facts alone.
-pub proof fn only_facts_arise(history: History, a: [Return], b: [Return]) {
-  require have_same_facts(a, b)
-  claim every kind: Kind, origin: Int {
-    cents_arisen(history, a, kind, origin) == cents_arisen(history, b, kind, origin)
-  }
-}
-
-pub proof fn kinds_come_apart(losses: [Carryover], credits: [Carryover]) {
-  require every each in losses { each.kind is :loss }
-  require every each in credits { each.kind is :credit(_) }
-  claim identical(losses_in(losses + credits), losses)
-  claim identical(credits_in(losses + credits), credits)
-}
-
-// Equal returns may still differ in the order of their credits, which makes no difference.
-pub proof fn equal_returns_are_worked_out(
-  history: History,
-  a: [Return],
-  b: [Return],
-  carryovers: [Carryover],
-) {
-  require are_equal(a, b), is_worked_out(history, a, carryovers)
-  claim is_worked_out(history, b, carryovers)
-
-  only_facts_arise(history, a, b)
-}
-
-pub proof fn same_facts_are_amended(
-  history: History,
-  amendment: Amendment,
-  a: [Return],
-  b: [Return],
-) {
-  require have_same_facts(b, a), is_amended(history, amendment, a)
-  claim is_amended(history, amendment, b)
 }

@@ -2,12 +2,13 @@
 import ./amendment { Amendment }
 import ./carryover { Carryover, Window }
 import ./history { History }
+import ./lemmas { only_facts_arise }
 import ./pool { Entry, entries_of }
 import ./problem { Problem }
 import ./promises {
   are_alike, are_equal, cannot_carry, cents_arisen, corrected_returns, credits_in, filed_returns,
   have_same_facts, is_amended, is_justified, is_worked_out, lists_each_once, losses_in,
-  only_facts_arise, times_listed,
+  times_listed,
 }
 import ./ripple { Report, amend }
 import ./tax_year { Return }
@@ -32,6 +33,7 @@ spec fn carry_alike(a: [Carryover], b: [Carryover]) -> Bool {
   are_alike(losses_in(a), losses_in(b)) and are_alike(credits_in(a), credits_in(b))
 }
 
+// Whichever years are closed, the corrected returns and the carryovers are the same.
 pub proof fn closing_changes_no_figure(a: History, b: History, amendment: Amendment) {
   require have_same_law(a, b), identical(filed_returns(a), filed_returns(b))
   claim if amend(a, amendment) returns one and amend(b, amendment) returns other {

@@ -4,6 +4,7 @@ import ./amendment { Amendment }
 import ./carryover { Carryover }
 import ./history { History, Years }
 import ./ledger
+import ./lemmas
 import ./pool { entries_of }
 import ./problem { Problem }
 import ./promises {
@@ -34,6 +35,8 @@ pub data Change {
 
 pub fn amend(history: History, amendment: Amendment) -> Report {
   claim never panics
+
+  // A refusal's reason is true, so an amendment that nothing is wrong with is accepted.
   claim if fails problem { is_justified(history, amendment, problem) }
   claim if succeeds {
     any year in history.years { year.year == amendment.year }
@@ -64,6 +67,7 @@ pub fn amend(history: History, amendment: Amendment) -> Report {
     is_worked_out(history, filed_returns(history), result.carryovers_before)
   }
 
+  // No year is listed twice or for nothing, and each has the right balance.
   claim if succeeds {
     is_earliest_first(result.changes) and every change in result.changes {
       any year in history.years { settles(change, year) }
@@ -88,7 +92,7 @@ pub fn amend(history: History, amendment: Amendment) -> Report {
 
   var drafts = history.years.map(year => year.filed)
   before = ledger.compute(history, drafts)
-  proof promises.only_facts_arise(history, before.prepared, filed_returns(history))
+  proof lemmas.only_facts_arise(history, before.prepared, filed_returns(history))
   if not amendment.correct_miscalculations {
     for at, year in history.years {
       invariant every done in 0..at { before.prepared[done] == history.years[done].filed }
@@ -96,7 +100,7 @@ pub fn amend(history: History, amendment: Amendment) -> Report {
       check_filed(year, before.prepared[at])
     }
 
-    proof promises.equal_returns_are_worked_out(
+    proof lemmas.equal_returns_are_worked_out(
       history,
       before.prepared,
       filed_returns(history),
@@ -110,9 +114,9 @@ pub fn amend(history: History, amendment: Amendment) -> Report {
 
   changes = list_changes(history.years, after.prepared)
   spec corrected = corrected_returns(history.years, changes)
-  proof promises.same_facts_are_amended(history, amendment, drafts, after.prepared)
-  proof promises.same_facts_are_amended(history, amendment, after.prepared, corrected)
-  proof promises.equal_returns_are_worked_out(
+  proof lemmas.same_facts_are_amended(history, amendment, drafts, after.prepared)
+  proof lemmas.same_facts_are_amended(history, amendment, after.prepared, corrected)
+  proof lemmas.equal_returns_are_worked_out(
     history,
     after.prepared,
     corrected,

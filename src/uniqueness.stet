@@ -2,13 +2,14 @@
 import ./carry_rules { CarryRules }
 import ./carryover { Carryover, Kind, Window }
 import ./history { History }
+import ./lemmas { only_facts_arise }
 import ./pool {
   Entry, cents_used, entries_of, goes_before, is_drained, is_queued, is_up_to_date,
   is_used_in_order,
 }
 import ./promises {
-  are_alike, are_equal, cents_arisen, credits_in, losses_in, is_carried_through, is_right_entry,
-  only_facts_arise, have_same_facts, is_unused_before, is_worked_out, lists_each_once, times_listed,
+  are_alike, are_equal, cents_arisen, credits_in, have_same_facts, is_carried_through,
+  is_right_entry, is_unused_before, is_worked_out, lists_each_once, losses_in, times_listed,
 }
 import ./tax_year { Return }
 import ./units { Year }
@@ -103,7 +104,7 @@ proof fn agree_each_year(a: [Carryover], b: [Carryover], first_year: Year, rooms
   }
 }
 
-// Rooms settle all that becomes of a queue.
+// Each year's room settles all that becomes of a queue.
 proof fn queues_are_alike(history: History, a: [Carryover], b: [Carryover], rooms: [Int]) {
   require identical(entries_of(a), entries_of(b)), rooms.size == history.years.size
   require is_carried_through(history, a), fills_each_year(a, history.years[0].year, rooms)
@@ -188,6 +189,7 @@ proof fn one_order(a: [Entry], b: [Entry]) {
   claim identical(a, b)
 }
 
+// The facts settle every line of every return, and all that becomes of each amount.
 pub proof fn is_the_only_answer(
   history: History,
   a_sheets: [Return],
