@@ -23,5 +23,6 @@ SPEC.md names no country, so these were decided here.
 - "Expired" and "available" are as of the end of the last year given, so what's left of an amount whose last year that is has expired.
 - Tax is rounded once to the cent, with half a cent going up. The limits on losses and credits round down.
 - A year is listed if any of its figures changes, even if its tax doesn't or it's closed. A year that a changed carryover only passes through isn't.
+- Over several amendments, what's paid for a closed year comes to its highest tax since it closed, as long as each report's `barred_refund` goes into the next history. A year that a report doesn't list keeps the `barred_refund` that it had.
 - Balances include no interest or penalties.
 - Years run from 1 to 9999 and figures up to 9 trillion, so that every total is exact.

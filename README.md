@@ -66,17 +66,31 @@ fn main() {
 
 ## What's proved, and what's tested
 
-Proved, for every call that returns:
-- The used, expired and available parts of each loss or credit add up to its original amount.
-- No amount is used outside its window of years, stays available after it, or expires before it ends. Finding the amounts and their windows from the returns and rules is only tested.
-- No loss is used while an older loss that the same year could use has something left, and the same goes for credits.
-- A recomputed return claims exactly what the carried amounts record as used in its year, and never more than its income or its tax. It leaves room unused only if nothing usable is left. Working out that room from the year's limits is only tested.
-- A year closed to refunds yields none, and isn't billed while it's overpaid.
-- A year is listed exactly when its recomputed return differs from the filed one. An open year's balance is the change in its tax, and the net balance is the sum over the listed years.
+The proofs are about the `Report` that `amend` returns, for every history and amendment. [src/promises.stet](src/promises.stet) says what a right report is. Below, "the corrected returns" are the listed ones, together with the filed ones for the years that aren't listed.
+
+Proved:
+- The corrected returns have the amendment's figures, and the filed income, deductions and credits earned everywhere else.
+- Each loss and credit on those returns, or brought forward, is in `carryovers_after` once and at its full amount, and nothing else is. Its used, expired and available parts add up to that amount.
+- Its window of years is the one given by the rule in force in its year of origin. It isn't used outside that window, doesn't stay available after it, and doesn't expire before it ends.
+- No loss is used while an older loss that the same year could use has something left, and the same goes for credits. Of two credits from one year, the one that expires sooner goes first, and then the first by name.
+- Each corrected return claims exactly what `carryovers_after` records as used in its year. That's all that its income, tax and limits allow, unless nothing usable is left. Its tax is what its brackets give, to the cent, less its credits.
+- The same holds of the filed returns and `carryovers_before`. With `correct_miscalculations`, it holds of the returns as they should have been filed.
+- A year is listed exactly when its return changes, once and in order. An open year's balance is the change in its tax, and the net balance is the sum over the listed years.
+- A closed year yields no refund, and is billed only for tax beyond its filed tax and `barred_refund`. Whichever years are closed, the corrected returns are the same, and so is what becomes of each amount.
+- Once the corrected returns are filed, the same amendment is accepted and lists no year.
+- The reason in every `Problem` is true, and `amend` never panics or overflows, short of running out of memory.
+- These rules allow only one set of figures for the same facts ([src/uniqueness.stet](src/uniqueness.stet)).
+
+Where the proofs stop:
+- They take the history as given. A wrong bracket or rule that the filed lines also follow goes unnoticed, and so does a `barred_refund` that wasn't passed on.
+- They start after the JSON is read, and end before the report is printed.
 
 Only tested:
-- The exact tax from the brackets, applying the amendment, and putting the report together. Whole reports are compared, on 1,000 random histories, with a separate model that repeats until nothing changes.
-- Closing a year changes no figure or carryover, and once the corrected returns are filed, nothing more changes.
-- Refusals, JSON and the printed report.
+- Reading and writing JSON, the printed report with the lines that it derives, the wording of refusals, and exit codes.
+- That a report lists losses ahead of credits, and gives each amount one use a year, earliest first.
+- That over several amendments, what's paid for a closed year comes to its highest tax since it closed. Each step of that is proved.
+- Speed, on a history of 9,999 years.
+
+As a check on the claims themselves, whole reports and refusals are compared with a separate model that repeats until nothing changes. That takes 6,000 random histories, with figures from a few cents up to the largest, and a user's slips in half of them.
 
 The input's ranges and order are checked at run time. Bad JSON gets an error, and building such a value in code panics.
