@@ -38,6 +38,11 @@ test "a credit can be withdrawn" {
   expect report.balances() == [(2021, 0), (2022, 50), (2023, 70)]
 }
 
+test "withdrawing a credit under a misspelled name is refused" {
+  misspelled = Amendment { year: 2021, credits_earned: Map.of_pairs([("soler", 0)]) }
+  expect amend(start_up, misspelled) fails :no_rule(:credit("soler"), 2021)
+}
+
 test "an amendment that changes nothing lists no year" {
   report = amend(start_up, Amendment { year: 2022, income: 1_000, credits_earned: solar(0) })
   expect report.changes.is_empty()
