@@ -55,6 +55,15 @@ pub fn problems(history: History, amendment: Amendment) -> List<Problem> {
     found.push(:no_such_year(amendment.year))
   }
 
+  var known = history.rules.credits.keys()
+  for year in history.years {
+    if year.year == amendment.year { known += year.filed.credits_earned.keys() }
+  }
+
+  for name, _ in amendment.credits_earned {
+    if not known.has(name) { found.push(:no_rule(:credit(name), amendment.year)) }
+  }
+
   found + carry_problems(history, amended_drafts(history, amendment))
 }
 

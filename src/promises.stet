@@ -155,6 +155,12 @@ pub spec fn is_amended(history: History, amendment: Amendment, sheets: [Return])
   }
 }
 
+// The history has heard of this credit, in its rules or on the return for `year`.
+pub spec fn knows_credit(history: History, year: Int, name: Text) -> Bool {
+  history.rules.credits.has(name)
+    or any each in history.years { each.year == year and each.filed.credits_earned.has(name) }
+}
+
 // The year really changes, and what has been paid for it becomes its corrected tax. If it's closed,
 // any more that was paid stays paid.
 pub spec fn settles(change: Change, year: TaxYear) -> Bool {

@@ -9,7 +9,7 @@ import ./pool { entries_of }
 import ./problem { Problem }
 import ./promises {
   are_equal, corrected_returns, filed_returns, have_same_facts, is_amended, is_earliest_first,
-  is_justified, is_miscalculation, is_worked_out, lists_each_once, settles,
+  is_justified, is_miscalculation, is_worked_out, knows_credit, lists_each_once, settles,
 }
 import ./tax_year { Return, TaxYear }
 import ./units { Money, NonNegative, Year, max_figure }
@@ -40,6 +40,13 @@ pub fn amend(history: History, amendment: Amendment) -> Report {
   claim if fails problem { is_justified(history, amendment, problem) }
   claim if succeeds {
     any year in history.years { year.year == amendment.year }
+  }
+
+  // A misspelled credit is never passed over, whatever amount it's given.
+  claim if succeeds {
+    every name: Text {
+      if amendment.credits_earned.has(name) { knows_credit(history, amendment.year, name) }
+    }
   }
 
   // With the listed returns in place of the filed ones, every year is right for the amended facts,
