@@ -42,7 +42,7 @@ Amounts have up to two decimal places, and go up to 9 trillion. Only income may 
 | In the [amendment](examples/amendment.json) | Meaning |
 |-|-|
 | **`year`** | The year to amend. |
-| `income`, `deductions`, `credits_earned` | The corrected figures. Any figure or credit that's left out stays as filed. |
+| `income`, `deductions`, `credits_earned` | The corrected figures. Any figure or credit that's left out stays as filed, so withdraw a credit by giving it 0. A credit that's neither in the rules nor on that year's return is refused, even at 0. |
 | `correct_miscalculations` | Also corrects every year whose filed lines don't follow from the rules, such as a forgotten carryover. Without it, such a history is refused, so that a mistyped bracket can't pass for a refund. |
 
 ## The library
@@ -69,7 +69,7 @@ fn main() {
 The proofs are about the `Report` that `amend` returns, for every history and amendment. [src/promises.stet](src/promises.stet) says what a right report is. Below, "the corrected returns" are the listed ones, together with the filed ones for the years that aren't listed.
 
 Proved:
-- The corrected returns have the amendment's figures, and the filed income, deductions and credits earned everywhere else.
+- The corrected returns have the amendment's figures, and the filed income, deductions and credits earned everywhere else. An amendment is never accepted with a credit that's neither in the rules nor on that year's return.
 - Each loss and credit on those returns, or brought forward, is in `carryovers_after` once and at its full amount, and nothing else is. Its used, expired and available parts add up to that amount.
 - Its window of years is the one given by the rule in force in its year of origin. It isn't used outside that window, doesn't stay available after it, and doesn't expire before it ends.
 - No loss is used while an older loss that the same year could use has something left, and the same goes for credits. Of two credits from one year, the one that expires sooner goes first, and then the first by name.

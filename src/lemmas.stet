@@ -35,6 +35,11 @@ pub proof fn equal_returns_are_worked_out(
   only_facts_arise(history, a, b)
 }
 
+pub proof fn equal_returns_have_same_facts(a: [Return], b: [Return]) {
+  require are_equal(a, b)
+  claim have_same_facts(b, a)
+}
+
 pub proof fn same_facts_are_amended(
   history: History,
   amendment: Amendment,

@@ -156,9 +156,15 @@ pub spec fn is_amended(history: History, amendment: Amendment, sheets: [Return])
 }
 
 // The history has heard of this credit, in its rules or on the return for `year`.
-pub spec fn knows_credit(history: History, year: Int, name: Text) -> Bool {
+spec fn knows_credit(history: History, year: Int, name: Text) -> Bool {
   history.rules.credits.has(name)
     or any each in history.years { each.year == year and each.filed.credits_earned.has(name) }
+}
+
+pub spec fn names_known_credits(history: History, amendment: Amendment) -> Bool {
+  every name: Text {
+    if amendment.credits_earned.has(name) { knows_credit(history, amendment.year, name) }
+  }
 }
 
 // The year really changes, and what has been paid for it becomes its corrected tax. If it's closed,
@@ -223,6 +229,14 @@ pub spec fn is_miscalculation(year: TaxYear, right: Return, problem: Problem) ->
     and is_line(right, line, computed)
 }
 
+// `problem` is about a credit that the amendment names and the history has never heard of.
+pub spec fn is_unknown_credit(history: History, amendment: Amendment, problem: Problem) -> Bool {
+  problem is :no_rule(:credit(name), year)
+    and year == amendment.year
+    and amendment.credits_earned.has(name)
+    and not knows_credit(history, year, name)
+}
+
 // What a refusal says is true.
 pub spec fn is_justified(history: History, amendment: Amendment, problem: Problem) -> Bool {
   match problem {
@@ -235,9 +249,11 @@ pub spec fn is_justified(history: History, amendment: Amendment, problem: Proble
           and any at, year in history.years { is_miscalculation(year, right[at], problem) }
       }
     :no_rule(_, _) | :needs_earlier_years(_, _, _) => {
-      cannot_carry(history, filed_returns(history), problem) or any sheets: List<Return> {
-        is_amended(history, amendment, sheets) and cannot_carry(history, sheets, problem)
-      }
+      is_unknown_credit(history, amendment, problem)
+        or cannot_carry(history, filed_returns(history), problem)
+        or any sheets: List<Return> {
+          is_amended(history, amendment, sheets) and cannot_carry(history, sheets, problem)
+        }
     }
   }
 }

@@ -8,7 +8,7 @@ import ./problem { Problem }
 import ./promises {
   are_alike, are_equal, cannot_carry, cents_arisen, corrected_returns, credits_in, filed_returns,
   have_same_facts, is_amended, is_justified, is_worked_out, lists_each_once, losses_in,
-  times_listed,
+  names_known_credits, times_listed,
 }
 import ./ripple { Report, amend }
 import ./tax_year { Return }
@@ -94,6 +94,7 @@ proof fn nothing_justifies_refusal(
   require is_worked_out(history, filed_returns(history), carryovers)
   require is_amended(history, amendment, filed_returns(history))
   require any year in history.years { year.year == amendment.year }
+  require names_known_credits(history, amendment)
   claim not is_justified(history, amendment, problem)
 
   filed = filed_returns(history)

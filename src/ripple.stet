@@ -9,7 +9,8 @@ import ./pool { entries_of }
 import ./problem { Problem }
 import ./promises {
   are_equal, corrected_returns, filed_returns, have_same_facts, is_amended, is_earliest_first,
-  is_justified, is_miscalculation, is_worked_out, knows_credit, lists_each_once, settles,
+  is_justified, is_miscalculation, is_unknown_credit, is_worked_out, lists_each_once,
+  names_known_credits, settles,
 }
 import ./tax_year { Return, TaxYear }
 import ./units { Money, NonNegative, Year, max_figure }
@@ -43,11 +44,7 @@ pub fn amend(history: History, amendment: Amendment) -> Report {
   }
 
   // A misspelled credit is never passed over, whatever amount it's given.
-  claim if succeeds {
-    every name: Text {
-      if amendment.credits_earned.has(name) { knows_credit(history, amendment.year, name) }
-    }
-  }
+  claim if succeeds { names_known_credits(history, amendment) }
 
   // With the listed returns in place of the filed ones, every year is right for the amended facts,
   // and agrees with `carryovers_after`. So no year that needs amendment is left out.
@@ -97,6 +94,8 @@ pub fn amend(history: History, amendment: Amendment) -> Report {
   amended = history.years.find_where(each => each.year == amendment.year)
     else fail Problem.no_such_year(amendment.year)
 
+  check_credit_names(history, amendment, amended)
+
   var drafts = history.years.map(year => year.filed)
   before = ledger.compute(history, drafts)
   proof lemmas.only_facts_arise(history, before.prepared, filed_returns(history))
@@ -122,6 +121,7 @@ pub fn amend(history: History, amendment: Amendment) -> Report {
   changes = list_changes(history.years, after.prepared)
   spec corrected = corrected_returns(history.years, changes)
   proof lemmas.same_facts_are_amended(history, amendment, drafts, after.prepared)
+  proof lemmas.equal_returns_have_same_facts(after.prepared, corrected)
   proof lemmas.same_facts_are_amended(history, amendment, after.prepared, corrected)
   proof lemmas.equal_returns_are_worked_out(
     history,
@@ -145,6 +145,20 @@ fn net_balance(changes: [Change]) -> Money {
   claim result == changes.sum(change => change.balance)
 
   changes.sum(change => change.balance)
+}
+
+// Without this check, withdrawing a credit under a misspelled name would leave it as it was filed.
+fn check_credit_names(history: History, amendment: Amendment, amended: Int) {
+  proved require 0 <= amended < history.years.size, history.years[amended].year == amendment.year
+  claim if succeeds { names_known_credits(history, amendment) }
+  claim if fails problem { is_unknown_credit(history, amendment, problem) }
+
+  year = history.years[amended]
+  for name in amendment.credits_earned.keys() {
+    if not history.rules.credits.has(name) and not year.filed.credits_earned.has(name) {
+      fail Problem.no_rule(:credit(name), year.year)
+    }
+  }
 }
 
 // Without this check, a mistyped bracket or rule would show up as a refund from the amendment.

@@ -43,6 +43,12 @@ test "withdrawing a credit under a misspelled name is refused" {
   expect amend(start_up, misspelled) fails :no_rule(:credit("soler"), 2021)
 }
 
+test "a return's own zero can be repeated, though that credit has no rule" {
+  no_wind: tax_year.Credits = Map.of_pairs([("wind", 0)])
+  history = history_of([Return { income: 0, credits_earned: no_wind, tax: 0 }])
+  expect amend(history, Amendment { year: 2020, credits_earned: no_wind }).changes.is_empty()
+}
+
 test "an amendment that changes nothing lists no year" {
   report = amend(start_up, Amendment { year: 2022, income: 1_000, credits_earned: solar(0) })
   expect report.changes.is_empty()
