@@ -19,6 +19,22 @@ test "extra tax is shown as due" {
   expect text_for(Amendment { year: 2020, income: 21_000 }).contains("  Balance: 2,000.00 due\n")
 }
 
+test "an earlier overpayment that's set against new tax is shown, with what's left of it" {
+  var history = history_of([Return { income: 700, tax: 70 }])
+  history.years[0].closed_to_refunds = true
+  history.years[0].barred_refund = 30
+
+  all_of_it = report_text(ripple.amend(history, Amendment { year: 2020, income: 1_100 }))
+  expect all_of_it.lines()
+    .has("  Balance: 10.00 due, after setting off 30.00 overpaid earlier (nothing stays overpaid)")
+
+  part = report_text(ripple.amend(history, Amendment { year: 2020, income: 900 }))
+  expect part.lines().has(
+    "  Balance: nothing due, after setting off 20.00 overpaid earlier "
+      + "(the year is closed, so 10.00 overpaid isn't refunded)"
+  )
+}
+
 test "a credit that was never claimed is shown as filed at zero" {
   text = text_for(Amendment { year: 2020, credits_earned: solar(130) })
   rows = text.lines().map(line => line.words().list().join(" "))
