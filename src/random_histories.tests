@@ -6,6 +6,7 @@ import ./brackets { Bracket, Brackets }
 import ./carry_rules { CarryRules, Rule, Rules }
 import ./carryover { Carryover }
 import ./history { BroughtForward, History }
+import ./layout
 import ./model
 import ./ripple { Report, amend }
 import ./samples { after_filing }
@@ -284,4 +285,62 @@ test "closing years changes no figure or carryover" (seed: u64) {
   expect closed.changes.map(change => change.corrected)
     == open.changes.map(change => change.corrected)
   expect closed.carryovers_after == open.carryovers_after
+}
+
+fn read_figure(printed: Str) -> Money {
+  Money.read(printed.replace(",", "")) else panic("only figures are read")
+}
+
+// The figure just before `words`, if the line has them.
+fn figure_before(line: Str, words: Str) -> Money? {
+  (before, after) = line.cut_text(words)
+  if after is none { return none }
+  Money.read((try before.words().last()).replace(",", ""))
+}
+
+// Copies a year's printed table into its record, as an accountant would. What the table doesn't
+// mention stays as it was. Returns the printed balance.
+fn TaxYear.copy_from(edit self, table: Str) -> Money {
+  for line in table.lines() {
+    cells = line.split_text("  ").map(cell => cell.trim()).filter(cell => not cell.is_empty())
+    [label, _, corrected, ..] = cells else continue
+    match label {
+      "Income" => @filed.income = read_figure(corrected)
+      "Deductions" => @filed.deductions = read_figure(corrected)
+      "Loss deduction" => @filed.loss_deduction = read_figure(corrected)
+      "Credits used" => @filed.credits_used = read_figure(corrected)
+      "Tax" => @filed.tax = read_figure(corrected)
+      else => if label.strip_prefix("Credit earned: ") is some(name) {
+        @filed.credits_earned[name] = read_figure(corrected)
+      }
+    }
+  }
+
+  if table.contains("nothing stays overpaid") { @barred_refund = 0 }
+  if figure_before(table, " overpaid isn't refunded") is some(left) { @barred_refund = left }
+  figure_before(table, " due") else -(figure_before(table, " refund\n") else 0)
+}
+
+test "the printed report gives each balance, and all that the next history needs" {
+  lump = each(lumps)
+  for seed in 0..300 {
+    var dice = Dice(u64(seed), lump)
+    (history, amendment) = random_case(edit dice)
+    report = amend(history, amendment)
+    text = layout.report_text(report)
+
+    var copied = copy history
+    for at, change in report.changes {
+      table = text.split_text("\n\n").list()[1 + at] + "\n"
+      expect table.starts_with("{change.year} ")
+
+      was_overpaid = history.years[change.year - 2020].barred_refund
+      expect copied.years[change.year - 2020].copy_from(table) == change.balance
+      expect copied.years[change.year - 2020].barred_refund == change.barred_refund
+      expect (figure_before(table, " overpaid earlier") else 0)
+        == max(was_overpaid - change.barred_refund, 0)
+    }
+
+    expect copied == after_filing(history, report)
+  }
 }
