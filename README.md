@@ -37,7 +37,7 @@ Amounts have up to two decimal places, and go up to 9 trillion. Only income may 
 | **`filed`** | **`income`**, `deductions` and `credits_earned: {NAME: amount}`, and the lines worked out from them: `loss_deduction`, `credits_used` and **`tax`**. Give them as they stand today, after any earlier amendment or carryback claim. |
 | `loss_limit`, `credit_limit` | The share of net income that losses may offset, and of tax that credits may. Both default to 1. |
 | `closed_to_refunds` | True if it's too late to claim a refund. |
-| `barred_refund` | What an earlier report said was left overpaid in this closed year. It's set against any new tax for the year. |
+| `barred_refund` | What's left overpaid in this closed year, as given by the latest report that listed it. It's set against any new tax for the year. |
 
 | In the [amendment](examples/amendment.json) | Meaning |
 |-|-|

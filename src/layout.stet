@@ -30,12 +30,24 @@ fn side_by_side(change: Change) -> Text {
     rows.push(["  {label}", figure(filed), figure(corrected), difference(corrected - filed)])
   }
 
-  var balance = balance_text(change.balance)
-  if change.barred_refund > 0 {
-    balance += " (the year is closed, so {figure(change.barred_refund)} overpaid isn't refunded)"
+  unicode.format_table(rows, [:left, :right, :right, :right]) + "  Balance: {settlement(change)}\n"
+}
+
+// Says what a barred refund comes to whenever it changes, since the next history needs that figure.
+fn settlement(change: Change) -> Text {
+  var text = balance_text(change.balance)
+  set_off = change.corrected.tax - change.filed.tax - change.balance
+  if set_off > 0 {
+    text += ", after setting off {figure(set_off)} overpaid earlier"
   }
 
-  unicode.format_table(rows, [:left, :right, :right, :right]) + "  Balance: {balance}\n"
+  if change.barred_refund > 0 {
+    text += " (the year is closed, so {figure(change.barred_refund)} overpaid isn't refunded)"
+  } else if set_off > 0 {
+    text += " (nothing stays overpaid)"
+  }
+
+  text
 }
 
 fn lines(figures: Return, credit_names: [Text]) -> List<(Text, Money)> {
