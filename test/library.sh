@@ -11,3 +11,47 @@ stet add "$project/src" tax/ripple
 sed -n '/^```stet$/,/^```$/p' "$project/README.md" | grep -v '^```' > src/main.stet
 stet build --dev -o ../example
 [ "$(../example)" = '2022: -800.00' ]
+
+# A caller can name all that goes into `amend` and all that comes out, and can use JSON for both.
+cat > src/main.stet <<'END'
+import json
+import tax/ripple { Change, Report }
+import tax/ripple/amendment { Amendment }
+import tax/ripple/brackets { Bracket }
+import tax/ripple/carry_rules { CarryRules, Rule }
+import tax/ripple/carryover { Carryover, Kind, Use, Window }
+import tax/ripple/history { BroughtForward, History }
+import tax/ripple/layout
+import tax/ripple/problem { Problem }
+import tax/ripple/tax_year { Return, TaxYear }
+import tax/ripple/units { Money }
+
+fn main() {
+  filed = Return { income: 1_000, loss_deduction: 400, tax: 60 }
+  given = History {
+    rules: CarryRules { losses: [Rule { expires_after: 5 }] },
+    brought_forward: [BroughtForward { origin: 2020, loss: 400 }],
+    years: [TaxYear { year: 2022, brackets: [Bracket { over: 0, rate: 0.10 }], filed }],
+  }
+
+  decoded = json.decode<History>(json.encode(given))
+  report: Report = ripple.amend(decoded, json.decode<Amendment>(`{"year":2022,"income":300}`))
+  change: Change = report.changes[0]
+  loss: Carryover = report.carryovers_after[0]
+  (kind, window, use, used): (Kind, Window, Use, Money) =
+    (loss.kind, loss.window, loss.uses[0], loss.used())
+  Console.print("{change.corrected.taxable_income()} {kind} {window.first} {use.year} {used}")
+  Console.print(layout.report_text(json.decode<Report>(json.encode(report))).lines()[1])
+
+  _ = ripple.amend(given, Amendment { year: 2019 }) catch refusal {
+    if refusal == Problem.no_such_year(2019) { Console.print("{refusal}") }
+  }
+}
+END
+stet build --dev -o ../caller
+../caller > ../out
+diff - ../out <<'END'
+0.00 loss 2020 2022 300.00
+Net balance: 60.00 refund
+there's no return for 2019 to amend
+END
