@@ -47,14 +47,14 @@ Amounts have up to two decimal places, and go up to 9 trillion. Only income may 
 
 ## The library
 
-Call `ripple.amend(history, amendment)`, in [src/ripple.stet](src/ripple.stet). It returns a `Report` or fails with a [`Problem`](src/problem.stet), and does no input or output. `layout.report_text` formats a report. From a module in src/:
+Call `ripple.amend(history, amendment)`, in [src/ripple.stet](src/ripple.stet). It returns a `Report` or fails with a [`Problem`](src/problem.stet), and does no input or output. `layout.report_text` formats a report. To use it in another project, run `stet add DIR/src tax/ripple` there, where DIR is this folder:
 
 ```stet
-import ./amendment { Amendment }
-import ./brackets { Bracket }
-import ./history { History }
-import ./ripple
-import ./tax_year { Return, TaxYear }
+import tax/ripple
+import tax/ripple/amendment { Amendment }
+import tax/ripple/brackets { Bracket }
+import tax/ripple/history { History }
+import tax/ripple/tax_year { Return, TaxYear }
 
 fn main() {
   filed = Return { income: 50_000, tax: 10_000 }

@@ -1,4 +1,7 @@
 // A correction to one year's facts.
+
+pub module
+
 import json { Json }
 import ./tax_year { Credits, Return, cents_of_credit }
 import ./units { Amount, SignedAmount, Year }
@@ -18,7 +21,7 @@ Amendment is Json
 
 // Whether `sheet` has each figure that the amendment gives, and the filed one for all the others.
 // It gains no line for a credit of zero, since the year would then be listed for nothing.
-pub spec fn Amendment.is_applied(self, filed: Return, sheet: Return) -> Bool {
+internal spec fn Amendment.is_applied(self, filed: Return, sheet: Return) -> Bool {
   sheet.income == (if @income is some(income) { income } else { filed.income })
     and sheet.deductions
       == (if @deductions is some(deductions) { deductions } else { filed.deductions })
@@ -31,7 +34,7 @@ pub spec fn Amendment.is_applied(self, filed: Return, sheet: Return) -> Bool {
 }
 
 // Returns `filed` with its facts corrected. The lines that follow from them aren't updated.
-pub fn Amendment.apply_to(self, filed: Return) -> Return {
+internal fn Amendment.apply_to(self, filed: Return) -> Return {
   claim @is_applied(filed, result)
 
   var credits_earned = filed.credits_earned

@@ -1,4 +1,7 @@
 // A year's tax brackets, and the tax that they give.
+
+pub module
+
 import ./units { Amount, Money, Rate }
 
 // `rate` applies to the income above `over`, up to where the next bracket starts.
@@ -33,12 +36,12 @@ spec fn exact_tax(cents: Int, brackets: [Bracket], from: Int) -> Int {
 }
 
 // The tax on an income, to the nearest cent, with half a cent going up.
-pub spec fn cents_of_tax(cents: Int, brackets: [Bracket]) -> Int {
+internal spec fn cents_of_tax(cents: Int, brackets: [Bracket]) -> Int {
   (exact_tax(cents, brackets, 0) + 500_000) / 1_000_000
 }
 
 // Adds up the brackets exactly, and then rounds once, with half a cent going up.
-pub fn tax_on(income: Amount, brackets: Brackets) -> Amount {
+internal fn tax_on(income: Amount, brackets: Brackets) -> Amount {
   claim result.units == cents_of_tax(income.units, brackets)
 
   // Nobody is taxed more than they earned.

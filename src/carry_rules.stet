@@ -1,4 +1,7 @@
 // How far losses and credits may be carried, which depends on the law in their year of origin.
+
+pub module
+
 import ./carryover { Kind, Window }
 import ./units { Year }
 
@@ -22,12 +25,12 @@ spec fn CarryRules.rules_of(self, kind: Kind) -> [Rule] {
   }
 }
 
-pub spec fn CarryRules.has_rule(self, kind: Kind, origin: Int) -> Bool {
+internal spec fn CarryRules.has_rule(self, kind: Kind, origin: Int) -> Bool {
   any rule in @rules_of(kind) { rule.from <= origin }
 }
 
 // Whether `window` is the one given by the latest rule that had begun by the year of origin.
-pub spec fn CarryRules.gives(self, kind: Kind, origin: Int, window: Window) -> Bool {
+internal spec fn CarryRules.gives(self, kind: Kind, origin: Int, window: Window) -> Bool {
   any rule in @rules_of(kind) {
     rule.from <= origin
       and (every other in @rules_of(kind) { other.from <= rule.from or other.from > origin })
@@ -40,7 +43,7 @@ pub spec fn CarryRules.gives(self, kind: Kind, origin: Int, window: Window) -> B
 }
 
 // Returns none if no rule covers such an amount.
-pub fn CarryRules.window(self, kind: Kind, origin: Year) -> Window? {
+internal fn CarryRules.window(self, kind: Kind, origin: Year) -> Window? {
   claim (result is not none) == @has_rule(kind, origin)
   claim if result is some(window) { @gives(kind, origin, window) }
 

@@ -1,4 +1,7 @@
 // One year's loss, or one year's credit of one kind, and what has become of it.
+
+pub module
+
 import json { Json }
 import ./units { Money, NonNegative, Year }
 
@@ -48,7 +51,7 @@ pub type Carryover {
 
 pub Carryover is Json
 
-pub fn Carryover.new(
+internal fn Carryover.new(
   take kind: Kind,
   origin: Year,
   window: Window,
@@ -59,18 +62,18 @@ pub fn Carryover.new(
 
 pub fn Carryover.used(self) -> Money { @uses.sum(use => use.amount) }
 
-pub spec fn Carryover.cents_used_in(self, year: Int) -> Int {
+internal spec fn Carryover.cents_used_in(self, year: Int) -> Int {
   @uses.sum(use => if use.year == year { use.amount.units } else { 0 })
 }
 
 // Whether all of the amount was used, in `year` or earlier.
-pub spec fn Carryover.is_used_up_by(self, year: Int) -> Bool {
+internal spec fn Carryover.is_used_up_by(self, year: Int) -> Bool {
   @available == 0 and @expired == 0 and every use in @uses { use.year <= year }
 }
 
 // Takes the amount through `year`, which uses as much as fits in `room`. If that was its last year,
 // the rest expires. Returns how much was used.
-pub fn Carryover.pass_through(edit self, year: Year, room: NonNegative) -> NonNegative {
+internal fn Carryover.pass_through(edit self, year: Year, room: NonNegative) -> NonNegative {
   claim result == if @window.covers(year) { min(room, old @available) } else { 0 }
   claim @uses == if result > 0 { old @uses + [Use { year, amount: result }] } else { old @uses }
   claim if @window.ends_before(year + 1) { @available == 0 } else { @expired == old @expired }
@@ -86,7 +89,7 @@ pub fn Carryover.pass_through(edit self, year: Year, room: NonNegative) -> NonNe
 }
 
 // Expires what's left, if its window has closed by the start of `year`.
-pub fn Carryover.expire_before(edit self, year: Int) {
+internal fn Carryover.expire_before(edit self, year: Int) {
   if @window.ends_before(year) {
     @expired += @available
     @available = 0

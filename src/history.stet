@@ -1,4 +1,7 @@
 // All that's known of one taxpayer: the filed returns, and the law that they were filed under.
+
+pub module
+
 import json { Json }
 import ./carry_rules { CarryRules }
 import ./tax_year { Credits, TaxYear }
@@ -28,4 +31,4 @@ pub type EarlierYears = List<BroughtForward>
 // What was left, as the first year began, of the loss and credits of an earlier one.
 pub data BroughtForward { origin: Year, loss: Amount = 0, credits: Credits = Map() }
 
-pub fn History.first_year(self) -> Year { @years[0].year }
+internal fn History.first_year(self) -> Year { @years[0].year }

@@ -1,4 +1,7 @@
 // Lays out a report as plain text.
+
+pub module
+
 import unicode { Align }
 import ./carryover { Carryover }
 import ./ripple { Change, Report }

@@ -1,4 +1,7 @@
 // The reasons for refusing to give an answer.
+
+pub module
+
 import ./carryover { Kind }
 import ./units { Money, Year }
 

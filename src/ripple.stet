@@ -1,4 +1,7 @@
 // The library's entry point: amends one year, and reports on every year that this touches.
+
+pub module
+
 import json { Json }
 import ./amendment { Amendment }
 import ./carryover { Carryover }
@@ -34,7 +37,7 @@ pub data Change {
   barred_refund: NonNegative,  // all that stays overpaid because the year is closed
 }
 
-pub fn amend(history: History, amendment: Amendment) -> Report {
+pub fn amend(history: History, amendment: Amendment) -> Report fails Problem {
   claim never panics
 
   // A refusal's reason is true, so an amendment that nothing is wrong with is accepted.

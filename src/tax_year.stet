@@ -1,4 +1,7 @@
 // One year's law and return, and the arithmetic of that return.
+
+pub module
+
 import ./brackets { Brackets, cents_of_tax, tax_on }
 import ./pool { Pool, is_drained, keeps_the_past }
 import ./units { Amount, Money, NonNegative, Rate, SignedAmount, Year }
@@ -7,7 +10,7 @@ import ./units { Amount, Money, NonNegative, Rate, SignedAmount, Year }
 pub type Credits = Map<Text, Amount>
 
 // A credit that's left out is the same as none of it.
-pub spec fn cents_of_credit(credits: Credits, name: Text) -> Int {
+internal spec fn cents_of_credit(credits: Credits, name: Text) -> Int {
   if credits.get(name) is some(amount) { amount.units } else { 0 }
 }
 
@@ -42,22 +45,22 @@ pub data TaxYear {
   where closed_to_refunds or barred_refund == 0,
     "only a year that's closed_to_refunds can have a barred_refund"
 
-pub spec fn has_same_facts(a: Return, b: Return) -> Bool {
+internal spec fn has_same_facts(a: Return, b: Return) -> Bool {
   a.income == b.income and a.deductions == b.deductions and a.credits_earned == b.credits_earned
 }
 
 // The most, in cents, that `sheet` may deduct for carried losses.
-pub spec fn TaxYear.room_for_losses(self, sheet: Return) -> Int {
+internal spec fn TaxYear.room_for_losses(self, sheet: Return) -> Int {
   max(sheet.income.units - sheet.deductions.units, 0) * @loss_limit.units / 1_000_000
 }
 
 // The most, in cents, that `sheet` may take off its tax for credits.
-pub spec fn TaxYear.room_for_credits(self, sheet: Return) -> Int {
+internal spec fn TaxYear.room_for_credits(self, sheet: Return) -> Int {
   (sheet.tax.units + sheet.credits_used.units) * @credit_limit.units / 1_000_000
 }
 
 // The return keeps to the year's limits, and its tax is what the brackets give, less its credits.
-pub spec fn TaxYear.adds_up(self, sheet: Return) -> Bool {
+internal spec fn TaxYear.adds_up(self, sheet: Return) -> Bool {
   taxable = max(sheet.income.units - sheet.deductions.units, 0) - sheet.loss_deduction.units
   taxable >= 0
     and sheet.loss_deduction.units <= @room_for_losses(sheet)
@@ -66,7 +69,7 @@ pub spec fn TaxYear.adds_up(self, sheet: Return) -> Bool {
 }
 
 // Works out this year's return from the facts in `draft`, and takes what it uses from the pools.
-pub fn TaxYear.prepare(self, draft: Return, edit losses: Pool, edit credits: Pool) -> Return {
+internal fn TaxYear.prepare(self, draft: Return, edit losses: Pool, edit credits: Pool) -> Return {
   require losses.next_year == @year, credits.next_year == @year
   claim losses.next_year == @year + 1 and credits.next_year == @year + 1
   claim keeps_the_past(old losses.carryovers, losses.carryovers, @year)

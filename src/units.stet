@@ -1,5 +1,7 @@
 // The numbers that a return is made of.
 
+pub module
+
 pub type Money = Decimal(2)
 pub type NonNegative = Money where it >= 0
 
