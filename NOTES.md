@@ -6,6 +6,8 @@ SPEC.md names no country, so these were decided here.
 - **Does a closed year still owe extra tax?** Yes. The spec closes it to refunds only. Its lost refund isn't set against another year's tax, and a carryback from an open year doesn't reopen it, as it can in US law.
 - **Does "older first" hold across kinds of credit?** Yes. All credits wait in one queue, even where a newer one expires as a result.
 - **Is there more than one kind of loss?** No. A loss is what deductions exceed income by, and it offsets any income. Capital or passive losses, which offset only some income, aren't modeled.
+- **With `correct_miscalculations`, should "before the amendment" show what was really claimed?** It shows the losses and credits as they should have been filed, so a forgotten loss appears as used in a year whose filed return deducts nothing. Filed totals don't say which amount they drew on, so the alternative is to retitle that table or leave it out.
+- **Should a year be refused if its filed tax and `barred_refund` come to over 9 trillion?** It isn't, though no chain of reports leads there. Its report is right, but may give a `barred_refund` that's too large for the next history.
 
 ## Rules that must always hold
 1. Every loss or credit is used, expired or still available, and those parts add up to its original amount.

@@ -18,11 +18,11 @@ In the first example, 40,000 of deductions were missed in 2021. The larger loss 
       Tax                  2,000.00   1,000.00   -1,000.00
       Balance: nothing due (the year is closed, so 1,000.00 overpaid isn't refunded)
 
-With `--json`, a positive balance is owed and a negative one is a refund. The exit code is 1 if the amendment is refused, 2 for input that's unreadable or invalid, and 3 if output was lost.
+With `--json`, a positive balance is owed and a negative one is a refund. The exit code is 1 if the amendment is refused, 2 for input that's unreadable or invalid, and 3 if output was lost. A closed pipe ends it by SIGPIPE.
 
 ## The input
 
-Amounts have up to two decimal places, and go up to 9 trillion. Only income may be negative. Rates and limits are fractions from 0 to 1. Fields in **bold** are required, and an unknown field is an error.
+Amounts have up to two decimal places, and go up to 9 trillion. Only income may be negative. Rates and limits are fractions from 0 to 1, with up to six places. Fields in **bold** are required, and an unknown field is an error.
 
 | In the [history](examples/history.json) | Meaning |
 |-|-|
@@ -42,7 +42,7 @@ Amounts have up to two decimal places, and go up to 9 trillion. Only income may 
 | In the [amendment](examples/amendment.json) | Meaning |
 |-|-|
 | **`year`** | The year to amend. |
-| `income`, `deductions`, `credits_earned` | The corrected figures. Any figure or credit that's left out stays as filed, so withdraw a credit by giving it 0. A credit that's neither in the rules nor on that year's return is refused, even at 0. |
+| `income`, `deductions`, `credits_earned` | The corrected figures. A figure that's left out or null stays as filed. So does a credit that's left out, so withdraw one by giving it 0. A credit that's neither in the rules nor on that year's return is refused, even at 0. |
 | `correct_miscalculations` | Also corrects every year whose filed lines don't follow from the rules, such as a forgotten carryover. Without it, such a history is refused, so that a mistyped bracket can't pass for a refund. |
 
 ## The library
@@ -89,7 +89,8 @@ Only tested:
 - Reading and writing JSON, the printed report with the lines that it derives, the wording of refusals, and exit codes.
 - That a report lists losses ahead of credits, and gives each amount one use a year, earliest first.
 - That over several amendments, what's paid for a closed year comes to its highest tax since it closed. Each step of that is proved.
-- Speed, on a history of 9,999 years.
+- That another project can add the library and call it.
+- That a history of 9,999 years is answered. Time grows with the number of years times the number of losses and credits.
 
 As a check on the claims themselves, whole reports and refusals are compared with a separate model that repeats until nothing changes. That takes 6,000 random histories, with figures from a few cents up to the largest, and a user's slips in half of them.
 
