@@ -1,14 +1,5 @@
 # Notes
 
-## Open questions
-SPEC.md names no country, so these were decided here.
-
-- **Does a closed year still owe extra tax?** Yes. The spec closes it to refunds only. Its lost refund isn't set against another year's tax, and a carryback from an open year doesn't reopen it, as it can in US law.
-- **Does "older first" hold across kinds of credit?** Yes. All credits wait in one queue, even where a newer one expires as a result.
-- **Is there more than one kind of loss?** No. A loss is what deductions exceed income by, and it offsets any income. Capital or passive losses, which offset only some income, aren't modeled.
-- **With `correct_miscalculations`, should "before the amendment" show what was really claimed?** It shows the losses and credits as they should have been filed, so a forgotten loss appears as used in a year whose filed return deducts nothing. Filed totals don't say which amount they drew on, so the alternative is to retitle that table or leave it out.
-- **Should a year be refused if its filed tax and `barred_refund` come to over 9 trillion?** It isn't, though no chain of reports leads there. Its report is right, but may give a `barred_refund` that's too large for the next history.
-
 ## Rules that must always hold
 1. Every loss or credit is used, expired or still available, and those parts add up to its original amount.
 2. No amount is used while an older one that the same year could use has something left.
@@ -19,7 +10,10 @@ SPEC.md names no country, so these were decided here.
 7. The ripple runs to its end: once the corrected returns are filed, nothing more changes.
 
 ## Other rules
-- Losses are applied before credits, and each goes to the earliest year that can use it. To waive a carryback, give its year of origin a rule without one.
+- A closed year still owes extra tax. Its lost refund isn't set against another year's tax, and a carryback doesn't reopen it.
+- There's one kind of loss. It's what deductions exceed income by, and it offsets any income.
+- Losses are applied before credits, and each goes to the earliest year that can use it.
+- Credits of all kinds wait in one queue, oldest first, even where a newer one expires as a result.
 - Of two credits from the same year, the one that expires sooner is used first, and then the first by name.
 - Credits only reduce tax. None is paid out.
 - "Expired" and "available" are as of the end of the last year given, so what's left of an amount whose last year that is has expired.
@@ -27,4 +21,4 @@ SPEC.md names no country, so these were decided here.
 - A year is listed if any of its figures changes, even if its tax doesn't or it's closed. A year that a changed carryover only passes through isn't.
 - Over several amendments, what's paid for a closed year comes to its highest tax since it closed, as long as each report's `barred_refund` goes into the next history. A year that a report doesn't list keeps the `barred_refund` that it had.
 - Balances include no interest or penalties.
-- Years run from 1 to 9999 and figures up to 9 trillion, so that every total is exact.
+- Years run from 1 to 9999 and figures up to 9 trillion, so that every total is exact. A year whose filed tax and `barred_refund` together come to more is still accepted.

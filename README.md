@@ -45,6 +45,18 @@ Amounts have up to two decimal places, and go up to 9 trillion. Only income may 
 | `income`, `deductions`, `credits_earned` | The corrected figures. A figure that's left out or null stays as filed. So does a credit that's left out, so withdraw one by giving it 0. A credit that's neither in the rules nor on that year's return is refused, even at 0. |
 | `correct_miscalculations` | Also corrects every year whose filed lines don't follow from the rules, such as a forgotten carryover. Without it, such a history is refused, so that a mistyped bracket can't pass for a refund. |
 
+**A loss that's carried back to a closed year is spent there for no refund,** even if an open year could have used it. To waive the carryback, give the loss's year of origin a rule without one, and start the usual rule again a year later. This waives it for 2022 alone:
+
+    "losses": [
+      {"carry_back": 2, "expires_after": 20},
+      {"from": 2022, "expires_after": 20},
+      {"from": 2023, "carry_back": 2, "expires_after": 20}
+    ]
+
+The rules apply to the filed returns too, so any that already deduct a 2022 carryback then count as miscalculated.
+
+**A report can't always be fed back in.** A year whose filed `tax` and `barred_refund` come to over 9 trillion is accepted, and its report is right. But that may give a `barred_refund` of over 9 trillion, which the next history can't hold, so it's refused with exit code 2.
+
 ## The library
 
 Call `ripple.amend(history, amendment)`, in [src/ripple.stet](src/ripple.stet). It returns a `Report` or fails with a [`Problem`](src/problem.stet), and does no input or output. `layout.report_text` formats a report. To use it in another project, run `stet add DIR/src tax/ripple` there, where DIR is this folder:

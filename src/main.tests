@@ -87,6 +87,24 @@ test "a bad history is refused with its reason" with scenarios {
   })
 }
 
+test "a barred refund of over 9 trillion is reported, but can't be fed back in" with scenarios {
+  with_tool(() => {
+    write_file(
+      "history",
+      `{"years": [{"year": 2020, "brackets": [{"over": 0, "rate": 1}], "closed_to_refunds": true,`
+        + `"barred_refund": 9000000000000, "filed": {"income": 1, "tax": 1}}]}`,
+    )
+    answer = run_command("--json history -", input: `{"year":2020,"income":0}`)
+    left = json.decode<ripple.Report>(answer.stdout).changes[0].barred_refund
+    expect left == 9_000_000_000_001
+    expect_bad_history(
+      "2025",
+      `2025, "closed_to_refunds": true, "barred_refund": ` + "{left}",
+      `"years[4].barred_refund": must be 0 to 9000000000000`,
+    )
+  })
+}
+
 // Changes one byte of the example, or cuts it off there.
 test "a damaged history is answered or refused, and never panics" (position: u16, new_byte: u8?) {
   var source = copy example_history

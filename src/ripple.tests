@@ -1,3 +1,4 @@
+import ./carry_rules { Rule }
 import ./samples { after_filing, history_of, solar }
 
 // The 2020 loss covers 2021 and half of 2022. The 2021 credit is used in 2022 and 2023.
@@ -75,6 +76,19 @@ test "a closed year yields no refund, but its carryovers flow onward" {
 
 test "a closed year still owes extra tax" {
   expect amend(start_up.closing(2023), Amendment { year: 2020, income: -1_200 }).balance == 30
+}
+
+test "a loss carried back to a closed year is spent there, unless the carryback is waived" {
+  var history = history_of(List.filled(4, Return { income: 1_000, tax: 100 })).closing(2020)
+  new_loss = Amendment { year: 2022, income: -600 }
+  expect amend(history, new_loss).balances() == [(2020, 0), (2022, -100)]
+
+  history.rules.losses = [
+    Rule { carry_back: 2, expires_after: 20 },
+    Rule { from: 2022, expires_after: 20 },
+    Rule { from: 2023, carry_back: 2, expires_after: 20 },
+  ]
+  expect amend(history, new_loss).balances() == [(2022, -100), (2023, -60)]
 }
 
 test "tax that was never refunded isn't charged again" {
