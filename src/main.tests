@@ -45,6 +45,81 @@ test "undoing an amendment takes back the refund that was paid, but not the barr
   })
 }
 
+// Writes a history that starts in 2021, with a flat tax of 20% and losses that never expire. Each
+// of `filed` is a return's JSON.
+fn write_history(filed: [Str]) {
+  years = List.filled_by(
+    filed.size,
+    at => `{"brackets": [{"over": 0, "rate": 0.2}], `
+      + "\"year\": {2021 + at}, \"filed\": {filed[at]}}",
+  )
+  write_file("history", `{"rules": {"losses": [{}]}, "years": [` + years.join(", ") + "]}")
+}
+
+fn expect_report(amendment: Str, report: [u8], command: Str = "history -") {
+  expect run_command(command, input: amendment) == CommandResult { stdout: report.utf8_lossy() }
+}
+
+const loss_of_30_000 = `{"income": 10000, "deductions": 40000, "tax": 0}`
+const deducts_30_000 = `{"income": 50000, "loss_deduction": 30000, "tax": 4000}`
+const deducts_nothing = `{"income": 50000, "tax": 10000}`
+
+const forgotten_loss: [u8] = embed "../test/reports/forgotten_loss.txt"
+const forgotten_loss_json: [u8] = embed "../test/reports/forgotten_loss.json"
+const late_loss: [u8] = embed "../test/reports/late_loss.txt"
+const made_right: [u8] = embed "../test/reports/made_right.txt"
+const wrong_tax: [u8] = embed "../test/reports/wrong_tax.txt"
+const filed_right: [u8] = embed "../test/reports/filed_right.txt"
+
+test "a forgotten loss isn't passed off as claimed" with scenarios {
+  with_tool(() => {
+    write_history([loss_of_30_000, deducts_nothing])
+    amendment = `{"year": 2022, "correct_miscalculations": true}`
+    expect_report(amendment, forgotten_loss)
+    expect_report(amendment, forgotten_loss_json, "--json history -")
+  })
+}
+
+test "a loss that's deducted a year late makes both years miscalculated" with scenarios {
+  with_tool(() => {
+    write_history([
+      loss_of_30_000,
+      deducts_nothing,
+      `{"income": 60000, "loss_deduction": 30000, "tax": 6000}`,
+      `{"income": 20000, "tax": 4000}`,
+    ])
+    expect_report(`{"year": 2024, "deductions": 1000, "correct_miscalculations": true}`, late_loss)
+  })
+}
+
+test "a year is miscalculated even if the amendment makes its lines right" with scenarios {
+  with_tool(() => {
+    write_history([`{"income": 10000, "deductions": 10000, "tax": 0}`, deducts_30_000])
+    expect_report(
+      `{"year": 2021, "deductions": 40000, "correct_miscalculations": true}`,
+      made_right,
+    )
+  })
+}
+
+test "a wrong tax makes its year miscalculated, and a wrong income doesn't" with scenarios {
+  with_tool(() => {
+    write_history([`{"income": 10000, "tax": 2100}`, deducts_nothing])
+    expect_report(`{"year": 2022, "income": 51000, "correct_miscalculations": true}`, wrong_tax)
+  })
+}
+
+test "the option changes nothing if every year was filed right" with scenarios {
+  with_tool(() => {
+    write_history([loss_of_30_000, deducts_30_000])
+    expect_report(
+      `{"year": 2021, "deductions": 45000, "correct_miscalculations": true}`,
+      filed_right,
+    )
+    expect_report(`{"year": 2021, "deductions": 45000}`, filed_right)
+  })
+}
+
 fn refusal(exit_code: u8, message: Str) -> CommandResult {
   CommandResult { exit_code, stderr: "ripple: {message}\n" }
 }
