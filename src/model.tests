@@ -67,6 +67,16 @@ pub fn problems(history: History, amendment: Amendment) -> List<Problem> {
   found + carry_problems(history, amended_drafts(history, amendment))
 }
 
+pub fn miscalculated_years(history: History) -> List<Year> {
+  var found = List<Year>()
+  for at, right in work_out(history, history.years.map(year => year.filed)).prepared {
+    year = history.years[at]
+    if not miscalculations(year.year, year.filed, right).is_empty() { found.push(year.year) }
+  }
+
+  found
+}
+
 fn miscalculations(year: Year, filed: Return, right: Return) -> List<Problem> {
   [
     Problem.miscalculated(year, "loss_deduction", filed.loss_deduction, right.loss_deduction),

@@ -10,7 +10,7 @@ import ./pool {
 import ./problem { Problem }
 import ./ripple { Change }
 import ./tax_year { Credits, Return, TaxYear, cents_of_credit, has_same_facts }
-import ./units { Money }
+import ./units { Money, Year }
 
 // Picks one kind's amount from a year's loss and credits.
 pub spec fn cents_of_kind(kind: Kind, cents_lost: Int, credits: Credits) -> Int {
@@ -227,6 +227,25 @@ pub spec fn is_miscalculation(year: TaxYear, right: Return, problem: Problem) ->
     and filed != computed
     and is_line(year.filed, line, filed)
     and is_line(right, line, computed)
+}
+
+spec fn has_same_lines(a: Return, b: Return) -> Bool {
+  a.loss_deduction == b.loss_deduction and a.credits_used == b.credits_used and a.tax == b.tax
+}
+
+// `named` has each year that was filed with other lines than it has in `right`, once and earliest
+// first, and nothing else.
+pub spec fn names_miscalculated(years: [TaxYear], right: [Return], named: [Year]) -> Bool {
+  right.size == years.size
+    and (every at, year in years {
+      named.has(year.year) != has_same_lines(year.filed, right[at])
+    })
+    and (every each in named {
+      any year in years { year.year == each }
+    })
+    and every j in 0..named.size {
+      every i in 0..j { named[i] < named[j] }
+    }
 }
 
 // `problem` is about a credit that the amendment names and the history has never heard of.

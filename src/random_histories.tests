@@ -171,6 +171,7 @@ fn expect_as_modeled(report: Report, history: History, amendment: Amendment) {
   last_year = 2019 + history.years.size
   expect report.changes == changes
   expect report.balance == changes.sum(change => change.balance)
+  expect report.miscalculated_years == model.miscalculated_years(history)
   expect_same(report.carryovers_before, before.lots, last_year)
   expect_same(report.carryovers_after, after.lots, last_year)
 }
@@ -343,4 +344,31 @@ test "the printed report gives each balance, and all that the next history needs
 
     expect copied == after_filing(history, report)
   }
+}
+
+test "the printed report names the miscalculated years, and otherwise says nothing of them" {
+  lump = each(lumps)
+  var counts = Set<Int>()
+  for seed in 0..300 {
+    var dice = Dice(u64(seed), lump)
+    var (history, amendment) = random_case(edit dice)
+    amendment.correct_miscalculations = true
+    for _ in 0..dice.below(4) { make_slip(edit dice, edit history, edit amendment) }
+    if not model.problems(history, amendment).is_empty() { continue }
+
+    text = layout.report_text(amend(history, amendment))
+    wrong = model.miscalculated_years(history).map(year => "{year}")
+    lines = text.lines().map(line => line.trim_suffix(": none"))
+    counts.add(wrong.size)
+    if wrong.is_empty() {
+      expect lines.has("Losses and credits before the amendment")
+      expect not text.contains("Miscalculated")
+    } else {
+      expect lines[1].starts_with("Net balance: ")
+      expect lines[2] == "Miscalculated as filed: " + wrong.join(", ")
+      expect lines.has("Losses and credits before the amendment, as they should have been filed")
+    }
+  }
+
+  expect counts.has(0) and counts.has(1) and counts.has(2)
 }

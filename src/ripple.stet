@@ -13,7 +13,7 @@ import ./problem { Problem }
 import ./promises {
   are_equal, corrected_returns, filed_returns, have_same_facts, is_amended, is_earliest_first,
   is_justified, is_miscalculation, is_unknown_credit, is_worked_out, lists_each_once,
-  names_known_credits, settles,
+  names_known_credits, names_miscalculated, settles,
 }
 import ./tax_year { Return, TaxYear }
 import ./units { Money, NonNegative, Year, max_figure }
@@ -21,6 +21,9 @@ import ./units { Money, NonNegative, Year, max_figure }
 pub data Report {
   changes: List<Change>,  // earliest first
   balance: Money,         // of all the years together
+  // The years whose filed lines don't follow from the filed facts and the rules, earliest first. If
+  // there are any, `carryovers_before` is as it should have been filed, and not as it was.
+  miscalculated_years: List<Year> = [],
   // Each loss and then each credit, oldest first, as they stand after the last year.
   carryovers_before: List<Carryover>,
   carryovers_after: List<Carryover>,
@@ -57,12 +60,13 @@ pub fn amend(history: History, amendment: Amendment) -> Report fails Problem {
       and is_worked_out(history, corrected, result.carryovers_after)
   }
 
-  // `carryovers_before` follows from the filed facts. It agrees with the other filed lines too,
-  // unless those may have been miscalculated.
+  // `carryovers_before` follows from the filed facts. Every year whose other filed lines don't is
+  // named, and no other is.
   claim if succeeds {
     any right: List<Return> {
       have_same_facts(right, filed_returns(history))
         and is_worked_out(history, right, result.carryovers_before)
+        and names_miscalculated(history.years, right, result.miscalculated_years)
     }
   }
 
@@ -70,8 +74,14 @@ pub fn amend(history: History, amendment: Amendment) -> Report fails Problem {
     lists_each_once(history, filed_returns(history), entries_of(result.carryovers_before))
   }
 
-  claim if succeeds and not amendment.correct_miscalculations {
+  // A report never passes off as filed what wasn't. If it names no year, `carryovers_before` agrees
+  // with every return as it was filed.
+  claim if succeeds and result.miscalculated_years.is_empty() {
     is_worked_out(history, filed_returns(history), result.carryovers_before)
+  }
+
+  claim if succeeds and not amendment.correct_miscalculations {
+    result.miscalculated_years.is_empty()
   }
 
   // No year is listed twice or for nothing, and each has the right balance.
