@@ -8,6 +8,8 @@
 5. A year uses all the losses and credits that it can, but never more than its income or its tax.
 6. Every year whose figures change is listed, no other is, and an open year's balance is the change in its tax.
 7. The ripple runs to its end: once the corrected returns are filed, nothing more changes.
+8. A report names every miscalculated year, and no other.
+9. When it names none, the "before" table agrees with every return as it was filed.
 
 ## Other rules
 - A closed year still owes extra tax. Its lost refund isn't set against another year's tax, and a carryback doesn't reopen it.
@@ -19,6 +21,7 @@
 - "Expired" and "available" are as of the end of the last year given, so what's left of an amount whose last year that is has expired.
 - Tax is rounded once to the cent, with half a cent going up. The limits on losses and credits round down.
 - A year is listed if any of its figures changes, even if its tax doesn't or it's closed. A year that a changed carryover only passes through isn't.
+- The "before" table follows from the filed income, deductions and credits earned alone. So if any year is miscalculated, it shows what should have been filed, and its title says so.
 - Over several amendments, what's paid for a closed year comes to its highest tax since it closed, as long as each report's `barred_refund` goes into the next history. A year that a report doesn't list keeps the `barred_refund` that it had.
 - Balances include no interest or penalties.
 - Years run from 1 to 9999 and figures up to 9 trillion, so that every total is exact. A year whose filed tax and `barred_refund` together come to more is still accepted.

@@ -18,6 +18,8 @@ In the first example, 40,000 of deductions were missed in 2021. The larger loss 
       Tax                  2,000.00   1,000.00   -1,000.00
       Balance: nothing due (the year is closed, so 1,000.00 overpaid isn't refunded)
 
+A year is **miscalculated** if its filed `loss_deduction`, `credits_used` or `tax` differs from what the rules give when the whole history is worked out from its filed income, deductions and credits earned. The amendment's figures play no part, so a loss deducted a year late makes both years miscalculated, and such a year needs no amendment if the amendment makes its filed lines right. With `correct_miscalculations`, [the report](test/reports/late_loss.txt) names any such years under the net balance, and its first table of losses and credits is then titled "as they should have been filed". In the library and in JSON they're `miscalculated_years`, earliest first, which is `[]` if there are none.
+
 With `--json`, a positive balance is owed and a negative one is a refund. The exit code is 1 if the amendment is refused, 2 for input that's unreadable or invalid, and 3 if output was lost. A closed pipe ends it by SIGPIPE.
 
 ## The input
@@ -86,7 +88,8 @@ Proved:
 - Its window of years is the one given by the rule in force in its year of origin. It isn't used outside that window, doesn't stay available after it, and doesn't expire before it ends.
 - No loss is used while an older loss that the same year could use has something left, and the same goes for credits. Of two credits from one year, the one that expires sooner goes first, and then the first by name.
 - Each corrected return claims exactly what `carryovers_after` records as used in its year. That's all that its income, tax and limits allow, unless nothing usable is left. Its tax is what its brackets give, to the cent, less its credits.
-- The same holds of the filed returns and `carryovers_before`. With `correct_miscalculations`, it holds of the returns as they should have been filed.
+- The same holds of `carryovers_before` and the returns as they should have been filed, given their filed income, deductions and credits earned.
+- `miscalculated_years` has each year that was filed with another loss deduction, credits used or tax than those returns have, once and earliest first, and no other. When it's empty, `carryovers_before` agrees with every return as it was filed. Without `correct_miscalculations`, a report is only given if it's empty.
 - A year is listed exactly when its return changes, once and in order. An open year's balance is the change in its tax, and the net balance is the sum over the listed years.
 - A closed year yields no refund, and is billed only for tax beyond its filed tax and `barred_refund`. Whichever years are closed, the corrected returns are the same, and so is what becomes of each amount.
 - Once the corrected returns are filed, the same amendment is accepted and lists no year.

@@ -9,9 +9,16 @@ import ./tax_year { Return }
 import ./units { Money }
 
 pub fn report_text(report: Report) -> Text {
-  var sections: List<Text> = [summary(report)]
+  var opening = summary(report), before_title = "Losses and credits before the amendment"
+  if not report.miscalculated_years.is_empty() {
+    years = report.miscalculated_years.map(year => "{year}").join(", ")
+    opening += "Miscalculated as filed: {years}\n"
+    before_title += ", as they should have been filed"
+  }
+
+  var sections: List<Text> = [opening]
   sections += report.changes.map(side_by_side)
-  sections.push(schedule("Losses and credits before the amendment", report.carryovers_before))
+  sections.push(schedule(before_title, report.carryovers_before))
   sections.push(schedule("Losses and credits after the amendment", report.carryovers_after))
   sections.join("\n")
 }

@@ -30,6 +30,16 @@ test "the report is written as JSON" with scenarios {
   })
 }
 
+test "JSON always has the miscalculated years, but a report without them is still read"
+    with scenarios {
+  with_tool(() => {
+    written = run_command("--json history amendment").stdout
+    expect written.contains("\n  \"balance\": -1600.00,\n  \"miscalculated_years\": [],\n")
+    older = written.replace(`"miscalculated_years": [],`, "")
+    expect json.decode_strict<ripple.Report>(older) == json.decode<ripple.Report>(written)
+  })
+}
+
 test "undoing an amendment takes back the refund that was paid, but not the barred one"
     with scenarios {
   with_tool(() => {

@@ -118,8 +118,18 @@ pub fn amend(history: History, amendment: Amendment) -> Report fails Problem {
 
       check_filed(year, before.prepared[at])
     }
+  }
 
-    proof lemmas.equal_returns_are_worked_out(
+  miscalculated_years = list_miscalculated(history.years, before.prepared)
+  prove amendment.correct_miscalculations or miscalculated_years.is_empty()
+  prove if miscalculated_years.is_empty() {
+    is_worked_out(
+      history,
+      filed_returns(history),
+      before.losses.carryovers + before.credits.carryovers,
+    )
+  } by {
+    lemmas.equal_returns_are_worked_out(
       history,
       before.prepared,
       filed_returns(history),
@@ -145,6 +155,7 @@ pub fn amend(history: History, amendment: Amendment) -> Report fails Problem {
   Report {
     changes,
     balance: net_balance(changes),
+    miscalculated_years,
     carryovers_before: before.carryovers(),
     carryovers_after: after.carryovers(),
   }
@@ -185,6 +196,23 @@ fn check_filed(year: TaxYear, computed: Return) {
   ] {
     if filed != expected { fail Problem.miscalculated(year.year, line, filed, expected) }
   }
+}
+
+// `computed` has the filed facts, so only a line that's worked out from them can differ.
+fn list_miscalculated(years: Years, computed: [Return]) -> List<Year> {
+  proved require have_same_facts(computed, years.map(year => year.filed))
+  claim names_miscalculated(years, computed, result)
+  claim result.is_empty() == every at, year in years { computed[at] == year.filed }
+
+  var found = List<Year>()
+  for at, year in years {
+    invariant names_miscalculated(years[..at], computed[..at], found)
+    invariant found.is_empty() == every done in 0..at { computed[done] == years[done].filed }
+
+    if computed[at] != year.filed { found.push(year.year) }
+  }
+
+  found
 }
 
 fn list_changes(years: Years, corrected: [Return]) -> List<Change> {
