@@ -146,6 +146,22 @@ test "a bad amendment is refused with its reason" with scenarios {
   })
 }
 
+test "an income out of range is refused with its range" with scenarios {
+  with_tool(() => {
+    write_history([loss_of_30_000, deducts_30_000])
+    for income in ["9000000000001", "100000000000000000"] {
+      expect run_command("history -", input: `{"year": 2022, "income": ` + income + "}")
+        == refusal(2, `in the amendment: "income": must be -9000000000000 to 9000000000000`)
+    }
+
+    write_history([`{"income": -9000000000001, "tax": 0}`])
+    expect run_command("history -", input: `{"year": 2021}`) == refusal(
+      2,
+      `in the history: "years[0].filed.income": must be -9000000000000 to 9000000000000`,
+    )
+  })
+}
+
 fn expect_bad_history(good: Str, bad: Str, reason: Str) {
   write_file("history", example_history.replace(good, bad))
   outcome = run_command("history amendment")
