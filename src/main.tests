@@ -1,6 +1,9 @@
 // These tests run the real main on a simulated machine.
 import server/scenarios { CommandResult, run_command, write_file }
+import ./history { BroughtForward }
 import ./samples { after_filing }
+import ./tax_year
+import ./units { max_figure }
 
 const example_history: [u8] = embed "../examples/history.json"
 const example_amendment: [u8] = embed "../examples/amendment.json"
@@ -159,6 +162,88 @@ test "an income out of range is refused with its range" with scenarios {
       2,
       `in the history: "years[0].filed.income": must be -9000000000000 to 9000000000000`,
     )
+  })
+}
+
+// Puts `number` in place of each number in a file in turn, and expects a refusal that gives that
+// field and a range. `written` has every field, on a line of its own.
+fn expect_each_range(file: Str, written: Str, number: Str) {
+  lines = written.lines()
+  for at, line in lines {
+    (label, rest) = line.cut_text("\": ")
+    value = (rest else continue).trim_suffix(",")
+    if value.to_float() is none { continue }
+
+    var changed: List<Text> = lines.map(each => "{each}")
+    changed[at] = line.replace(value, number)
+    write_file(file, changed.join("\n"))
+    outcome = run_command("history amendment")
+    expect outcome.exit_code == 2
+
+    // A refusal has * for the name of a credit.
+    field = label.trim().trim_prefix("\"").replace("research", "*")
+    range = outcome.stderr.cut_text(": must be ").1 else ""
+    expect outcome.stderr.contains(field)
+    expect range.trim().split_text(" to ").map(end => end.to_int() is not none) == [true, true]
+  }
+
+  write_file(file, written)
+}
+
+test "every number in the input is refused with its range, if it's outside it" with scenarios {
+  number = each("9000000000001", "-9000000000001")
+  with_tool(() => {
+    credits: tax_year.Credits = Map.of_pairs([("research", 1)])
+    var history = json.decode<History>(example_history)
+    history.years = [history.years[2]]
+    history.brought_forward = [BroughtForward { origin: 2020, credits }]
+    amendment = Amendment { year: 2023, income: 1, deductions: 1, credits_earned: credits }
+    expect_each_range("history", json.pretty(json.encode(history)), number)
+    expect_each_range("amendment", json.pretty(json.encode(amendment)), number)
+  })
+}
+
+test "an income gets its range, however far outside it is and however it's written" with scenarios {
+  sign = each("", "-")
+  range = "must be -9000000000000 to 9000000000000"
+  with_tool(() => {
+    var incomes: List<Text> = ["{sign}{max_figure + 0.01}", "{sign}1.5E+30"]
+    for zeros in [13, 16, 17, 19, 40, 400] {
+      digits = "{sign}1" + "0".repeat(zeros)
+      incomes += [copy digits, "\"{digits}\"", "{sign}1e{zeros}"]
+    }
+
+    for income in incomes {
+      write_history([deducts_nothing])
+      expect run_command("history -", input: `{"year": 2021, "income": ` + income + "}")
+        == refusal(2, "in the amendment: \"income\": {range}")
+      write_history([deducts_nothing, `{"tax": 0, "income": ` + income + "}"])
+      expect run_command("history -", input: `{"year": 2021}`)
+        == refusal(2, "in the history: \"years[1].filed.income\": {range}")
+    }
+
+    write_history([deducts_nothing])
+    at_the_end = `{"year": 2021, "income": ` + "{sign}{max_figure}}"
+    expect run_command("history -", input: at_the_end).exit_code == 0
+  })
+}
+
+test "an income's range isn't given for any other fault" with scenarios {
+  amendment = each(
+    `{"year": 2021, "income": 1e-3}`,
+    `{"year": 2021, "income": "1e3"}`,
+    `{"year": 2021, "income": true}`,
+    `{"year": 2021, "income": "100000000000000000 or so"}`,
+    `{"year": 2021, "income": 1, "income": 1e30}`,
+    `{"year": 2021, "deductions": 1e30}`,
+    `{"year": 2021, "credits_earned": {"income": 1e30}}`,
+    `{"year": 2021, "credits_earned": {"a].filed.income": 1e30}}`,
+  )
+  with_tool(() => {
+    outcome = run_command("history -", input: amendment)
+    expect outcome.exit_code == 2 and not outcome.stderr.contains("-9000000000000")
+    expect_bad_history(`"years"`, `"income": 1e30, "years"`, "isn't allowed here")
+    expect_bad_history(`"income": 50000`, `"income": null`, "null")
   })
 }
 
