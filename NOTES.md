@@ -23,5 +23,6 @@
 - A year is listed if any of its figures changes, even if its tax doesn't or it's closed. A year that a changed carryover only passes through isn't.
 - The "before" table follows from the filed income, deductions and credits earned alone. So if any year is miscalculated, it shows what should have been filed, and its title says so.
 - Over several amendments, what's paid for a closed year comes to its highest tax since it closed, as long as each report's `barred_refund` goes into the next history. A year that a report doesn't list keeps the `barred_refund` that it had.
+- An income that's too high or too low, by however much, is refused with the field's name and its range.
 - Balances include no interest or penalties.
 - Years run from 1 to 9999 and figures up to 9 trillion, so that every total is exact. A year whose filed tax and `barred_refund` together come to more is still accepted.

@@ -10,6 +10,7 @@ import ./amendment { Amendment }
 import ./history { History }
 import ./layout
 import ./ripple
+import ./units { max_figure }
 
 // Amends one year's tax return, and lists every year that changes as a result.
 data Options {
@@ -28,8 +29,30 @@ fn read_json<T: Json + Owned>(path: Path?, what: Str) -> T {
   }
 
   json.decode_strict<T>(source) catch e {
-    fail Failure { exit_code: 2, message: "in the {what}: {e}" }
+    fail Failure { exit_code: 2, message: "in the {what}: {explain(e, source)}" }
   }
+}
+
+// The JSON reader gives an income's range itself, unless the number is too large even for a Money.
+fn explain(e: json.Error, source: [u8]) -> Text {
+  // In this form of the path, a credit's name or an unknown field can't pass for an income.
+  path = e.logged_path()
+  is_income = path == "income" or path.ends_with(".filed.income")
+  if is_income and e.cause is :invalid and e.offset is some(at) and is_huge(source[at..]) {
+    most = max_figure.text().without_trailing_zeros()
+    return "\"{path}\": must be -{most} to {most}"
+  }
+
+  "{e}"
+}
+
+const value_ends = ascii_set(",}")
+
+// Whether `rest` begins with a JSON number, in quotes or not, that's beyond the largest figure.
+fn is_huge(rest: [u8]) -> Bool {
+  value = rest[..rest.find_in(value_ends) else rest.size].trim().trim_chars("\"").utf8_lossy()
+  number = value.parse_float() catch e { return e is :too_large }
+  number.abs() > F64(max_figure.units) / 100.0
 }
 
 fn run(options: Options) {

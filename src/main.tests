@@ -3,7 +3,6 @@ import server/scenarios { CommandResult, run_command, write_file }
 import ./history { BroughtForward }
 import ./samples { after_filing }
 import ./tax_year
-import ./units { max_figure }
 
 const example_history: [u8] = embed "../examples/history.json"
 const example_amendment: [u8] = embed "../examples/amendment.json"

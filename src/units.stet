@@ -10,7 +10,9 @@ pub const max_figure: Money = 9_000_000_000_000
 
 // A figure that a user supplies.
 pub type Amount = Money where 0 <= it <= max_figure
-pub type SignedAmount = Money where -max_figure <= it <= max_figure
+
+// The lower end is -max_figure. It's written out, or a JSON error wouldn't give the range.
+pub type SignedAmount = Money where -9_000_000_000_000 <= it <= max_figure
 
 // A fraction, so 21% is 0.21.
 pub type Rate = Decimal(6) where 0 <= it <= 1
