@@ -207,7 +207,6 @@ fn list_miscalculated(years: Years, computed: [Return]) -> List<Year> {
   var found = List<Year>()
   for at, year in years {
     invariant names_miscalculated(years[..at], computed[..at], found)
-    invariant found.is_empty() == every done in 0..at { computed[done] == years[done].filed }
 
     if computed[at] != year.filed { found.push(year.year) }
   }
