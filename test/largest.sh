@@ -20,6 +20,8 @@ long_history() {
 long_history "\"income\": $most, \"tax\": 0" > unpaid
 echo '{"year": 1, "correct_miscalculations": true}' | "$PROGRAM" unpaid - > out
 grep -qFx 'Net balance: 89,991,000,000,000,000.00 due' out
+seq 9999 | paste -sd, - | sed 's/,/, /g; s/^/Miscalculated as filed: /' > every_year
+sed -n 3p out | cmp - every_year
 
 # The longest ripple: the largest loss wipes out three years, and moves every credit three years on.
 long_history "\"income\": $most, \"credits_earned\": {\"c\": $most}, \"credits_used\": $most, \"tax\": 0" > credits
