@@ -10,6 +10,10 @@
 7. The ripple runs to its end: once the corrected returns are filed, nothing more changes.
 8. A report names every miscalculated year, and no other.
 9. When it names none, the "before" table agrees with every return as it was filed.
+10. The corrections' shares add up to the net balance exactly.
+11. In whatever order the corrections are given, the returns and carryovers end up as if they'd been amended one at a time, and the net balance is never more.
+12. A saved history is accepted with no year miscalculated, and the same amendment then lists no year.
+13. An existing file is never replaced or changed, and a history that couldn't be saved leaves no report and no file.
 
 ## Other rules
 - A closed year still owes extra tax. Its lost refund isn't set against another year's tax, and a carryback doesn't reopen it.
@@ -22,7 +26,14 @@
 - Tax is rounded once to the cent, with half a cent going up. The limits on losses and credits round down.
 - A year is listed if any of its figures changes, even if its tax doesn't or it's closed. A year that a changed carryover only passes through isn't.
 - The "before" table follows from the filed income, deductions and credits earned alone. So if any year is miscalculated, it shows what should have been filed, and its title says so.
-- Over several amendments, what's paid for a closed year comes to its highest tax since it closed, as long as each report's `barred_refund` goes into the next history. A year that a report doesn't list keeps the `barred_refund` that it had.
+- Over several amendments, what's paid for a closed year comes to its highest tax since it closed, as long as each report's `barred_refund` goes into the next history, as it does in a saved one. A year that a report doesn't list keeps the `barred_refund` that it had. Only the tax at the end of each amendment counts, however many corrections it has.
+- A share isn't a year's balance. So a correction to a closed year can have a negative share, though that year yields no refund.
+- A correction that changes nothing still has a share, of 0.00. The share for miscalculations is there whenever a year is miscalculated, even at 0.00.
+- The order of the corrections changes nothing in the report, nor which reason a refusal gives.
+- `corrections` beside a top-level `year`, `income`, `deductions` or `credits_earned` is invalid even if that field is null or empty.
+- A folder, a device or a link, even a broken one, counts as an existing file for `--save-history`. No folder is made for the file.
+- A refused or invalid amendment is reported ahead of any trouble with saving, and a `barred_refund` that's too large ahead of an existing file. If several are too large, the earliest year is named.
+- The history is saved before the report is printed. If the report is then lost, the saved file stays.
 - An income that's too high or too low, by however much, is refused with the field's name and its range.
 - Balances include no interest or penalties.
 - Years run from 1 to 9999 and figures up to 9 trillion, so that every total is exact. A year whose filed tax and `barred_refund` together come to more is still accepted.
