@@ -1,4 +1,4 @@
-// A correction to one year's facts.
+// Corrections to the facts of one year, or of several.
 
 pub module
 
@@ -7,21 +7,79 @@ import ./tax_year { Credits, Return, cents_of_credit }
 import ./units { Amount, SignedAmount, Year }
 
 // Each figure replaces the filed one, and whatever is left out stays as it was filed.
-pub data Amendment {
+pub data Correction {
   year: Year,
   income: SignedAmount? = none,
   deductions: Amount? = none,
   credits_earned: Credits = Map(),
+}
+
+// They may come in any order.
+pub type Corrections = List<Correction>
+  where it.size > 0 and repeated_year(it) is none, "must be one or more, with each year once"
+
+// All of its corrections are applied together, so each year is settled once.
+pub data MultiYearAmendment {
+  corrections: Corrections,
   // Also corrects every year whose filed lines don't follow from the filed facts and the rules.
   // Without this, such a history is refused.
   correct_miscalculations: Bool = false,
 }
 
+MultiYearAmendment is Json
+
+// The short form of a MultiYearAmendment that has just one correction.
+pub data Amendment {
+  year: Year,
+  income: SignedAmount? = none,
+  deductions: Amount? = none,
+  credits_earned: Credits = Map(),
+  correct_miscalculations: Bool = false,
+}
+
 Amendment is Json
 
-// Whether `sheet` has each figure that the amendment gives, and the filed one for all the others.
+pub fn Amendment.to_multi_year(self) -> MultiYearAmendment {
+  claim result.correct_miscalculations == @correct_miscalculations
+  claim result.corrections is [only]
+    and only.year == @year
+    and only.income == @income
+    and only.deductions == @deductions
+    and identical(only.credits_earned, @credits_earned)
+
+  correction = Correction {
+    year: @year,
+    income: @income,
+    deductions: @deductions,
+    credits_earned: @credits_earned,
+  }
+
+  MultiYearAmendment {
+    corrections: [correction],
+    correct_miscalculations: @correct_miscalculations,
+  }
+}
+
+internal spec fn has_each_year_once(corrections: [Correction]) -> Bool {
+  every j in 0..corrections.size {
+    every i in 0..j { corrections[i].year != corrections[j].year }
+  }
+}
+
+// The first year that's given a second time, if there is one.
+internal fn repeated_year(corrections: [Correction]) -> Year? {
+  claim (result is none) == has_each_year_once(corrections)
+
+  for at, correction in corrections {
+    if corrections[..at].any(earlier => earlier.year == correction.year) { return correction.year }
+  }
+
+  none
+}
+
+// Whether `sheet` has each figure that the correction gives, and the filed one for all the others.
 // It gains no line for a credit of zero, since the year would then be listed for nothing.
-internal spec fn Amendment.is_applied(self, filed: Return, sheet: Return) -> Bool {
+internal spec fn Correction.is_applied(self, filed: Return, sheet: Return) -> Bool {
   sheet.income == (if @income is some(income) { income } else { filed.income })
     and sheet.deductions
       == (if @deductions is some(deductions) { deductions } else { filed.deductions })
@@ -34,7 +92,7 @@ internal spec fn Amendment.is_applied(self, filed: Return, sheet: Return) -> Boo
 }
 
 // Returns `filed` with its facts corrected. The lines that follow from them aren't updated.
-internal fn Amendment.apply_to(self, filed: Return) -> Return {
+internal fn Correction.apply_to(self, filed: Return) -> Return {
   claim @is_applied(filed, result)
 
   var credits_earned = filed.credits_earned

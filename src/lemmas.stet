@@ -1,5 +1,5 @@
 // Facts about the promises that several proofs need.
-import ./amendment { Amendment }
+import ./amendment { Correction }
 import ./carryover { Carryover, Kind }
 import ./history { History }
 import ./promises {
@@ -42,10 +42,10 @@ pub proof fn equal_returns_have_same_facts(a: [Return], b: [Return]) {
 
 pub proof fn same_facts_are_amended(
   history: History,
-  amendment: Amendment,
+  corrections: [Correction],
   a: [Return],
   b: [Return],
 ) {
-  require have_same_facts(b, a), is_amended(history, amendment, a)
-  claim is_amended(history, amendment, b)
+  require have_same_facts(b, a), is_amended(history, corrections, a)
+  claim is_amended(history, corrections, b)
 }

@@ -1,7 +1,7 @@
 // A slow model that works as an accountant would on paper, and calls none of the library's
 // functions. It places one amount at a time, in ever smaller steps down to a cent, and starts over
 // until nothing changes.
-import ./amendment { Amendment }
+import ./amendment { Correction, MultiYearAmendment }
 import ./carry_rules { Rule }
 import ./carryover { Kind, Use }
 import ./history { History }
@@ -25,14 +25,15 @@ pub data Lot {
 
 pub data Outcome { prepared: List<Return>, lots: List<Lot> }
 
-// The filed returns, with the amendment written over its year's facts.
-pub fn amended_drafts(history: History, amendment: Amendment) -> List<Return> {
+// The filed returns, with each correction written over its year's facts.
+pub fn amended_drafts(history: History, corrections: [Correction]) -> List<Return> {
   history.years.map(year => {
     var draft = year.filed
-    if year.year == amendment.year {
-      if amendment.income is some(income) { draft.income = income }
-      if amendment.deductions is some(deductions) { draft.deductions = deductions }
-      for name, amount in amendment.credits_earned {
+    for correction in corrections {
+      if correction.year != year.year { continue }
+      if correction.income is some(income) { draft.income = income }
+      if correction.deductions is some(deductions) { draft.deductions = deductions }
+      for name, amount in correction.credits_earned {
         if amount != (draft.credits_earned.get(name) else 0) { draft.credits_earned[name] = amount }
       }
     }
@@ -42,7 +43,7 @@ pub fn amended_drafts(history: History, amendment: Amendment) -> List<Return> {
 }
 
 // Every reason to refuse the amendment. The library may give any one of them.
-pub fn problems(history: History, amendment: Amendment) -> List<Problem> {
+pub fn problems(history: History, amendment: MultiYearAmendment) -> List<Problem> {
   filed = history.years.map(year => year.filed)
   var found = carry_problems(history, filed)
   if found.is_empty() and not amendment.correct_miscalculations {
@@ -51,20 +52,22 @@ pub fn problems(history: History, amendment: Amendment) -> List<Problem> {
     }
   }
 
-  if history.years.all(year => year.year != amendment.year) {
-    found.push(:no_such_year(amendment.year))
+  for correction in amendment.corrections {
+    if history.years.all(year => year.year != correction.year) {
+      found.push(:no_such_year(correction.year))
+    }
+
+    var known = history.rules.credits.keys()
+    for year in history.years {
+      if year.year == correction.year { known += year.filed.credits_earned.keys() }
+    }
+
+    for name, _ in correction.credits_earned {
+      if not known.has(name) { found.push(:no_rule(:credit(name), correction.year)) }
+    }
   }
 
-  var known = history.rules.credits.keys()
-  for year in history.years {
-    if year.year == amendment.year { known += year.filed.credits_earned.keys() }
-  }
-
-  for name, _ in amendment.credits_earned {
-    if not known.has(name) { found.push(:no_rule(:credit(name), amendment.year)) }
-  }
-
-  found + carry_problems(history, amended_drafts(history, amendment))
+  found + carry_problems(history, amended_drafts(history, amendment.corrections))
 }
 
 pub fn miscalculated_years(history: History) -> List<Year> {

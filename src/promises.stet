@@ -1,6 +1,6 @@
 // What a right answer is, in terms of the input. Only claims use these, and none of them is run.
 // Start at `is_worked_out`. A `sheet` is one year's Return, since `return` and `returns` are taken.
-import ./amendment { Amendment }
+import ./amendment { Correction, MultiYearAmendment }
 import ./carryover { Carryover, Kind, Window }
 import ./history { History }
 import ./pool {
@@ -144,15 +144,22 @@ pub spec fn corrected_returns(years: [TaxYear], changes: [Change]) -> [Return] {
   })
 }
 
-// The amended year has the amendment's facts, and every other year has the ones that were filed.
-pub spec fn is_amended(history: History, amendment: Amendment, sheets: [Return]) -> Bool {
+pub spec fn corrects(corrections: [Correction], year: Int) -> Bool {
+  any correction in corrections { correction.year == year }
+}
+
+// Each corrected year has its correction's facts, and every other has the ones that were filed.
+pub spec fn is_amended(history: History, corrections: [Correction], sheets: [Return]) -> Bool {
   sheets.size == history.years.size and every at, year in history.years {
-    if year.year == amendment.year {
-      amendment.is_applied(year.filed, sheets[at])
-    } else {
-      has_same_facts(sheets[at], year.filed)
-    }
+    (corrects(corrections, year.year) or has_same_facts(sheets[at], year.filed))
+      and every correction in corrections {
+        if correction.year == year.year { correction.is_applied(year.filed, sheets[at]) }
+      }
   }
+}
+
+pub spec fn has_year(history: History, year: Int) -> Bool {
+  any each in history.years { each.year == year }
 }
 
 // The history has heard of this credit, in its rules or on the return for `year`.
@@ -161,9 +168,9 @@ spec fn knows_credit(history: History, year: Int, name: Text) -> Bool {
     or any each in history.years { each.year == year and each.filed.credits_earned.has(name) }
 }
 
-pub spec fn names_known_credits(history: History, amendment: Amendment) -> Bool {
+pub spec fn names_known_credits(history: History, correction: Correction) -> Bool {
   every name: Text {
-    if amendment.credits_earned.has(name) { knows_credit(history, amendment.year, name) }
+    if correction.credits_earned.has(name) { knows_credit(history, correction.year, name) }
   }
 }
 
@@ -248,19 +255,22 @@ pub spec fn names_miscalculated(years: [TaxYear], right: [Return], named: [Year]
     }
 }
 
-// `problem` is about a credit that the amendment names and the history has never heard of.
-pub spec fn is_unknown_credit(history: History, amendment: Amendment, problem: Problem) -> Bool {
+// `problem` is about a credit that the correction names and the history has never heard of.
+pub spec fn is_unknown_credit(history: History, correction: Correction, problem: Problem) -> Bool {
   problem is :no_rule(:credit(name), year)
-    and year == amendment.year
-    and amendment.credits_earned.has(name)
+    and year == correction.year
+    and correction.credits_earned.has(name)
     and not knows_credit(history, year, name)
 }
 
 // What a refusal says is true.
-pub spec fn is_justified(history: History, amendment: Amendment, problem: Problem) -> Bool {
+pub spec fn is_justified(
+  history: History,
+  amendment: MultiYearAmendment,
+  problem: Problem,
+) -> Bool {
   match problem {
-    :no_such_year(year) => year == amendment.year
-      and every each in history.years { each.year != year }
+    :no_such_year(year) => corrects(amendment.corrections, year) and not has_year(history, year)
     :miscalculated(_, _, _, _) => not amendment.correct_miscalculations
       and any right: List<Return>, carryovers: List<Carryover> {
         have_same_facts(right, filed_returns(history))
@@ -268,10 +278,11 @@ pub spec fn is_justified(history: History, amendment: Amendment, problem: Proble
           and any at, year in history.years { is_miscalculation(year, right[at], problem) }
       }
     :no_rule(_, _) | :needs_earlier_years(_, _, _) => {
-      is_unknown_credit(history, amendment, problem)
+      (any each in amendment.corrections { is_unknown_credit(history, each, problem) })
         or cannot_carry(history, filed_returns(history), problem)
         or any sheets: List<Return> {
-          is_amended(history, amendment, sheets) and cannot_carry(history, sheets, problem)
+          is_amended(history, amendment.corrections, sheets)
+            and cannot_carry(history, sheets, problem)
         }
     }
   }

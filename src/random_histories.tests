@@ -1,14 +1,14 @@
 // Tries the library on random histories. In some the amounts are a few cents, so that ties and
 // rounding come up often, and in others they go up to the largest figure.
 import random { Rng }
-import ./amendment { Amendment }
+import ./amendment { Amendment, Correction, MultiYearAmendment }
 import ./brackets { Bracket, Brackets }
 import ./carry_rules { CarryRules, Rule, Rules }
 import ./carryover { Carryover }
 import ./history { BroughtForward, History }
 import ./layout
 import ./model
-import ./ripple { Report, amend }
+import ./ripple { Report, amend, amend_years }
 import ./samples { after_filing }
 import ./tax_year { Credits, Return, TaxYear }
 import ./units { Amount, Money, Rate, Year }
@@ -164,9 +164,9 @@ fn expect_same(carryovers: [Carryover], lots: [model.Lot], last_year: Int) {
   }
 }
 
-fn expect_as_modeled(report: Report, history: History, amendment: Amendment) {
+fn expect_as_modeled(report: Report, history: History, amendment: MultiYearAmendment) {
   before = model.work_out(history, history.filed())
-  after = model.work_out(history, model.amended_drafts(history, amendment))
+  after = model.work_out(history, model.amended_drafts(history, amendment.corrections))
   changes = model.changes(history, after.prepared)
   last_year = 2019 + history.years.size
   expect report.changes == changes
@@ -188,7 +188,7 @@ test "the whole report matches the model's" {
   for seed in 0..1_000 {
     var dice = Dice(u64(seed), lump)
     (history, amendment) = random_case(edit dice)
-    expect_as_modeled(amend(history, amendment), history, amendment)
+    expect_as_modeled(amend(history, amendment), history, amendment.to_multi_year())
   }
 }
 
@@ -201,7 +201,7 @@ test "a history with slips is refused or corrected, as the model says" {
     amendment.correct_miscalculations = dice.below(2) == 0
     for _ in 0..=dice.below(2) { make_slip(edit dice, edit history, edit amendment) }
 
-    problems = model.problems(history, amendment)
+    problems = model.problems(history, amendment.to_multi_year())
     report = amend(history, amendment) catch problem {
       expect problems.has(problem)
       outcomes.add(match problem {
@@ -215,7 +215,7 @@ test "a history with slips is refused or corrected, as the model says" {
     }
 
     expect problems.is_empty()
-    expect_as_modeled(report, history, amendment)
+    expect_as_modeled(report, history, amendment.to_multi_year())
     was_right = model.work_out(history, history.filed()).prepared == history.filed()
     outcomes.add(if was_right { "harmless" } else { "corrected" })
   }
@@ -225,6 +225,70 @@ test "a history with slips is refused or corrected, as the model says" {
     "corrected", "credits_used", "harmless", "loss_deduction", "needs_earlier_years", "no_rule",
     "no_such_year", "tax",
   ]
+}
+
+// A history with up to two slips in it, and corrections to some of its years, in any order.
+fn random_multi_year_case(edit dice: Dice) -> (History, MultiYearAmendment) {
+  var (history, first) = random_case(edit dice)
+  for _ in 0..dice.below(3) { make_slip(edit dice, edit history, edit first) }
+
+  var corrections: List<Correction> = first.to_multi_year().corrections
+  for _ in 0..dice.below(8) {
+    more = random_amendment(edit dice, history).to_multi_year().corrections[0]
+    if corrections.all(each => each.year != more.year) { corrections.push(more) }
+  }
+
+  dice.rng.shuffle(edit corrections)
+  (history, MultiYearAmendment { corrections, correct_miscalculations: dice.below(4) > 0 })
+}
+
+test "several corrections are answered or refused as the model says, in whatever order" {
+  lump = each(lumps)
+  var answered = Set<Int>(), refused = Set<Int>()
+  for seed in 0..500 {
+    var dice = Dice(u64(seed), lump)
+    (history, amendment) = random_multi_year_case(edit dice)
+    reversed = MultiYearAmendment { ..amendment, corrections: amendment.corrections.reversed() }
+    problems = model.problems(history, amendment)
+    report = amend_years(history, amendment) catch problem {
+      expect problems.has(problem)
+      expect amend_years(history, reversed) fails same and same == problem
+      refused.add(amendment.corrections.size)
+      continue
+    }
+
+    expect problems.is_empty()
+    expect_as_modeled(report, history, amendment)
+    expect amend_years(history, reversed) == report
+    answered.add(amendment.corrections.size)
+  }
+
+  expect answered.has_all(Set.of([1, 2, 3, 4, 5])) and refused.has_all(Set.of([1, 2, 3, 4]))
+}
+
+test "corrections end up as they would one at a time, and never cost more" {
+  lump = each(lumps)
+  var times_cheaper = 0
+  for seed in 0..1_000 {
+    var dice = Dice(u64(seed), lump)
+    (history, amendment) = random_multi_year_case(edit dice)
+    together = amend_years(history, amendment) catch _ { continue }
+
+    var stepped = copy history, paid: Money = 0, carryovers = List<Carryover>()
+    for correction in amendment.corrections {
+      report = amend_years(stepped, MultiYearAmendment { ..amendment, corrections: [correction] })
+      stepped = after_filing(stepped, report)
+      paid += report.balance
+      carryovers = report.carryovers_after
+    }
+
+    expect after_filing(history, together).filed() == stepped.filed()
+    expect together.carryovers_after == carryovers
+    expect together.balance <= paid
+    if together.balance < paid { times_cheaper += 1 }
+  }
+
+  expect times_cheaper > 0
 }
 
 test "once the corrected returns are filed, nothing more changes" (seed: u64) {
@@ -257,8 +321,8 @@ test "over many amendments, an open year pays its tax, and a closed one its high
     for _ in 0..6 {
       history.years[dice.below(right.size)].closed_to_refunds = true
       amendment = random_amendment(edit dice, history)
-      right =
-        model.work_out(history, model.amended_drafts(history.refiled(right), amendment)).prepared
+      drafts = model.amended_drafts(history.refiled(right), amendment.to_multi_year().corrections)
+      right = model.work_out(history, drafts).prepared
 
       report = amend(history, amendment)
       for change in report.changes { paid[change.year - 2020] += change.balance }
@@ -354,7 +418,7 @@ test "the printed report names the miscalculated years, and otherwise says nothi
     var (history, amendment) = random_case(edit dice)
     amendment.correct_miscalculations = true
     for _ in 0..dice.below(4) { make_slip(edit dice, edit history, edit amendment) }
-    if not model.problems(history, amendment).is_empty() { continue }
+    if not model.problems(history, amendment.to_multi_year()).is_empty() { continue }
 
     text = layout.report_text(amend(history, amendment))
     wrong = model.miscalculated_years(history).map(year => "{year}")

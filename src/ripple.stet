@@ -1,9 +1,10 @@
-// The library's entry point: amends one year, and reports on every year that this touches.
+// The library's entry point: amends one year or several, and reports on every year that this
+// touches.
 
 pub module
 
 import json { Json }
-import ./amendment { Amendment }
+import ./amendment { Amendment, Correction, MultiYearAmendment, has_each_year_once }
 import ./carryover { Carryover }
 import ./history { History, Years }
 import ./ledger
@@ -11,9 +12,9 @@ import ./lemmas
 import ./pool { entries_of }
 import ./problem { Problem }
 import ./promises {
-  are_equal, corrected_returns, filed_returns, have_same_facts, is_amended, is_earliest_first,
-  is_justified, is_miscalculation, is_unknown_credit, is_worked_out, lists_each_once,
-  names_known_credits, names_miscalculated, settles,
+  are_equal, corrected_returns, filed_returns, has_year, have_same_facts, is_amended,
+  is_earliest_first, is_justified, is_miscalculation, is_unknown_credit, is_worked_out,
+  lists_each_once, names_known_credits, names_miscalculated, settles,
 }
 import ./tax_year { Return, TaxYear }
 import ./units { Money, NonNegative, Year, max_figure }
@@ -40,23 +41,32 @@ pub data Change {
   barred_refund: NonNegative,  // all that stays overpaid because the year is closed
 }
 
+// Amends one year. All that's claimed of `amend_years` holds here too.
 pub fn amend(history: History, amendment: Amendment) -> Report fails Problem {
+  claim never panics
+
+  amend_years(history, amendment.to_multi_year())
+}
+
+pub fn amend_years(history: History, amendment: MultiYearAmendment) -> Report fails Problem {
   claim never panics
 
   // A refusal's reason is true, so an amendment that nothing is wrong with is accepted.
   claim if fails problem { is_justified(history, amendment, problem) }
   claim if succeeds {
-    any year in history.years { year.year == amendment.year }
+    every correction in amendment.corrections { has_year(history, correction.year) }
   }
 
   // A misspelled credit is never passed over, whatever amount it's given.
-  claim if succeeds { names_known_credits(history, amendment) }
+  claim if succeeds {
+    every correction in amendment.corrections { names_known_credits(history, correction) }
+  }
 
   // With the listed returns in place of the filed ones, every year is right for the amended facts,
   // and agrees with `carryovers_after`. So no year that needs amendment is left out.
   claim if succeeds {
     corrected = corrected_returns(history.years, result.changes)
-    is_amended(history, amendment, corrected)
+    is_amended(history, amendment.corrections, corrected)
       and is_worked_out(history, corrected, result.carryovers_after)
   }
 
@@ -104,13 +114,10 @@ pub fn amend(history: History, amendment: Amendment) -> Report fails Problem {
     }
   }
 
-  amended = history.years.find_where(each => each.year == amendment.year)
-    else fail Problem.no_such_year(amendment.year)
+  corrections = amendment.corrections.sorted_by(correction => correction.year)
+  for correction in corrections { check_correction(history, correction) }
 
-  check_credit_names(history, amendment, amended)
-
-  var drafts = history.years.map(year => year.filed)
-  before = ledger.compute(history, drafts)
+  before = ledger.compute(history, history.years.map(year => year.filed))
   proof lemmas.only_facts_arise(history, before.prepared, filed_returns(history))
   if not amendment.correct_miscalculations {
     for at, year in history.years {
@@ -137,15 +144,15 @@ pub fn amend(history: History, amendment: Amendment) -> Report fails Problem {
     )
   }
 
-  drafts[amended] = amendment.apply_to(drafts[amended])
-  prove is_amended(history, amendment, drafts)
+  drafts = amended_drafts(history, corrections)
+  prove is_amended(history, amendment.corrections, drafts)
   after = ledger.compute(history, drafts)
 
   changes = list_changes(history.years, after.prepared)
   spec corrected = corrected_returns(history.years, changes)
-  proof lemmas.same_facts_are_amended(history, amendment, drafts, after.prepared)
+  proof lemmas.same_facts_are_amended(history, amendment.corrections, drafts, after.prepared)
   proof lemmas.equal_returns_have_same_facts(after.prepared, corrected)
-  proof lemmas.same_facts_are_amended(history, amendment, after.prepared, corrected)
+  proof lemmas.same_facts_are_amended(history, amendment.corrections, after.prepared, corrected)
   proof lemmas.equal_returns_are_worked_out(
     history,
     after.prepared,
@@ -161,6 +168,21 @@ pub fn amend(history: History, amendment: Amendment) -> Report fails Problem {
   }
 }
 
+// The filed returns with their facts corrected. The lines that follow from those aren't updated.
+fn amended_drafts(history: History, corrections: [Correction]) -> List<Return> {
+  proved require has_each_year_once(corrections)
+  proved require every correction in corrections { has_year(history, correction.year) }
+  claim is_amended(history, corrections, result)
+
+  var drafts = history.years.map(year => year.filed)
+  for correction in corrections {
+    at = correction.year - history.first_year()
+    drafts[at] = correction.apply_to(history.years[at].filed)
+  }
+
+  drafts
+}
+
 // The sum can't overflow, since there are only so many years and no balance exceeds a figure.
 fn net_balance(changes: [Change]) -> Money {
   proved require changes.size <= 9999
@@ -171,14 +193,21 @@ fn net_balance(changes: [Change]) -> Money {
   changes.sum(change => change.balance)
 }
 
-// Without this check, withdrawing a credit under a misspelled name would leave it as it was filed.
-fn check_credit_names(history: History, amendment: Amendment, amended: Int) {
-  proved require 0 <= amended < history.years.size, history.years[amended].year == amendment.year
-  claim if succeeds { names_known_credits(history, amendment) }
-  claim if fails problem { is_unknown_credit(history, amendment, problem) }
+fn check_correction(history: History, correction: Correction) {
+  claim if succeeds {
+    has_year(history, correction.year) and names_known_credits(history, correction)
+  }
 
-  year = history.years[amended]
-  for name in amendment.credits_earned.keys() {
+  claim if fails problem {
+    is_unknown_credit(history, correction, problem)
+      or (problem == :no_such_year(correction.year) and not has_year(history, correction.year))
+  }
+
+  year = history.years.get(correction.year - history.first_year())
+    else fail Problem.no_such_year(correction.year)
+
+  // Otherwise, withdrawing a credit under a misspelled name would leave it as it was filed.
+  for name in correction.credits_earned.keys() {
     if not history.rules.credits.has(name) and not year.filed.credits_earned.has(name) {
       fail Problem.no_rule(:credit(name), year.year)
     }

@@ -148,3 +148,46 @@ test "a forgotten carryover is corrected only on request" {
   report = amend(forgot, Amendment { year: 2021, correct_miscalculations: true })
   expect report.balances() == [(2021, -40)]
 }
+
+// The 2020 loss is used in 2021, and both years are closed.
+fn two_closed_years() -> History {
+  var history = history_of([
+    Return { income: 500, deductions: 800, tax: 0 },
+    Return { income: 700, deductions: 200, loss_deduction: 300, tax: 20 },
+  ])
+  for edit year in history.years { year.closed_to_refunds = true }
+  history
+}
+
+const deductions_moved = MultiYearAmendment {
+  corrections: [
+    Correction { year: 2021, deductions: 400 },
+    Correction { year: 2020, deductions: 600 },
+  ],
+}
+
+test "moving deductions between closed years costs nothing, if both are corrected together" {
+  first = amend(two_closed_years(), Amendment { year: 2020, deductions: 600 })
+  second = amend(after_filing(two_closed_years(), first), Amendment { year: 2021, deductions: 400 })
+  expect first.balance + second.balance == 20
+
+  together = amend_years(two_closed_years(), deductions_moved)
+  expect together.balances() == [(2020, 0), (2021, 0)]
+  expect together.changes.all(change => change.barred_refund == 0)
+}
+
+test "a year that two corrections leave as it was filed isn't listed" {
+  history = history_of([
+    Return { income: -100, tax: 0 },
+    Return { income: -50, tax: 0 },
+    Return { income: 500, loss_deduction: 150, tax: 35 },
+  ])
+  corrections = [Correction { year: 2020, income: -70 }, Correction { year: 2021, income: -80 }]
+  expect amend_years(history, MultiYearAmendment { corrections }).balances()
+    == [(2020, 0), (2021, 0)]
+}
+
+test "one correction that's refused refuses them all" {
+  corrections = [Correction { year: 2020, income: 0 }, Correction { year: 2025 }]
+  expect amend_years(start_up, MultiYearAmendment { corrections }) fails :no_such_year(2025)
+}
