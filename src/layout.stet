@@ -4,7 +4,7 @@ pub module
 
 import unicode { Align }
 import ./carryover { Carryover }
-import ./ripple { Change, Report }
+import ./ripple { Change, Report, Share }
 import ./tax_year { Return }
 import ./units { Money }
 
@@ -17,6 +17,7 @@ pub fn report_text(report: Report) -> Text {
   }
 
   var sections: List<Text> = [opening]
+  if report.by_correction is some(shares) { sections.push(breakdown(shares)) }
   sections += report.changes.map(side_by_side)
   sections.push(schedule(before_title, report.carryovers_before))
   sections.push(schedule("Losses and credits after the amendment", report.carryovers_after))
@@ -28,6 +29,16 @@ fn summary(report: Report) -> Text {
 
   years = report.changes.map(change => "{change.year}").join(", ")
   "Years to amend: {years}\nNet balance: {balance_text(report.balance)}\n"
+}
+
+fn breakdown(shares: [Share]) -> Text {
+  var text = "What each correction adds to the balance\n"
+  for share in shares {
+    label = if share.year is some(year) { "{year}" } else { "Miscalculations" }
+    text += "  {label}: {signed(share.balance)}\n"
+  }
+
+  text
 }
 
 fn side_by_side(change: Change) -> Text {
@@ -106,7 +117,11 @@ fn balance_text(balance: Money) -> Text {
 }
 
 fn difference(amount: Money) -> Text {
-  if amount == 0 { "" } else if amount > 0 { "+{figure(amount)}" } else { figure(amount) }
+  if amount == 0 { "" } else { signed(amount) }
+}
+
+fn signed(amount: Money) -> Text {
+  if amount > 0 { "+{figure(amount)}" } else { figure(amount) }
 }
 
 fn figure(amount: Money) -> Text { amount.text().with_commas() }

@@ -1,4 +1,4 @@
-import ./amendment { Amendment }
+import ./amendment { Amendment, Correction, MultiYearAmendment }
 import ./samples { history_of, solar }
 
 fn text_for(amendment: Amendment) -> Text {
@@ -40,4 +40,33 @@ test "a credit that was never claimed is shown as filed at zero" {
   rows = text.lines().map(line => line.words().list().join(" "))
   expect rows.has("Credit earned: solar 0.00 130.00 +130.00")
   expect rows.has("2020 solar credit 2022 130.00 100.00 0.00 30.00 2020: 100.00")
+}
+
+fn text_for_empty_corrections(filed: [Return]) -> Text {
+  corrections = [Correction { year: 2021 }, Correction { year: 2020 }]
+  amendment = MultiYearAmendment { corrections, correct_miscalculations: true }
+  report_text(ripple.amend_years(history_of(filed), amendment))
+}
+
+test "each of several corrections has its share, even if no year is listed" {
+  text = text_for_empty_corrections(List.filled(2, Return { income: 1_000, tax: 100 }))
+  expect text.lines()[..6] == [
+    "No year needs amendment.",
+    "",
+    "What each correction adds to the balance",
+    "  2020: 0.00",
+    "  2021: 0.00",
+    "",
+  ]
+}
+
+test "miscalculations that cancel out still have their share" {
+  filed = [Return { income: 1_000, tax: 90 }, Return { income: 1_000, tax: 110 }]
+  expect text_for_empty_corrections(filed).lines()[2..7] == [
+    "Miscalculated as filed: 2020, 2021",
+    "",
+    "What each correction adds to the balance",
+    "  Miscalculations: 0.00",
+    "  2020: 0.00",
+  ]
 }

@@ -6,7 +6,7 @@ import ./carry_rules { Rule }
 import ./carryover { Kind, Use }
 import ./history { History }
 import ./problem { Problem }
-import ./ripple { Change }
+import ./ripple { Change, Share }
 import ./tax_year { Return, TaxYear }
 import ./units { Money, Year }
 
@@ -132,6 +132,30 @@ pub fn changes(history: History, prepared: [Return]) -> List<Change> {
   }
 
   listed
+}
+
+// Goes through the years in order, and compares the balance with and without each one's correction.
+pub fn shares(history: History, corrections: [Correction]) -> List<Share>? {
+  if corrections.size < 2 { return none }
+
+  var listed = List<Share>()
+  if not miscalculated_years(history).is_empty() {
+    listed.push(Share { year: none, balance: net_balance(history, []) })
+  }
+
+  for year in history.years {
+    earlier = corrections.filter(each => each.year < year.year)
+    own = corrections.first_where(each => each.year == year.year) else continue
+    balance = net_balance(history, earlier + [own]) - net_balance(history, earlier)
+    listed.push(Share { year: year.year, balance })
+  }
+
+  listed
+}
+
+fn net_balance(history: History, corrections: [Correction]) -> Money {
+  prepared = work_out(history, amended_drafts(history, corrections)).prepared
+  changes(history, prepared).sum(change => change.balance)
 }
 
 pub fn work_out(history: History, drafts: [Return]) -> Outcome {

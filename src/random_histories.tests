@@ -172,6 +172,11 @@ fn expect_as_modeled(report: Report, history: History, amendment: MultiYearAmend
   expect report.changes == changes
   expect report.balance == changes.sum(change => change.balance)
   expect report.miscalculated_years == model.miscalculated_years(history)
+  expect report.by_correction == model.shares(history, amendment.corrections)
+  if report.by_correction is some(shares) {
+    expect shares.sum(share => share.balance) == report.balance
+  }
+
   expect_same(report.carryovers_before, before.lots, last_year)
   expect_same(report.carryovers_after, after.lots, last_year)
 }

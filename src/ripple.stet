@@ -1,5 +1,4 @@
-// The library's entry point: amends one year or several, and reports on every year that this
-// touches.
+// The library's entry point: amends some years, and reports on every year that this touches.
 
 pub module
 
@@ -25,6 +24,8 @@ pub data Report {
   // The years whose filed lines don't follow from the filed facts and the rules, earliest first. If
   // there are any, `carryovers_before` is as it should have been filed, and not as it was.
   miscalculated_years: List<Year> = [],
+  // Where the balance comes from, earliest year first. It's none if there's just one correction.
+  by_correction: List<Share>? = none,
   // Each loss and then each credit, oldest first, as they stand after the last year.
   carryovers_before: List<Carryover>,
   carryovers_after: List<Carryover>,
@@ -40,6 +41,10 @@ pub data Change {
   balance: Money,              // owed if it's positive, and refunded if it's negative
   barred_refund: NonNegative,  // all that stays overpaid because the year is closed
 }
+
+// What the correction to `year` adds to the net balance, once the earlier ones have been made. With
+// no year, it's what correcting the miscalculated years comes to by itself, and it's listed first.
+pub data Share { year: Year?, balance: Money }
 
 // Amends one year. All that's claimed of `amend_years` holds here too.
 pub fn amend(history: History, amendment: Amendment) -> Report fails Problem {
@@ -159,10 +164,18 @@ pub fn amend_years(history: History, amendment: MultiYearAmendment) -> Report fa
     corrected,
     after.losses.carryovers + after.credits.carryovers,
   )
+
+  by_correction = if corrections.size > 1 {
+    list_shares(history, corrections, not miscalculated_years.is_empty())
+  } else {
+    none
+  }
+
   Report {
     changes,
     balance: net_balance(changes),
     miscalculated_years,
+    by_correction,
     carryovers_before: before.carryovers(),
     carryovers_after: after.carryovers(),
   }
@@ -181,6 +194,25 @@ fn amended_drafts(history: History, corrections: [Correction]) -> List<Return> {
   }
 
   drafts
+}
+
+// `corrections` are earliest first.
+fn list_shares(history: History, corrections: [Correction], is_miscalculated: Bool) -> List<Share> {
+  var shares = List<Share>(), so_far = balance_with(history, [])
+  if is_miscalculated { shares.push(Share { year: none, balance: so_far }) }
+  for at, correction in corrections {
+    with_this = balance_with(history, corrections[..at + 1])
+    shares.push(Share { year: correction.year, balance: with_this - so_far })
+    so_far = with_this
+  }
+
+  shares
+}
+
+// The net balance if just these corrections were made.
+fn balance_with(history: History, corrections: [Correction]) -> Money {
+  worked_out = ledger.compute(history, amended_drafts(history, corrections))
+  net_balance(list_changes(history.years, worked_out.prepared))
 }
 
 // The sum can't overflow, since there are only so many years and no balance exceeds a figure.

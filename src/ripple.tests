@@ -174,6 +174,8 @@ test "moving deductions between closed years costs nothing, if both are correcte
   together = amend_years(two_closed_years(), deductions_moved)
   expect together.balances() == [(2020, 0), (2021, 0)]
   expect together.changes.all(change => change.barred_refund == 0)
+  expect together.by_correction
+    == [Share { year: 2020, balance: 20 }, Share { year: 2021, balance: -20 }]
 }
 
 test "a year that two corrections leave as it was filed isn't listed" {
