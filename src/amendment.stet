@@ -14,6 +14,8 @@ pub data Correction {
   credits_earned: Credits = Map(),
 }
 
+Correction is Json
+
 // They may come in any order.
 pub type Corrections = List<Correction>
   where it.size > 0 and repeated_year(it) is none, "must be one or more, with each year once"

@@ -6,13 +6,13 @@ import cli
 import io
 import json { Json }
 import system
-import ./amendment { Amendment }
+import ./amendment { Amendment, Correction, MultiYearAmendment, repeated_year }
 import ./history { History }
 import ./layout
 import ./ripple
 import ./units { max_figure }
 
-// Amends one year's tax return, and lists every year that changes as a result.
+// Amends the tax returns for one or more years, and lists every year that changes as a result.
 data Options {
   history: cli.File,          // JSON with the filed returns, the brackets and the carry rules
   amendment: cli.FileOrDash,  // JSON with the corrected figures, or - for standard input
@@ -23,21 +23,50 @@ Options is cli.Cli { history as "HISTORY", amendment as "AMENDMENT" }
 
 type Failure { exit_code: u8, message: Text }
 
-fn read_json<T: Json + Owned>(path: Path?, what: Str) -> T {
-  source = io.reader_or_stdin(path).read_all() catch e {
-    fail Failure { exit_code: 2, message: "{e}" }
-  }
+fn read_input(path: Path?) -> List<u8> {
+  io.reader_or_stdin(path).read_all() catch e { fail Failure { exit_code: 2, message: "{e}" } }
+}
 
+fn decode<T: Json + Owned>(source: [u8], what: Str) -> T {
   json.decode_strict<T>(source) catch e {
     fail Failure { exit_code: 2, message: "in the {what}: {explain(e, source)}" }
   }
+}
+
+// An amendment that has `corrections` is read as a list, and any other as the short form.
+fn decode_amendment(source: [u8]) -> MultiYearAmendment {
+  if parse_loosely(source) is some(document) and document.root().get("corrections") is not none {
+    if find_clash(document.root()) is some(clash) {
+      fail Failure { exit_code: 2, message: "in the amendment: {clash}" }
+    }
+
+    return decode<MultiYearAmendment>(source, "amendment")
+  }
+
+  decode<Amendment>(source, "amendment").to_multi_year()
+}
+
+// What's wrong with malformed JSON is left for `decode` to say.
+fn parse_loosely(source: [u8]) -> json.Doc? {
+  options = json.Options { allow_duplicates: true, keep_deeper_raw: true }
+  json.parse_with(source, options) catch _ { return none }
+}
+
+// `decode` would refuse these too, but without naming the field or the year.
+fn find_clash(amendment: json.Node) -> Text? {
+  for name in ["year", "income", "deductions", "credits_earned"] {
+    if amendment.get(name) is not none { return "\"{name}\": isn't allowed beside corrections" }
+  }
+
+  corrections = amendment.at("corrections").decode<List<Correction>>() catch _ { return none }
+  "\"corrections\": {try repeated_year(corrections)} is given twice"
 }
 
 // The JSON reader gives an income's range itself, unless the number is too large even for a Money.
 fn explain(e: json.Error, source: [u8]) -> Text {
   // In this form of the path, a credit's name or an unknown field can't pass for an income.
   path = e.logged_path()
-  is_income = path == "income" or path.ends_with(".filed.income")
+  is_income = path == "income" or path.ends_with(".income")
   if is_income and e.cause is :invalid and e.offset is some(at) and is_huge(source[at..]) {
     most = max_figure.text().without_trailing_zeros()
     return "\"{path}\": must be -{most} to {most}"
@@ -56,9 +85,9 @@ fn is_huge(rest: [u8]) -> Bool {
 }
 
 fn run(options: Options) {
-  history = read_json<History>(options.history.path(), "history")
-  amendment = read_json<Amendment>(options.amendment.path(), "amendment")
-  report = ripple.amend(history, amendment) catch e {
+  history = decode<History>(read_input(options.history.path()), "history")
+  amendment = decode_amendment(read_input(options.amendment.path()))
+  report = ripple.amend_years(history, amendment) catch e {
     fail Failure { exit_code: 1, message: "{e}" }
   }
 

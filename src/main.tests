@@ -236,6 +236,7 @@ test "an income's range isn't given for any other fault" with scenarios {
     `{"year": 2021, "income": 1, "income": 1e30}`,
     `{"year": 2021, "deductions": 1e30}`,
     `{"year": 2021, "credits_earned": {"income": 1e30}}`,
+    `{"corrections": [{"year": 2021, "credits_earned": {"income": 1e30}}]}`,
     `{"year": 2021, "credits_earned": {"a].filed.income": 1e30}}`,
   )
   with_tool(() => {
@@ -297,4 +298,121 @@ test "a damaged history is answered or refused, and never panics" (position: u16
   if new_byte is some(byte) { source[at] = byte } else { source.truncate(at) }
   history = json.decode_strict<History>(source) catch _ { return }
   _ = ripple.amend(history, Amendment { year: 2021, deductions: 120_000 }) catch _ {}
+}
+
+const two_closed_years = `{"rules": {"losses": [{}]}, "years": [`
+  + `{"year": 2021, "brackets": [{"over": 0, "rate": 0.2}], "closed_to_refunds": true,`
+  + `"filed": {"income": 50000, "deductions": 80000, "tax": 0}},`
+  + `{"year": 2022, "brackets": [{"over": 0, "rate": 0.2}], "closed_to_refunds": true,`
+  + `"filed": {"income": 70000, "deductions": 20000, "loss_deduction": 30000, "tax": 4000}}]}`
+
+const moved_deductions: [u8] = embed "../test/reports/moved_deductions.txt"
+const miscalculated_share: [u8] = embed "../test/reports/miscalculated_share.txt"
+const miscalculated_share_json: [u8] = embed "../test/reports/miscalculated_share.json"
+
+test "deductions that move between two closed years leave nothing due" with scenarios {
+  with_tool(() => {
+    write_file("history", two_closed_years)
+    expect_report(
+      `{"corrections": [{"year": 2022, "deductions": 40000}, {"year": 2021, "deductions": 60000}]}`,
+      moved_deductions,
+    )
+  })
+}
+
+test "the share for miscalculations is printed first" with scenarios {
+  with_tool(() => {
+    write_history([
+      `{"income": 20000, "deductions": 50000, "tax": 0}`,
+      deducts_nothing,
+      `{"income": 40000, "tax": 8000}`,
+    ])
+    expect_report(
+      `{"corrections": [{"year": 2023, "income": 45000}, {"year": 2022, "income": 50000}],`
+        + `"correct_miscalculations": true}`,
+      miscalculated_share,
+    )
+  })
+}
+
+test "in JSON, the share for miscalculations has no year" with scenarios {
+  with_tool(() => {
+    write_history([
+      `{"income": 0, "deductions": 10000, "tax": 0}`,
+      `{"income": 0, "deductions": 5000, "tax": 0}`,
+      `{"income": 50000, "loss_deduction": 15000, "tax": 7000}`,
+      `{"income": 10000, "tax": 2100}`,
+    ])
+    expect_report(
+      `{"corrections": [{"year": 2021, "deductions": 7000}, {"year": 2022, "deductions": 8000}],`
+        + `"correct_miscalculations": true}`,
+      miscalculated_share_json,
+      "--json history -",
+    )
+  })
+}
+
+test "a list of one gives the same report as the short form" with scenarios {
+  with_tool(() => {
+    write_history([loss_of_30_000, deducts_nothing])
+    amendment = `{"corrections": [{"year": 2022}], "correct_miscalculations": true}`
+    expect_report(amendment, forgotten_loss)
+    expect_report(amendment, forgotten_loss_json, "--json history -")
+  })
+}
+
+fn expect_invalid(amendment: Str, reason: Str) {
+  expect run_command("history -", input: amendment) == refusal(2, "in the amendment: {reason}")
+}
+
+test "a year that's given twice is named" with scenarios {
+  byte_order_mark = each("", "\u{feff}")
+  with_tool(() => {
+    write_file("history", two_closed_years)
+    expect_invalid(
+      byte_order_mark
+        + `{"corrections": [{"year": 2022, "income": 1000}, {"year": 2021},`
+        + `{"year": 2022, "deductions": 0}]}`,
+      `"corrections": 2022 is given twice`,
+    )
+  })
+}
+
+test "a bad list of corrections is refused with its reason" with scenarios {
+  with_tool(() => {
+    expect_invalid(`{"corrections": []}`, `"corrections": must be one or more, with each year once`)
+    expect_invalid(`{"corrections": null}`, `"corrections": is null`)
+    expect_invalid(`{"corrections": [{"year": 2021}]`, "must be JSON, but ends too soon")
+    expect_invalid(`{"corrections": [{"income": 1}]}`, `"corrections[0].year": is needed`)
+    expect_invalid(
+      `{"corrections": [{"year": 2021}], "corrections": [{"year": 2022}]}`,
+      `"corrections": appears twice`,
+    )
+    expect_invalid(
+      `{"corrections": [{"year": 2021, "correct_miscalculations": true}]}`,
+      `"corrections[0]": line 1: the name at column 33 isn't allowed here`,
+    )
+    for income in ["9000000000001", "-1e30"] {
+      expect_invalid(
+        `{"corrections": [{"year": 2021}, {"year": 2022, "income": ` + income + "}]}",
+        `"corrections[1].income": must be -9000000000000 to 9000000000000`,
+      )
+    }
+  })
+}
+
+test "the two forms of amendment can't be mixed" with scenarios {
+  (name, value) = each(
+    ("year", "2021"),
+    ("income", "1"),
+    ("income", "null"),
+    ("deductions", "1"),
+    ("credits_earned", `{}`),
+  )
+  with_tool(() => {
+    list = `"corrections": [{"year": 2022}]`
+    reason = "\"{name}\": isn't allowed beside corrections"
+    expect_invalid("\{{list}, \"{name}\": {value}}", reason)
+    expect_invalid("\{\"{name}\": {value}, {list}}", reason)
+  })
 }
