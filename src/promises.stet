@@ -287,3 +287,31 @@ pub spec fn is_justified(
     }
   }
 }
+
+// Two histories differ at most in what was filed, which years are closed and their barred refunds.
+pub spec fn have_same_law(a: History, b: History) -> Bool {
+  identical(a.rules, b.rules)
+    and identical(a.brought_forward, b.brought_forward)
+    and a.skip_earlier_years == b.skip_earlier_years
+    and a.years.size == b.years.size
+    and every at, year in a.years {
+      other = b.years[at]
+      year.year == other.year
+        and identical(year.brackets, other.brackets)
+        and year.loss_limit == other.loss_limit
+        and year.credit_limit == other.credit_limit
+    }
+}
+
+// `next` has each listed year's corrected return and barred refund, and is otherwise `history`.
+pub spec fn is_filed(history: History, changes: [Change], next: History) -> Bool {
+  have_same_law(history, next) and every at, year in history.years {
+    after = next.years[at]
+    after.closed_to_refunds == year.closed_to_refunds
+      and if changes.first_where(each => each.year == year.year) is some(change) {
+        identical(after.filed, change.corrected) and after.barred_refund == change.barred_refund
+      } else {
+        identical(after.filed, year.filed) and after.barred_refund == year.barred_refund
+      }
+  }
+}

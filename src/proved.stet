@@ -7,27 +7,12 @@ import ./pool { Entry, entries_of }
 import ./problem { Problem }
 import ./promises {
   are_alike, are_equal, cannot_carry, cents_arisen, corrected_returns, credits_in, filed_returns,
-  has_year, have_same_facts, is_amended, is_justified, is_worked_out, lists_each_once, losses_in,
-  names_known_credits, times_listed,
+  has_year, have_same_facts, have_same_law, is_amended, is_justified, is_worked_out,
+  lists_each_once, losses_in, names_known_credits, times_listed,
 }
 import ./ripple { Report, amend_years }
 import ./tax_year { Return }
 import ./uniqueness { is_the_only_answer }
-
-// Two histories differ at most in what was filed, which years are closed and their barred refunds.
-spec fn have_same_law(a: History, b: History) -> Bool {
-  identical(a.rules, b.rules)
-    and identical(a.brought_forward, b.brought_forward)
-    and a.skip_earlier_years == b.skip_earlier_years
-    and a.years.size == b.years.size
-    and every at, year in a.years {
-      other = b.years[at]
-      year.year == other.year
-        and identical(year.brackets, other.brackets)
-        and year.loss_limit == other.loss_limit
-        and year.credit_limit == other.credit_limit
-    }
-}
 
 spec fn carry_alike(a: [Carryover], b: [Carryover]) -> Bool {
   are_alike(losses_in(a), losses_in(b)) and are_alike(credits_in(a), credits_in(b))

@@ -5,6 +5,7 @@ import ./amendment { Amendment, Correction, MultiYearAmendment }
 import ./brackets { Bracket, Brackets }
 import ./carry_rules { CarryRules, Rule, Rules }
 import ./carryover { Carryover }
+import ./filing { history_after }
 import ./history { BroughtForward, History }
 import ./layout
 import ./model
@@ -294,6 +295,20 @@ test "corrections end up as they would one at a time, and never cost more" {
   }
 
   expect times_cheaper > 0
+}
+
+test "the next history has no miscalculated year, and the same amendment then lists none" {
+  lump = each(lumps)
+  for seed in 0..500 {
+    var dice = Dice(u64(seed), lump)
+    (history, amendment) = random_multi_year_case(edit dice)
+    report = amend_years(history, amendment) catch _ { continue }
+    next = history_after(history, report)
+    expect next == after_filing(history, report)
+
+    again = amend_years(next, MultiYearAmendment { ..amendment, correct_miscalculations: false })
+    expect again.changes.is_empty() and again.miscalculated_years.is_empty()
+  }
 }
 
 test "once the corrected returns are filed, nothing more changes" (seed: u64) {
