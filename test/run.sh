@@ -36,8 +36,30 @@ expect_text out usage
 expect_exit 2 "$PROGRAM" history
 expect_text err AMENDMENT
 
+# A saved history can be amended in its turn, and nothing that has its name is ever replaced.
+echo '{"year": 2020, "income": 800}' > amendment
+expect_exit 0 "$PROGRAM" --save-history next history amendment
+expect_exit 0 "$PROGRAM" next amendment
+expect_text out 'No year needs amendment.'
+
+mkdir folder
+ln -s nowhere broken_link
+for taken in next folder broken_link /dev/null; do
+  expect_exit 2 "$PROGRAM" --save-history "$taken" history amendment
+  expect_text err "\"$taken\": it already exists"
+  [ ! -s out ]
+done
+[ ! -e nowhere ]
+
+expect_exit 3 "$PROGRAM" --save-history missing/next history amendment
+[ ! -s out ]
+
 # A report that couldn't be written mustn't look like a success.
 if [ -w /dev/full ]; then
   echo '{"year": 2020}' | expect_exit 3 sh -c '"$PROGRAM" history - > /dev/full'
   expect_text err 'the output is incomplete'
+
+  # The history was saved by then, and stays.
+  expect_exit 3 sh -c '"$PROGRAM" --save-history kept history amendment > /dev/full'
+  cmp kept next
 fi
