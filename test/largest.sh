@@ -28,3 +28,22 @@ long_history "\"income\": $most, \"credits_earned\": {\"c\": $most}, \"credits_u
 echo "{\"year\": 1, \"income\": -$most, \"deductions\": $most}" | "$PROGRAM" credits - > out
 grep -qFx 'Years to amend: 1, 2, 3' out
 grep -q '^  9996 c credit .* 9999: 9,000,000,000,000.00$' out
+
+# The longest saved history: every year is listed, and none is once it's saved.
+echo '{"year": 1, "correct_miscalculations": true}' | "$PROGRAM" --save-history paid unpaid - > out
+echo '{"year": 1}' | "$PROGRAM" paid - > out
+grep -qFx 'No year needs amendment.' out
+
+# Corrects each of the first $1 years to no income, latest first.
+no_income() {
+  echo '{"correct_miscalculations": true, "corrections": ['
+  seq "$1" -1 1 | sed 's/.*/{"year": &, "income": 0}/' | paste -sd, -
+  echo ']}'
+}
+
+# The largest share, and then 100 more.
+no_income 100 | "$PROGRAM" unpaid - > out
+grep -qFx 'Net balance: 89,091,000,000,000,000.00 due' out
+grep -qFx '  Miscalculations: +89,991,000,000,000,000.00' out
+seq 100 | sed 's/.*/  &: -9,000,000,000,000.00/' > shares
+sed -n 7,106p out | cmp - shares
