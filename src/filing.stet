@@ -3,7 +3,7 @@
 pub module
 
 import ./history { History }
-import ./promises { is_filed }
+import ./promises { are_filed, is_filed }
 import ./ripple { Change, Report }
 import ./tax_year { TaxYear }
 import ./units { Amount, Money, Year, max_figure }
@@ -31,7 +31,9 @@ pub fn history_after(history: History, report: Report) -> History fails RefundTo
   }
 
   var years: List<TaxYear> = history.years
-  for change in report.changes {
+  for done, change in report.changes {
+    invariant are_filed(history.years, report.changes[..done], years)
+
     barred_refund = Amount.of(change.barred_refund)
       else fail RefundTooLarge { year: change.year, barred_refund: change.barred_refund }
 

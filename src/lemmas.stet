@@ -3,9 +3,14 @@ import ./amendment { Correction }
 import ./carryover { Carryover, Kind }
 import ./history { History }
 import ./promises {
-  are_equal, cents_arisen, credits_in, have_same_facts, is_amended, is_worked_out, losses_in,
+  are_equal, are_right_shares, cannot_carry, cents_due, cents_shared, corrects, filed_returns,
+  is_amended_through, cents_arisen, credits_in, have_same_facts, is_amended, is_worked_out,
+  losses_in,
 }
-import ./tax_year { Return }
+import ./ripple { Share }
+import ./tax_year { Return, TaxYear, has_same_facts }
+import ./uniqueness { is_the_only_answer }
+import ./units { max_figure }
 
 // What arises in a year depends on its facts alone.
 pub proof fn only_facts_arise(history: History, a: [Return], b: [Return]) {
@@ -48,4 +53,93 @@ pub proof fn same_facts_are_amended(
 ) {
   require have_same_facts(b, a), is_amended(history, corrections, a)
   claim is_amended(history, corrections, b)
+}
+
+pub proof fn equal_returns_owe_the_same(years: [TaxYear], a: [Return], b: [Return], count: Int) {
+  require are_equal(a, b)
+  claim cents_due(years, a, count) == cents_due(years, b, count)
+  decreases count
+
+  if count > 0 { equal_returns_owe_the_same(years, a, b, count - 1) }
+}
+
+// A net balance lies between refunding all of the filed tax and raising each year's to the largest
+// figure. So the difference between two of them fits in a Money, though twice one of them may not.
+pub spec fn is_possible_balance(years: [TaxYear], count: Int, cents: Int) -> Bool {
+  0 <= count <= years.size
+    and 0 <= cents + years[..count].sum(year => year.filed.tax.units) <= count * max_figure.units
+}
+
+pub proof fn balance_is_possible(years: [TaxYear], sheets: [Return], count: Int) {
+  require 0 <= count <= years.size, sheets.size == years.size
+  claim is_possible_balance(years, count, cents_due(years, sheets, count))
+  claim is_possible_balance(years, count, 0)
+  decreases count
+
+  if count > 0 { balance_is_possible(years, sheets, count - 1) }
+}
+
+// Leaving out the later corrections brings no new reason to refuse.
+pub proof fn arises_in_one_or_the_other(
+  history: History,
+  amended: [Return],
+  last: Int,
+  sheets: [Return],
+) {
+  require is_amended_through(history, amended, last, sheets)
+  claim every kind: Kind, origin: Int {
+    cents_arisen(history, sheets, kind, origin) == cents_arisen(
+      history,
+      if origin <= last { amended } else { filed_returns(history) },
+      kind,
+      origin,
+    )
+  }
+}
+
+// The last share has all of the corrections, and those can only be worked out in one way.
+pub proof fn shares_add_up(
+  history: History,
+  corrections: [Correction],
+  amended: [Return],
+  shares: [Share],
+  corrected: [Return],
+  carryovers: [Carryover],
+) {
+  require is_amended(history, corrections, amended), have_same_facts(corrected, amended)
+  require is_worked_out(history, corrected, carryovers), are_right_shares(history, amended, shares)
+  require shares.size > 0,
+    every each in corrections { each.year <= (shares[shares.size - 1].year else 0) }
+  claim cents_shared(shares) == cents_due(history.years, corrected, history.years.size)
+
+  last = shares[shares.size - 1].year else 0
+  prove every sheets: List<Return>, others: List<Carryover> {
+    if is_amended_through(history, amended, last, sheets)
+        and is_worked_out(history, sheets, others) {
+      cents_due(history.years, sheets, history.years.size)
+        == cents_due(history.years, corrected, history.years.size)
+    }
+  } by {
+    all_are_made_by(history, corrections, amended, last, sheets)
+    same_facts_as_a_third(sheets, corrected, amended)
+    is_the_only_answer(history, sheets, others, corrected, carryovers)
+    equal_returns_owe_the_same(history.years, sheets, corrected, history.years.size)
+  }
+}
+
+proof fn all_are_made_by(
+  history: History,
+  corrections: [Correction],
+  amended: [Return],
+  last: Int,
+  sheets: [Return],
+) {
+  require is_amended(history, corrections, amended), every each in corrections { each.year <= last }
+  require is_amended_through(history, amended, last, sheets)
+  claim have_same_facts(sheets, amended)
+}
+
+pub proof fn same_facts_as_a_third(a: [Return], b: [Return], third: [Return]) {
+  require have_same_facts(a, third), have_same_facts(b, third)
+  claim have_same_facts(a, b)
 }

@@ -8,7 +8,7 @@ import ./pool {
   is_used_in_order,
 }
 import ./problem { Problem }
-import ./ripple { Change }
+import ./ripple { Change, Share }
 import ./tax_year { Credits, Return, TaxYear, cents_of_credit, has_same_facts }
 import ./units { Money, Year }
 
@@ -191,6 +191,69 @@ pub spec fn settles(change: Change, year: TaxYear) -> Bool {
     and change.barred_refund.units == paid_after - change.corrected.tax.units
 }
 
+// What's owed for a year if `sheet` is filed for it, in cents.
+pub spec fn cents_due_for(year: TaxYear, sheet: Return) -> Int {
+  underpaid = sheet.tax.units - year.filed.tax.units - year.barred_refund.units
+  if year.closed_to_refunds { max(underpaid, 0) } else { underpaid }
+}
+
+// The net balance of the first `count` years if `sheets` are filed for them, in cents.
+pub spec fn cents_due(years: [TaxYear], sheets: [Return], count: Int) -> Int {
+  decreases count
+
+  if not (0 < count <= min(years.size, sheets.size)) { return 0 }
+  cents_due(years, sheets, count - 1) + cents_due_for(years[count - 1], sheets[count - 1])
+}
+
+// `sheets` has the `amended` facts up to the year `last`, and the filed ones after it.
+pub spec fn is_amended_through(
+  history: History,
+  amended: [Return],
+  last: Int,
+  sheets: [Return],
+) -> Bool {
+  amended.size == history.years.size
+    and sheets.size == amended.size
+    and every at, year in history.years {
+      has_same_facts(sheets[at], if year.year <= last { amended[at] } else { year.filed })
+    }
+}
+
+// `cents` is the net balance with only the corrections up to the year `last`.
+pub spec fn is_balance_through(history: History, amended: [Return], last: Int, cents: Int) -> Bool {
+  any sheets: List<Return>, carryovers: List<Carryover> {
+    is_amended_through(history, amended, last, sheets)
+      and is_worked_out(history, sheets, carryovers)
+      and cents == cents_due(history.years, sheets, history.years.size)
+  }
+}
+
+pub spec fn cents_shared(shares: [Share]) -> Int { shares.sum(share => share.balance.units) }
+
+// Each share brings the total so far to the net balance with just the corrections up to its year.
+// No year is as early as 0, so the share that has no year is the balance with no correction.
+pub spec fn are_right_shares(history: History, amended: [Return], shares: [Share]) -> Bool {
+  every at, share in shares {
+    is_balance_through(history, amended, share.year else 0, cents_shared(shares[..at + 1]))
+  }
+}
+
+// `years` has a none if any year is miscalculated, and then each corrected year once and in order.
+pub spec fn are_share_years(
+  corrections: [Correction],
+  is_miscalculated: Bool,
+  years: [Year?],
+) -> Bool {
+  years.has(none) == is_miscalculated
+    and (every correction in corrections { years.has(correction.year) })
+    and (every each in years {
+      if each is some(year) { corrects(corrections, year) }
+    })
+    and every j in 0..years.size {
+      every i in 0..j { (years[i] else 0) < (years[j] else 0) }
+    }
+}
+
 pub spec fn is_earliest_first(changes: [Change]) -> Bool {
   every j in 0..changes.size {
     every i in 0..j { changes[i].year < changes[j].year }
@@ -288,30 +351,36 @@ pub spec fn is_justified(
   }
 }
 
+spec fn has_same_law(a: TaxYear, b: TaxYear) -> Bool {
+  a.year == b.year
+    and identical(a.brackets, b.brackets)
+    and a.loss_limit == b.loss_limit
+    and a.credit_limit == b.credit_limit
+}
+
 // Two histories differ at most in what was filed, which years are closed and their barred refunds.
 pub spec fn have_same_law(a: History, b: History) -> Bool {
   identical(a.rules, b.rules)
     and identical(a.brought_forward, b.brought_forward)
     and a.skip_earlier_years == b.skip_earlier_years
     and a.years.size == b.years.size
-    and every at, year in a.years {
-      other = b.years[at]
-      year.year == other.year
-        and identical(year.brackets, other.brackets)
-        and year.loss_limit == other.loss_limit
-        and year.credit_limit == other.credit_limit
-    }
+    and every at, year in a.years { has_same_law(year, b.years[at]) }
 }
 
-// `next` has each listed year's corrected return and barred refund, and is otherwise `history`.
-pub spec fn is_filed(history: History, changes: [Change], next: History) -> Bool {
-  have_same_law(history, next) and every at, year in history.years {
-    after = next.years[at]
-    after.closed_to_refunds == year.closed_to_refunds
+// `next` has each listed year's corrected return and barred refund, and is otherwise the same.
+pub spec fn are_filed(years: [TaxYear], changes: [Change], next: [TaxYear]) -> Bool {
+  next.size == years.size and every at, year in years {
+    after = next[at]
+    has_same_law(year, after)
+      and after.closed_to_refunds == year.closed_to_refunds
       and if changes.first_where(each => each.year == year.year) is some(change) {
         identical(after.filed, change.corrected) and after.barred_refund == change.barred_refund
       } else {
         identical(after.filed, year.filed) and after.barred_refund == year.barred_refund
       }
   }
+}
+
+pub spec fn is_filed(history: History, changes: [Change], next: History) -> Bool {
+  have_same_law(history, next) and are_filed(history.years, changes, next.years)
 }

@@ -3,7 +3,7 @@
 pub module
 
 import json { Json }
-import ./amendment { Amendment, Correction, MultiYearAmendment, has_each_year_once }
+import ./amendment { Amendment, Correction, Corrections, MultiYearAmendment }
 import ./carryover { Carryover }
 import ./history { History, Years }
 import ./ledger
@@ -11,9 +11,11 @@ import ./lemmas
 import ./pool { entries_of }
 import ./problem { Problem }
 import ./promises {
-  are_equal, corrected_returns, filed_returns, has_year, have_same_facts, is_amended,
-  is_earliest_first, is_justified, is_miscalculation, is_unknown_credit, is_worked_out,
-  lists_each_once, names_known_credits, names_miscalculated, settles,
+  are_equal, are_right_shares, are_share_years, cannot_carry, cents_due, cents_shared, corrects,
+  is_amended_through, is_balance_through, corrected_returns, filed_returns, has_year,
+  have_same_facts, is_amended, is_earliest_first, is_justified, is_miscalculation,
+  is_unknown_credit, is_worked_out, lists_each_once, names_known_credits, names_miscalculated,
+  settles,
 }
 import ./tax_year { Return, TaxYear }
 import ./units { Money, NonNegative, Year, max_figure }
@@ -49,6 +51,11 @@ pub data Share { year: Year?, balance: Money }
 // Amends one year. All that's claimed of `amend_years` holds here too.
 pub fn amend(history: History, amendment: Amendment) -> Report fails Problem {
   claim never panics
+  claim if succeeds {
+    amend_years(history, amendment.to_multi_year()) returns same and identical(result, same)
+  }
+
+  claim if fails problem { is_justified(history, amendment.to_multi_year(), problem) }
 
   amend_years(history, amendment.to_multi_year())
 }
@@ -119,8 +126,40 @@ pub fn amend_years(history: History, amendment: MultiYearAmendment) -> Report fa
     }
   }
 
-  corrections = amendment.corrections.sorted_by(correction => correction.year)
-  for correction in corrections { check_correction(history, correction) }
+  claim if succeeds {
+    result.balance.units == cents_due(
+      history.years,
+      corrected_returns(history.years, result.changes),
+      history.years.size,
+    )
+  }
+
+  // Two or more corrections each have their share, after one for any miscalculations.
+  claim if succeeds {
+    (result.by_correction is none) == (amendment.corrections.size == 1)
+  }
+
+  claim if succeeds and result.by_correction is some(shares) {
+    are_share_years(
+      amendment.corrections,
+      not result.miscalculated_years.is_empty(),
+      shares.map(share => share.year),
+    )
+  }
+
+  claim if succeeds and result.by_correction is some(shares) {
+    any amended: List<Return> {
+      is_amended(history, amendment.corrections, amended)
+        and are_right_shares(history, amended, shares)
+    }
+  }
+
+  // No cent of the balance is left unexplained, or explained twice.
+  claim if succeeds and result.by_correction is some(shares) {
+    cents_shared(shares) == result.balance.units
+  }
+
+  check_corrections(history, amendment.corrections)
 
   before = ledger.compute(history, history.years.map(year => year.filed))
   proof lemmas.only_facts_arise(history, before.prepared, filed_returns(history))
@@ -149,8 +188,7 @@ pub fn amend_years(history: History, amendment: MultiYearAmendment) -> Report fa
     )
   }
 
-  drafts = amended_drafts(history, corrections)
-  prove is_amended(history, amendment.corrections, drafts)
+  drafts = amended_drafts(history, amendment.corrections)
   after = ledger.compute(history, drafts)
 
   changes = list_changes(history.years, after.prepared)
@@ -164,9 +202,22 @@ pub fn amend_years(history: History, amendment: MultiYearAmendment) -> Report fa
     corrected,
     after.losses.carryovers + after.credits.carryovers,
   )
+  proof lemmas.equal_returns_owe_the_same(
+    history.years, after.prepared, corrected, history.years.size,
+  )
 
-  by_correction = if corrections.size > 1 {
-    list_shares(history, corrections, not miscalculated_years.is_empty())
+  by_correction = if amendment.corrections.size > 1 {
+    years = share_years(amendment.corrections, not miscalculated_years.is_empty())
+    shares = list_shares(history, drafts, years)
+    proof lemmas.shares_add_up(
+      history,
+      amendment.corrections,
+      drafts,
+      shares,
+      after.prepared,
+      after.losses.carryovers + after.credits.carryovers,
+    )
+    shares
   } else {
     none
   }
@@ -182,8 +233,7 @@ pub fn amend_years(history: History, amendment: MultiYearAmendment) -> Report fa
 }
 
 // The filed returns with their facts corrected. The lines that follow from those aren't updated.
-fn amended_drafts(history: History, corrections: [Correction]) -> List<Return> {
-  proved require has_each_year_once(corrections)
+fn amended_drafts(history: History, corrections: Corrections) -> List<Return> {
   proved require every correction in corrections { has_year(history, correction.year) }
   claim is_amended(history, corrections, result)
 
@@ -196,22 +246,67 @@ fn amended_drafts(history: History, corrections: [Correction]) -> List<Return> {
   drafts
 }
 
-// `corrections` are earliest first.
-fn list_shares(history: History, corrections: [Correction], is_miscalculated: Bool) -> List<Share> {
-  var shares = List<Share>(), so_far = balance_with(history, [])
-  if is_miscalculated { shares.push(Share { year: none, balance: so_far }) }
-  for at, correction in corrections {
-    with_this = balance_with(history, corrections[..at + 1])
-    shares.push(Share { year: correction.year, balance: with_this - so_far })
+// The year of each share, in order.
+fn share_years(corrections: Corrections, is_miscalculated: Bool) -> List<Year?> {
+  claim are_share_years(corrections, is_miscalculated, result)
+
+  var years: List<Year?> = if is_miscalculated { [none] } else { [] }
+  for year in corrections.map(correction => correction.year).sorted() { years.push(year) }
+  years
+}
+
+// `amended` has every year's facts with all of the corrections made.
+fn list_shares(history: History, amended: [Return], years: [Year?]) -> List<Share> {
+  proved require amended.size == history.years.size
+  claim never panics
+  claim if succeeds { result.map(share => share.year) == years }
+  claim if succeeds { are_right_shares(history, amended, result) }
+  claim if fails problem {
+    cannot_carry(history, filed_returns(history), problem)
+      or cannot_carry(history, amended, problem)
+  }
+
+  proof lemmas.balance_is_possible(history.years, amended, history.years.size)
+  var shares = List<Share>(), so_far: Money = 0
+  for at, year in years {
+    invariant shares.map(share => share.year) == years[..at]
+    invariant so_far.units == cents_shared(shares) and are_right_shares(history, amended, shares)
+    invariant lemmas.is_possible_balance(history.years, history.years.size, so_far.units)
+
+    with_this = balance_through(history, amended, year else 0)
+    prove (with_this.units - so_far.units).abs() <= 9999 * max_figure.units
+    shares.push(Share { year, balance: with_this - so_far })
     so_far = with_this
   }
 
   shares
 }
 
-// The net balance if just these corrections were made.
-fn balance_with(history: History, corrections: [Correction]) -> Money {
-  worked_out = ledger.compute(history, amended_drafts(history, corrections))
+// The net balance with only the corrections up to the year `last`.
+fn balance_through(history: History, amended: [Return], last: Int) -> Money {
+  proved require amended.size == history.years.size
+  claim never panics
+  claim if succeeds { is_balance_through(history, amended, last, result.units) }
+  claim if succeeds {
+    lemmas.is_possible_balance(history.years, history.years.size, result.units)
+  }
+
+  claim if fails problem {
+    cannot_carry(history, filed_returns(history), problem)
+      or cannot_carry(history, amended, problem)
+  }
+
+  drafts = List.filled_by(amended.size, at => if history.years[at].year <= last {
+    amended[at]
+  } else {
+    history.years[at].filed
+  })
+
+  prove is_amended_through(history, amended, last, drafts)
+  proof lemmas.arises_in_one_or_the_other(history, amended, last, drafts)
+  worked_out = ledger.compute(history, drafts)
+  proof lemmas.balance_is_possible(history.years, worked_out.prepared, history.years.size)
+  prove is_amended_through(history, amended, last, worked_out.prepared)
   net_balance(list_changes(history.years, worked_out.prepared))
 }
 
@@ -223,6 +318,26 @@ fn net_balance(changes: [Change]) -> Money {
   claim result == changes.sum(change => change.balance)
 
   changes.sum(change => change.balance)
+}
+
+// Goes earliest year first, so that the order they were given in can't decide the reason.
+fn check_corrections(history: History, corrections: Corrections) {
+  claim if succeeds {
+    every each in corrections {
+      has_year(history, each.year) and names_known_credits(history, each)
+    }
+  }
+
+  claim if fails problem {
+    (any each in corrections { is_unknown_credit(history, each, problem) })
+      or (problem is :no_such_year(year)
+        and corrects(corrections, year)
+        and not has_year(history, year))
+  }
+
+  for correction in corrections.sorted_by(each => each.year) {
+    check_correction(history, correction)
+  }
 }
 
 fn check_correction(history: History, correction: Correction) {
@@ -279,6 +394,7 @@ fn list_changes(years: Years, corrected: [Return]) -> List<Change> {
   require corrected.size == years.size
   claim are_equal(corrected, corrected_returns(years, result))
   claim is_earliest_first(result) and result.size <= years.size
+  claim result.sum(change => change.balance.units) == cents_due(years, corrected, years.size)
   claim every change in result {
     any year in years { settles(change, year) }
   }
@@ -297,6 +413,7 @@ fn list_changes(years: Years, corrected: [Return]) -> List<Change> {
   var changes = List<Change>()
   for at, year in years {
     invariant every change in changes { change.year < years[0].year + at }
+    invariant changes.sum(change => change.balance.units) == cents_due(years, corrected, at)
 
     if corrected[at] != year.filed { changes.push(settle(year, corrected[at])) }
   }
