@@ -1,17 +1,19 @@
-// Rules that compare two calls of `amend_years`.
-import ./amendment { Correction, MultiYearAmendment }
+// Rules that compare calls of `amend_years`.
+import ./amendment { Correction, MultiYearAmendment, has_each_year_once }
 import ./carryover { Carryover, Window }
+import ./filing { history_after, is_report_on }
 import ./history { History }
-import ./lemmas { only_facts_arise }
+import ./lemmas { equal_returns_owe_the_same, only_facts_arise }
 import ./pool { Entry, entries_of }
 import ./problem { Problem }
 import ./promises {
-  are_alike, are_equal, cannot_carry, cents_arisen, corrected_returns, credits_in, filed_returns,
-  has_year, have_same_facts, have_same_law, is_amended, is_justified, is_worked_out,
-  lists_each_once, losses_in, names_known_credits, times_listed,
+  are_alike, are_equal, cannot_carry, cents_arisen, cents_due, cents_due_for, corrects,
+  is_earliest_first, is_filed, settles, corrected_returns, credits_in, filed_returns, has_year,
+  have_same_facts, have_same_law, is_amended, is_justified, is_worked_out, lists_each_once,
+  losses_in, names_known_credits, names_miscalculated, times_listed,
 }
-import ./ripple { Report, amend_years }
-import ./tax_year { Return }
+import ./ripple { Change, Report, amend_years }
+import ./tax_year { Return, TaxYear, has_same_facts }
 import ./uniqueness { is_the_only_answer }
 
 spec fn carry_alike(a: [Carryover], b: [Carryover]) -> Bool {
@@ -71,6 +73,203 @@ pub proof fn nothing_more_changes(
         prove filed[at] == sheets[at]
       }
     }
+  }
+}
+
+// `history_after` takes any report on its history. What it gives has no miscalculated year,
+// whatever is amended next, and the same amendment is accepted and lists no year.
+pub proof fn next_history_is_settled(
+  history: History,
+  amendment: MultiYearAmendment,
+  later: MultiYearAmendment,
+) {
+  claim if amend_years(history, amendment) returns report { is_report_on(history, report.changes) }
+  claim if amend_years(history, amendment) returns report
+      and history_after(history, report) returns next {
+    not (amend_years(next, amendment) fails)
+      and (if amend_years(next, amendment) returns again { again.changes.is_empty() })
+      and (if amend_years(next, later) returns other { other.miscalculated_years.is_empty() })
+  }
+
+  if amend_years(history, amendment) returns report {
+    is_report_on_its_history(history, report.changes)
+    if history_after(history, report) returns next {
+      files_the_corrected_returns(history, report.changes, next)
+      nothing_more_changes(history, next, amendment)
+      only_law_matters(history, next, filed_returns(next), report.carryovers_after)
+      none_is_miscalculated(next, report.carryovers_after, later)
+    }
+  }
+}
+
+// The order of the corrections changes no return, carryover or net balance.
+pub proof fn order_changes_no_figure(
+  history: History,
+  a: MultiYearAmendment,
+  b: MultiYearAmendment,
+) {
+  require is_permutation(a.corrections, b.corrections)
+  claim if amend_years(history, a) returns one and amend_years(history, b) returns other {
+    are_equal(
+      corrected_returns(history.years, one.changes),
+      corrected_returns(history.years, other.changes),
+    )
+      and carry_alike(one.carryovers_after, other.carryovers_after)
+      and one.balance == other.balance
+  }
+
+  if amend_years(history, a) returns one and amend_years(history, b) returns other {
+    a_sheets = corrected_returns(history.years, one.changes)
+    b_sheets = corrected_returns(history.years, other.changes)
+    order_amends_alike(history, a.corrections, b.corrections, a_sheets)
+    amends_one_way(history, b.corrections, a_sheets, b_sheets)
+    is_the_only_answer(history, a_sheets, one.carryovers_after, b_sheets, other.carryovers_after)
+    equal_returns_owe_the_same(history.years, a_sheets, b_sheets, history.years.size)
+  }
+}
+
+// Filing some of the corrections first and the rest afterward ends with the same returns and
+// carryovers, and never costs less. `rest` can be split in its turn, down to one at a time.
+pub proof fn together_never_costs_more(
+  history: History,
+  whole: MultiYearAmendment,
+  first: MultiYearAmendment,
+  rest: MultiYearAmendment,
+) {
+  require is_permutation(first.corrections + rest.corrections, whole.corrections)
+  claim if amend_years(history, whole) returns together
+      and amend_years(history, first) returns one
+      and history_after(history, one) returns next
+      and amend_years(next, rest) returns two {
+    are_equal(
+      corrected_returns(history.years, together.changes),
+      corrected_returns(next.years, two.changes),
+    )
+      and carry_alike(together.carryovers_after, two.carryovers_after)
+      and together.balance.units <= one.balance.units + two.balance.units
+  }
+
+  if amend_years(history, whole) returns together
+      and amend_years(history, first) returns one
+      and history_after(history, one) returns next
+      and amend_years(next, rest) returns two {
+    sheets = corrected_returns(history.years, together.changes)
+    halfway = corrected_returns(history.years, one.changes)
+    stepped = corrected_returns(next.years, two.changes)
+    files_the_corrected_returns(history, one.changes, next)
+    share_no_year(first.corrections, rest.corrections, whole.corrections)
+    amends_in_two_steps(history, first.corrections, next, rest.corrections, stepped)
+    order_amends_alike(history, first.corrections + rest.corrections, whole.corrections, stepped)
+    amends_one_way(history, whole.corrections, sheets, stepped)
+    only_law_matters(history, next, sheets, together.carryovers_after)
+    is_the_only_answer(next, sheets, together.carryovers_after, stepped, two.carryovers_after)
+
+    equal_returns_owe_the_same(history.years, sheets, stepped, history.years.size)
+    filing_pays_what_is_due(history, one.changes, next)
+    two_steps_cost_no_less(history.years, halfway, next.years, stepped, history.years.size)
+  }
+}
+
+proof fn is_report_on_its_history(history: History, changes: List<Change>) {
+  require is_earliest_first(changes)
+  require every change in changes {
+    any year in history.years { settles(change, year) }
+  }
+
+  claim is_report_on(history, changes)
+}
+
+proof fn files_the_corrected_returns(history: History, changes: [Change], next: History) {
+  require is_filed(history, changes, next)
+  claim identical(filed_returns(next), corrected_returns(history.years, changes))
+}
+
+proof fn none_is_miscalculated(
+  history: History,
+  carryovers: [Carryover],
+  amendment: MultiYearAmendment,
+) {
+  require is_worked_out(history, filed_returns(history), carryovers)
+  claim if amend_years(history, amendment) returns report { report.miscalculated_years.is_empty() }
+
+  if amend_years(history, amendment) returns report {
+    filed = filed_returns(history)
+    prove every right: List<Return> {
+      if have_same_facts(right, filed)
+          and is_worked_out(history, right, report.carryovers_before)
+          and names_miscalculated(history.years, right, report.miscalculated_years) {
+        report.miscalculated_years.is_empty()
+      }
+    } by {
+      is_the_only_answer(history, right, report.carryovers_before, filed, carryovers)
+      if report.miscalculated_years.first() is some(year) {
+        at = year - history.years[0].year
+        prove history.years[at].year == year
+        prove right[at] == history.years[at].filed
+      }
+    }
+  }
+}
+
+proof fn order_amends_alike(history: History, a: [Correction], b: [Correction], sheets: [Return]) {
+  require is_permutation(a, b), is_amended(history, a, sheets)
+  claim is_amended(history, b, sheets)
+}
+
+proof fn share_no_year(first: [Correction], rest: [Correction], whole: [Correction]) {
+  require is_permutation(first + rest, whole), has_each_year_once(whole)
+  claim every each in first { not corrects(rest, each.year) }
+
+  prove every each in first { not corrects(rest, each.year) } by {
+    prove whole.count(other => other.year == each.year) <= 1
+  }
+}
+
+proof fn amends_in_two_steps(
+  history: History,
+  first: [Correction],
+  next: History,
+  rest: [Correction],
+  sheets: [Return],
+) {
+  require have_same_law(history, next), every each in first { not corrects(rest, each.year) }
+  require is_amended(history, first, filed_returns(next)), is_amended(next, rest, sheets)
+  claim is_amended(history, first + rest, sheets)
+}
+
+// By `next`, each year's balance for `sheets` has been paid or refunded.
+spec fn are_paid(years: [TaxYear], sheets: [Return], next: [TaxYear]) -> Bool {
+  sheets.size == years.size and next.size == years.size and every at, year in years {
+    next[at].closed_to_refunds == year.closed_to_refunds
+      and next[at].filed.tax.units + next[at].barred_refund.units
+        == year.filed.tax.units + year.barred_refund.units + cents_due_for(year, sheets[at])
+  }
+}
+
+proof fn filing_pays_what_is_due(history: History, changes: [Change], next: History) {
+  require is_filed(history, changes, next)
+  require every change in changes {
+    any year in history.years { settles(change, year) }
+  }
+
+  claim are_paid(history.years, corrected_returns(history.years, changes), next.years)
+}
+
+// An open year comes to the same either way, and a closed one keeps what it was paid halfway.
+proof fn two_steps_cost_no_less(
+  years: [TaxYear],
+  halfway: [Return],
+  next: [TaxYear],
+  sheets: [Return],
+  count: Int,
+) {
+  require are_paid(years, halfway, next), sheets.size == years.size
+  claim cents_due(years, sheets, count)
+    <= cents_due(years, halfway, count) + cents_due(next, sheets, count)
+  decreases count
+
+  if count > 0 {
+    two_steps_cost_no_less(years, halfway, next, sheets, count - 1)
   }
 }
 
