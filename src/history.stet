@@ -17,7 +17,7 @@ pub data History {
   where every each in brought_forward { each.origin < years[0].year },
     "brought_forward must come from before the first year"
 
-History is Json
+History is Json { is_saved = true }
 
 // A gap would hide a year that might use some of what's carried across it.
 pub type Years = List<TaxYear>
