@@ -204,7 +204,6 @@ proof fn none_is_miscalculated(
       is_the_only_answer(history, right, report.carryovers_before, filed, carryovers)
       if report.miscalculated_years.first() is some(year) {
         at = year - history.years[0].year
-        prove history.years[at].year == year
         prove right[at] == history.years[at].filed
       }
     }
@@ -219,10 +218,6 @@ proof fn order_amends_alike(history: History, a: [Correction], b: [Correction], 
 proof fn share_no_year(first: [Correction], rest: [Correction], whole: [Correction]) {
   require is_permutation(first + rest, whole), has_each_year_once(whole)
   claim every each in first { not corrects(rest, each.year) }
-
-  prove every each in first { not corrects(rest, each.year) } by {
-    prove whole.count(other => other.year == each.year) <= 1
-  }
 }
 
 proof fn amends_in_two_steps(

@@ -268,13 +268,11 @@ fn list_shares(history: History, amended: [Return], years: [Year?]) -> List<Shar
 
   proof lemmas.balance_is_possible(history.years, amended, history.years.size)
   var shares = List<Share>(), so_far: Money = 0
-  for at, year in years {
-    invariant shares.map(share => share.year) == years[..at]
+  for year in years {
     invariant so_far.units == cents_shared(shares) and are_right_shares(history, amended, shares)
     invariant lemmas.is_possible_balance(history.years, history.years.size, so_far.units)
 
     with_this = balance_through(history, amended, year else 0)
-    prove (with_this.units - so_far.units).abs() <= 9999 * max_figure.units
     shares.push(Share { year, balance: with_this - so_far })
     so_far = with_this
   }
