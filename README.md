@@ -1,6 +1,6 @@
 # Amended Return Ripple
 
-A Stet library that amends one year's tax return, and follows the changed losses and credits into every other year that they touch, earlier or later. It lists the years that need amendment, with filed and corrected figures side by side and the balance for each. It has no country's law built in: you supply the brackets and the carry rules.
+A Stet library that amends the tax return for one year or several, and follows the changed losses and credits into every other year that they touch, earlier or later. It lists the years that need amendment, with filed and corrected figures side by side and the balance for each. It has no country's law built in: you supply the brackets and the carry rules.
 
 ## The command
 
@@ -21,6 +21,29 @@ In the first example, 40,000 of deductions were missed in 2021. The larger loss 
 A year is **miscalculated** if its filed `loss_deduction`, `credits_used` or `tax` differs from what the rules give when the whole history is worked out from its filed income, deductions and credits earned. The amendment's figures play no part, so a loss deducted a year late makes both years miscalculated, and such a year needs no amendment if the amendment makes its filed lines right. With `correct_miscalculations`, [the report](test/reports/late_loss.txt) names any such years under the net balance, and its first table of losses and credits is then titled "as they should have been filed". In the library and in JSON they're `miscalculated_years`, earliest first, which is `[]` if there are none.
 
 With `--json`, a positive balance is owed and a negative one is a refund. The exit code is 1 if the amendment is refused, 2 for input that's unreadable or invalid, and 3 if output was lost. A closed pipe ends it by SIGPIPE.
+
+### Two amendments in a row
+
+`--save-history FILE` also writes the history as it will stand once the listed returns are filed, as indented JSON with every default written out. The next amendment starts from that. Here the second one corrects two years together:
+
+    tmp/main --save-history second.json examples/history.json examples/amendment.json
+    echo '{"corrections": [{"year": 2022, "income": 105000}, {"year": 2025, "deductions": 30000}]}' |
+      tmp/main --save-history third.json second.json -
+
+Its report begins:
+
+    Years to amend: 2022, 2023, 2025
+    Net balance: nothing due
+
+    What each correction adds to the balance
+      2022: +1,400.00
+      2025: -1,400.00
+
+The corrections are applied together, and each year is settled once. Where years are closed, that can cost less than amending them one at a time.
+
+A correction's **share** is the net balance with it and the corrections to earlier years, less the net balance with only those. Plus means more to pay. If any year is miscalculated, the net balance with no correction comes first, as "Miscalculations". In the library and in JSON the shares are `by_correction`, a list of `{year, balance}` in which that one has no `year`. With one correction they're left out.
+
+Saving never replaces a file. It exits with 2 if FILE exists, with 1 if a `barred_refund` is too large for a history, and with 3 if FILE can't be written. There's then no report and no new file.
 
 ## The input
 
@@ -43,8 +66,9 @@ Amounts have up to two decimal places, and go up to 9 trillion. Only income may 
 
 | In the [amendment](examples/amendment.json) | Meaning |
 |-|-|
-| **`year`** | The year to amend. |
+| **`year`** | The year to amend, unless there are `corrections`. |
 | `income`, `deductions`, `credits_earned` | The corrected figures. A figure that's left out or null stays as filed. So does a credit that's left out, so withdraw one by giving it 0. A credit that's neither in the rules nor on that year's return is refused, even at 0. |
+| `corrections` | To amend several years, a list of `{year, income, deductions, credits_earned}` in place of those four fields. It has one or more, in any order and with each year once. If one is refused, they all are. |
 | `correct_miscalculations` | Also corrects every year whose filed lines don't follow from the rules, such as a forgotten carryover. Without it, such a history is refused, so that a mistyped bracket can't pass for a refund. |
 
 **A loss that's carried back to a closed year is spent there for no refund,** even if an open year could have used it. To waive the carryback, give the loss's year of origin a rule without one, and start the usual rule again a year later. This waives it for 2022 alone:
@@ -57,11 +81,13 @@ Amounts have up to two decimal places, and go up to 9 trillion. Only income may 
 
 The rules apply to the filed returns too, so any that already deduct a 2022 carryback then count as miscalculated.
 
-**A report can't always be fed back in.** A year whose filed `tax` and `barred_refund` come to over 9 trillion is accepted, and its report is right. But that may give a `barred_refund` of over 9 trillion, which the next history can't hold, so it's refused with exit code 2.
+**A report can't always be fed back in.** A year whose filed `tax` and `barred_refund` come to over 9 trillion is accepted, and its report is right. But that may give a `barred_refund` of over 9 trillion, which the next history can't hold. So `--save-history` names the year and exits with 1, and a history with that figure typed in is refused with exit code 2.
 
 ## The library
 
-Call `ripple.amend(history, amendment)`, in [src/ripple.stet](src/ripple.stet). It returns a `Report` or fails with a [`Problem`](src/problem.stet), and does no input or output. `layout.report_text` formats a report. To use it in another project, run `stet add DIR/src tax/ripple` there, where DIR is this folder:
+Call `ripple.amend(history, amendment)`, in [src/ripple.stet](src/ripple.stet). It returns a `Report` or fails with a [`Problem`](src/problem.stet), and does no input or output. `ripple.amend_years` does the same for a [`MultiYearAmendment`](src/amendment.stet), which has a list of corrections. `layout.report_text` formats a report. [`filing.history_after(history, report)`](src/filing.stet) gives the next history or fails with `RefundTooLarge`, and panics if the report's years or filed returns aren't that history's.
+
+To use it in another project, run `stet add DIR/src tax/ripple` there, where DIR is this folder:
 
 ```stet
 import tax/ripple
@@ -80,10 +106,10 @@ fn main() {
 
 ## What's proved, and what's tested
 
-The proofs are about the `Report` that `amend` returns, for every history and amendment. [src/promises.stet](src/promises.stet) says what a right report is. Below, "the corrected returns" are the listed ones, together with the filed ones for the years that aren't listed.
+The proofs are about the `Report` that `amend` or `amend_years` returns, for every history and amendment. [src/promises.stet](src/promises.stet) says what a right report is. Below, "the corrected returns" are the listed ones, together with the filed ones for the years that aren't listed.
 
 Proved:
-- The corrected returns have the amendment's figures, and the filed income, deductions and credits earned everywhere else. An amendment is never accepted with a credit that's neither in the rules nor on that year's return.
+- The corrected returns have every correction's figures, and the filed income, deductions and credits earned everywhere else. An amendment is never accepted with a credit that's neither in the rules nor on that year's return.
 - Each loss and credit on those returns, or brought forward, is in `carryovers_after` once and at its full amount, and nothing else is. Its used, expired and available parts add up to that amount.
 - Its window of years is the one given by the rule in force in its year of origin. It isn't used outside that window, doesn't stay available after it, and doesn't expire before it ends.
 - No loss is used while an older loss that the same year could use has something left, and the same goes for credits. Of two credits from one year, the one that expires sooner goes first, and then the first by name.
@@ -93,20 +119,27 @@ Proved:
 - A year is listed exactly when its return changes, once and in order. An open year's balance is the change in its tax, and the net balance is the sum over the listed years.
 - A closed year yields no refund, and is billed only for tax beyond its filed tax and `barred_refund`. Whichever years are closed, the corrected returns are the same, and so is what becomes of each amount.
 - Once the corrected returns are filed, the same amendment is accepted and lists no year.
-- The reason in every `Problem` is true, and `amend` never panics or overflows, short of running out of memory.
+- With two or more corrections, each has one share, earliest first, after one for miscalculations exactly if there are any. Each share is as defined above, and they add up to the net balance.
+- Reordering the corrections changes no corrected return, nothing that becomes of an amount, and not the net balance.
+- Filing some of the corrections first, and the rest on the history that results, ends with the same returns and carryovers as making them together, and never costs less. That's proved for any one split whose amendments are all accepted. One at a time is that split repeated, which is also tested.
+- `history_after` gives each listed year its corrected return and the report's `barred_refund`, and changes nothing else. It fails exactly when one of those is over 9 trillion, and names such a year. Its history has no miscalculated year, and the same amendment is accepted and lists no year.
+- The command saves only after the amendment is accepted, and prints the report only after saving has succeeded. It writes only by the call that refuses an existing file, and never removes a file that was there when it began to save.
+- The reason in every `Problem` is true, and amending never panics or overflows, short of running out of memory.
 - These rules allow only one set of figures for the same facts ([src/uniqueness.stet](src/uniqueness.stet)).
 
 Where the proofs stop:
 - They take the history as given. A wrong bracket or rule that the filed lines also follow goes unnoticed, and so does a `barred_refund` that wasn't passed on.
-- They start after the JSON is read, and end before the report is printed.
+- They start after the JSON is read, and end before the report or the next history is written as text.
 
 Only tested:
 - Reading and writing JSON, the printed report with the lines that it derives, the wording of refusals, and exit codes.
+- That a saved file reads back as the same history, and that it's whole or absent after a failing disk, a kill, a power loss or a second run at the same time.
+- That the order of the corrections changes nothing else in a report, nor a refusal's reason.
 - That a report lists losses ahead of credits, and gives each amount one use a year, earliest first.
 - That over several amendments, what's paid for a closed year comes to its highest tax since it closed. Each step of that is proved.
 - That another project can add the library and call it.
-- That a history of 9,999 years is answered. Time grows with the number of years times the number of losses and credits.
+- That a history of 9,999 years is answered. Time grows with the number of years times the number of losses and credits, and times the number of corrections. On 9,999 years that each have a credit, a correction adds about 0.15 s.
 
-As a check on the claims themselves, whole reports and refusals are compared with a separate model that repeats until nothing changes. That takes 6,000 random histories, with figures from a few cents up to the largest, and a user's slips in half of them.
+As a check on the claims themselves, whole reports and refusals are compared with a separate model that repeats until nothing changes. That takes 6,000 random histories, with figures from a few cents up to the largest, and a user's slips in half of them, and 1,500 more with a list of corrections.
 
 The input's ranges and order are checked at run time. Bad JSON gets an error, and building such a value in code panics.

@@ -453,6 +453,23 @@ test "a second amendment starts from the history that the first one saved" with 
   })
 }
 
+test "README.md's two amendments in a row give what it shows" with scenarios {
+  with_tool(() => {
+    expect_report(example_amendment.utf8_lossy(), example_report, save)
+    second =
+      `{"corrections": [{"year": 2022, "income": 105000}, {"year": 2025, "deductions": 30000}]}`
+    expect run_command("--save-history third.json next.json -", input: second).stdout.lines()[..6]
+      == [
+        "Years to amend: 2022, 2023, 2025",
+        "Net balance: nothing due",
+        "",
+        "What each correction adds to the balance",
+        "  2022: +1,400.00",
+        "  2025: -1,400.00",
+      ]
+  })
+}
+
 test "saving prints the usual report, and writes indented JSON even if no year is listed"
     with scenarios {
   format = each("", "--json")

@@ -15,11 +15,12 @@ stet build --dev -o ../example
 # A caller can name all that goes into `amend` and all that comes out, and can use JSON for both.
 cat > src/main.stet <<'END'
 import json
-import tax/ripple { Change, Report }
-import tax/ripple/amendment { Amendment }
+import tax/ripple { Change, Report, Share }
+import tax/ripple/amendment { Amendment, Correction, MultiYearAmendment }
 import tax/ripple/brackets { Bracket }
 import tax/ripple/carry_rules { CarryRules, Rule }
 import tax/ripple/carryover { Carryover, Kind, Use, Window }
+import tax/ripple/filing { RefundTooLarge }
 import tax/ripple/history { BroughtForward, History }
 import tax/ripple/layout
 import tax/ripple/problem { Problem }
@@ -46,6 +47,18 @@ fn main() {
   _ = ripple.amend(given, Amendment { year: 2019 }) catch refusal {
     if refusal == Problem.no_such_year(2019) { Console.print("{refusal}") }
   }
+
+  // It can also amend several years, read their shares, and get the history that results.
+  later = TaxYear { ..given.years[0], year: 2023, filed: Return { income: 500, tax: 50 } }
+  longer = History { ..given, years: given.years + [later] }
+  corrections = [Correction { year: 2023, income: 900 }, Correction { year: 2022, income: 300 }]
+  several = json.decode<MultiYearAmendment>(json.encode(MultiYearAmendment { corrections }))
+  together = ripple.amend_years(longer, several)
+  shares: List<Share> = together.by_correction else []
+  for share in shares { Console.print("{share.year else 0}: {share.balance}") }
+
+  next = filing.history_after(longer, together) catch RefundTooLarge(e) { panic("{e.year}") }
+  Console.print("{next.years[1].filed.tax}")
 }
 END
 stet build --dev -o ../caller
@@ -54,4 +67,7 @@ diff - ../out <<'END'
 0.00 loss 2020 2022 300.00
 Net balance: 60.00 refund
 there's no return for 2019 to amend
+2022: -70.00
+2023: 40.00
+80.00
 END
