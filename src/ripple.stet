@@ -126,6 +126,7 @@ pub fn amend_years(history: History, amendment: MultiYearAmendment) -> Report fa
     }
   }
 
+  // The net balance depends only on the returns that result, and not on the way to them.
   claim if succeeds {
     result.balance.units == cents_due(
       history.years,
