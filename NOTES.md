@@ -1,5 +1,8 @@
 # Notes
 
+## Open questions
+- Should a whole-dollar year round a loss deduction or its credits up past what there is? The ticket rounds 100.60 to 101 without exception. But if only 100.60 of loss or credit is left, that breaks rule 1, and if the net income is only 100.60, a loss deduction of 101 breaks rule 5. On just those inputs the line is rounded down, to 100, and the cents carry on or expire. So a return that was filed with 101 there counts as miscalculated.
+
 ## Rules that must always hold
 1. Every loss or credit is used, expired or still available, and those parts add up to its original amount.
 2. No amount is used while an older one that the same year could use has something left.
@@ -14,6 +17,8 @@
 11. In whatever order the corrections are given, the returns and carryovers end up as if they'd been amended one at a time, and the net balance is never more.
 12. A saved history is accepted with no year miscalculated, and the same amendment then lists no year.
 13. An existing file is never replaced or changed, and a history that couldn't be saved leaves no report and no file.
+14. In a whole-dollar year, the corrected loss deduction, credits used and tax never have cents.
+15. A history with no whole-dollar year gets the same report as it did before there were any.
 
 ## Other rules
 - A closed year still owes extra tax. Its lost refund isn't set against another year's tax, and a carryback doesn't reopen it.
@@ -23,7 +28,10 @@
 - Of two credits from the same year, the one that expires sooner is used first, and then the first by name.
 - Credits only reduce tax. None is paid out.
 - "Expired" and "available" are as of the end of the last year given, so what's left of an amount whose last year that is has expired.
-- Tax is rounded once to the cent, with half a cent going up. The limits on losses and credits round down.
+- Tax is rounded once to the cent, with half a cent going up, or in a whole-dollar year once to the dollar, with 50 cents going up. The limits on losses and credits round down to the cent.
+- A whole-dollar year rounds its total loss deduction and its total credits used, and not each amount's part of them. So one amount's use may have cents, and what's rounded off stays with the amounts that are last in the queue.
+- Rounding up may pass a `loss_limit` or a `credit_limit` by up to 50 cents. The tax may pass the taxable income by as much: 0.60 taxed at 100% is 1.
+- A whole-dollar year's balance has cents if its filed tax or its `barred_refund` does.
 - A year is listed if any of its figures changes, even if its tax doesn't or it's closed. A year that a changed carryover only passes through isn't.
 - The "before" table follows from the filed income, deductions and credits earned alone. So if any year is miscalculated, it shows what should have been filed, and its title says so.
 - Over several amendments, what's paid for a closed year comes to its highest tax since it closed, as long as each report's `barred_refund` goes into the next history, as it does in a saved one. A year that a report doesn't list keeps the `barred_refund` that it had. Only the tax at the end of each amendment counts, however many corrections it has.
