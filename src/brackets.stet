@@ -2,7 +2,7 @@
 
 pub module
 
-import ./units { Amount, Money, Rate }
+import ./units { Amount, Money, Rate, nearest_dollar }
 
 // `rate` applies to the income above `over`, up to where the next bracket starts.
 pub data Bracket { over: Amount, rate: Rate }
@@ -35,17 +35,19 @@ spec fn exact_tax(cents: Int, brackets: [Bracket], from: Int) -> Int {
     + exact_tax(cents, brackets, from + 1)
 }
 
-// The tax on an income, to the nearest cent, with half a cent going up.
-internal spec fn cents_of_tax(cents: Int, brackets: [Bracket]) -> Int {
-  (exact_tax(cents, brackets, 0) + 500_000) / 1_000_000
+// The tax on an income, to the nearest cent or dollar, with a half going up.
+internal spec fn cents_of_tax(cents: Int, brackets: [Bracket], whole_dollars: Bool) -> Int {
+  exact = exact_tax(cents, brackets, 0)
+  if whole_dollars { return (exact + 50_000_000) / 100_000_000 * 100 }
+  (exact + 500_000) / 1_000_000
 }
 
-// Adds up the brackets exactly, and then rounds once, with half a cent going up.
-internal fn tax_on(income: Amount, brackets: Brackets) -> Amount {
-  claim result.units == cents_of_tax(income.units, brackets)
+// Adds up the brackets exactly, and then rounds once to the cent or dollar, with a half going up.
+internal fn tax_on(income: Amount, brackets: Brackets, whole_dollars: Bool = false) -> Amount {
+  claim result.units == cents_of_tax(income.units, brackets, whole_dollars)
 
-  // Nobody is taxed more than they earned.
-  claim result <= income
+  // Nobody is taxed more than they earned, once that's rounded in the same way.
+  claim result <= if whole_dollars { nearest_dollar(income) } else { income }
 
   var untaxed = income.units, millionths: i128 = 0
   for at, bracket in reverse brackets {
@@ -58,6 +60,11 @@ internal fn tax_on(income: Amount, brackets: Brackets) -> Amount {
       millionths += i128(untaxed - bracket.over.units) * bracket.rate.units
       untaxed = bracket.over.units
     }
+  }
+
+  // Dropping a fraction of a cent can't cross the 50 cents, though rounding it up could.
+  if whole_dollars {
+    return nearest_dollar(Money.units(Int(millionths / million)))
   }
 
   Money.units(Int((millionths + million / 2) / million))

@@ -588,3 +588,49 @@ test "of two runs that save to one file at once, only one succeeds" with scenari
     )
   })
 }
+
+const tax_history: [u8] = embed "../test/whole_dollars/tax_history.json"
+const tax_report: [u8] = embed "../test/whole_dollars/tax_report.txt"
+const half_history: [u8] = embed "../test/whole_dollars/half_history.json"
+const half_report: [u8] = embed "../test/whole_dollars/half_report.txt"
+
+test "returns that were filed in whole dollars are accepted" with scenarios {
+  with_tool(() => {
+    write_file("history", tax_history)
+    expect_report(`{"year": 2022, "deductions": 4001}`, tax_report)
+  })
+}
+
+test "a whole-dollar year that was filed with cents is miscalculated" with scenarios {
+  with_tool(() => {
+    write_file("history", tax_history.replace("11001", "11000.66"))
+    expect run_command("history -", input: `{"year": 2023, "deductions": 1000}`) == refusal(
+      1,
+      "2022 was filed with tax 11000.66, but the figures and rules give 11001.00. "
+        + "Check them, or set correct_miscalculations if the return itself is wrong",
+    )
+  })
+}
+
+test "a whole-dollar tax is rounded once, and the income stays as given" with scenarios {
+  with_tool(() => {
+    write_file("history", half_history)
+    expect_report(
+      `{"corrections": [{"year": 2022, "income": 10005}, {"year": 2023, "income": 10004.96},`
+        + `{"year": 2024, "income": 10006}]}`,
+      half_report,
+    )
+  })
+}
+
+// The command wrote this before a year could be in whole dollars.
+const saved_without_setting: [u8] = embed "../test/whole_dollars/saved_without_setting.json"
+
+test "a history that was saved without the setting still opens, in cents" with scenarios {
+  with_tool(() => {
+    write_file("history", saved_without_setting)
+    expect run_command(save, input: `{"year": 2022, "income": 50004}`).stdout.lines()[..2]
+      == ["Years to amend: 2022", "Net balance: 0.22 due"]
+    expect (read_file("next.json") else panic("it was saved")).contains(`"whole_dollars": false`)
+  })
+}

@@ -356,6 +356,7 @@ spec fn has_same_law(a: TaxYear, b: TaxYear) -> Bool {
     and identical(a.brackets, b.brackets)
     and a.loss_limit == b.loss_limit
     and a.credit_limit == b.credit_limit
+    and a.whole_dollars == b.whole_dollars
 }
 
 // Two histories differ at most in what was filed, which years are closed and their barred refunds.

@@ -37,6 +37,8 @@ pub data TaxYear {
   brackets: Brackets,
   loss_limit: Rate = 1,    // the share of net income that carried losses may offset
   credit_limit: Rate = 1,  // the share of tax that credits may offset
+  // Rounds the tax before credits to the dollar.
+  whole_dollars: Bool = false,
   filed: Return,
   closed_to_refunds: Bool = false,
   // Tax that was paid beyond `filed.tax`, and that earlier amendments came too late to get back.
@@ -65,7 +67,8 @@ internal spec fn TaxYear.adds_up(self, sheet: Return) -> Bool {
   taxable >= 0
     and sheet.loss_deduction.units <= @room_for_losses(sheet)
     and sheet.credits_used.units <= @room_for_credits(sheet)
-    and sheet.tax.units + sheet.credits_used.units == cents_of_tax(taxable, @brackets)
+    and sheet.tax.units + sheet.credits_used.units
+      == cents_of_tax(taxable, @brackets, @whole_dollars)
 }
 
 // Works out this year's return from the facts in `draft`, and takes what it uses from the pools.
@@ -87,10 +90,11 @@ internal fn TaxYear.prepare(self, draft: Return, edit losses: Pool, edit credits
 
   // No loss or credit is spent on income or tax that isn't there.
   claim result.loss_deduction <= max(draft.income - draft.deductions, 0)
-  claim result.tax + result.credits_used == tax_on(result.taxable_income(), @brackets)
+  claim result.tax + result.credits_used
+    == tax_on(result.taxable_income(), @brackets, @whole_dollars)
 
   loss_deduction = losses.draw(@year, share_of(draft.net_income(), @loss_limit))
-  tax_before_credits = tax_on(draft.net_income() - loss_deduction, @brackets)
+  tax_before_credits = tax_on(draft.net_income() - loss_deduction, @brackets, @whole_dollars)
   credits_used = credits.draw(@year, share_of(tax_before_credits, @credit_limit))
   Return { ..draft, loss_deduction, credits_used, tax: tax_before_credits - credits_used }
 }

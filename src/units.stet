@@ -18,3 +18,10 @@ pub type SignedAmount = Money where -9_000_000_000_000 <= it <= max_figure
 pub type Rate = Decimal(6) where 0 <= it <= 1
 
 pub type Year = Int where 1 <= it <= 9999
+
+// 50 cents go up.
+internal fn nearest_dollar(amount: Amount) -> Amount {
+  claim result.units % 100 == 0 and -0.50 < result - amount <= 0.50
+
+  Money.units((amount.units + 50) / 100 * 100)
+}
