@@ -58,3 +58,18 @@ test "a carryback to a year that wasn't given is refused" {
 
   _ = recompute(History { ..history_of([even, even, loss]), skip_earlier_years: false })
 }
+
+test "a whole-dollar year rounds its total, and the cents left over carry on or expire" {
+  var history = history_of([
+    Return { income: -10.60, credits_earned: solar(5.70), tax: 0 },
+    Return { income: -20.70, tax: 0 },
+    Return { income: 1_000, tax: 0 },
+    Return { income: 1_000, tax: 0 },
+  ])
+  history.years[2].whole_dollars = true
+  ledger = recompute(history)
+  expect ledger.prepared.map(each => each.loss_deduction) == [0, 0, 31, 0.30]
+  expect ledger.losses.carryovers.map(each => each.uses[0].amount) == [10.60, 20.40]
+  expect ledger.prepared.map(each => each.credits_used) == [0, 0, 5, 0]
+  expect ledger.credits.carryovers[0].expired == 0.70
+}

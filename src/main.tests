@@ -623,6 +623,48 @@ test "a whole-dollar tax is rounded once, and the income stays as given" with sc
   })
 }
 
+const loss_history: [u8] = embed "../test/whole_dollars/loss_history.json"
+const loss_report: [u8] = embed "../test/whole_dollars/loss_report.txt"
+const credit_history: [u8] = embed "../test/whole_dollars/credit_history.json"
+const credit_report: [u8] = embed "../test/whole_dollars/credit_report.json"
+const mixed_history: [u8] = embed "../test/whole_dollars/mixed_history.json"
+const mixed_report: [u8] = embed "../test/whole_dollars/mixed_report.txt"
+const saving_report: [u8] = embed "../test/whole_dollars/saving_report.txt"
+const saved_report: [u8] = embed "../test/whole_dollars/saved_report.txt"
+
+test "a loss ripples through whole-dollar years by its rounded deductions" with scenarios {
+  with_tool(() => {
+    write_file("history", loss_history)
+    expect_report(`{"year": 2021, "deductions": 130000}`, loss_report)
+  })
+}
+
+test "whole-dollar credits keep their two decimal places in JSON" with scenarios {
+  with_tool(() => {
+    write_file("history", credit_history)
+    expect_report(
+      `{"year": 2022, "credits_earned": {"research": 9000}}`,
+      credit_report,
+      "--json history -",
+    )
+  })
+}
+
+test "the cents that a whole-dollar year leaves go to a year that takes cents" with scenarios {
+  with_tool(() => {
+    write_file("history", mixed_history)
+    expect_report(`{"year": 2021, "deductions": 40000.40}`, mixed_report)
+  })
+}
+
+test "a saved history keeps its years in whole dollars" with scenarios {
+  with_tool(() => {
+    write_file("history", loss_history)
+    expect_report(`{"year": 2023, "income": 20001}`, saving_report, save)
+    expect_report(`{"year": 2024, "deductions": 1003}`, saved_report, "next.json -")
+  })
+}
+
 // The command wrote this before a year could be in whole dollars.
 const saved_without_setting: [u8] = embed "../test/whole_dollars/saved_without_setting.json"
 

@@ -1,6 +1,6 @@
 // The amounts that compete for the same room in each year: all the losses, or all the credits.
 import ./carryover { Carryover, Kind, Window }
-import ./units { Money, NonNegative, Year }
+import ./units { Amount, Money, NonNegative, Year }
 
 // An amount before any year has used it.
 pub data Entry { kind: Kind, origin: Year, window: Window, amount: NonNegative }
@@ -114,6 +114,17 @@ fn start(entry: Entry, first_year: Year) -> Carryover {
   var amount = Carryover(entry.kind, entry.origin, entry.window, entry.amount)
   amount.expire_before(first_year)
   amount
+}
+
+// How much of `room` the next year could fill.
+pub fn Pool.usable(self, room: Amount) -> Amount {
+  var unfilled = room
+  for each in @carryovers {
+    if each.window.covers(@next_year) { unfilled -= min(unfilled, each.available) }
+    if unfilled == 0 { break }
+  }
+
+  room - unfilled
 }
 
 // Lets the next year use up to `room`, oldest amounts first, and returns how much it used.

@@ -29,3 +29,9 @@ test "an amount that expired before the first year is never used" {
   expect pool.carryovers[0].expired == 100
   expect pool.draw(2020, 500) == 0
 }
+
+test "only what the next year can reach is usable, up to its room" {
+  pool = Pool([entry(2018, 2018, 2019), entry(2020, 2020, none), entry(2021, 2021, none)], 2020)
+  expect pool.usable(500) == 100
+  expect pool.usable(40) == 40
+}

@@ -4,7 +4,9 @@ pub module
 
 import ./brackets { Brackets, cents_of_tax, tax_on }
 import ./pool { Pool, is_drained, keeps_the_past }
-import ./units { Amount, Money, NonNegative, Rate, SignedAmount, Year }
+import ./units {
+  Amount, Money, NonNegative, Rate, SignedAmount, Year, nearest_dollar, without_cents,
+}
 
 // An amount for each kind of credit, by its name.
 pub type Credits = Map<Text, Amount>
@@ -37,7 +39,7 @@ pub data TaxYear {
   brackets: Brackets,
   loss_limit: Rate = 1,    // the share of net income that carried losses may offset
   credit_limit: Rate = 1,  // the share of tax that credits may offset
-  // Rounds the tax before credits to the dollar.
+  // Rounds the loss deduction, the tax before credits and the credits used to the dollar.
   whole_dollars: Bool = false,
   filed: Return,
   closed_to_refunds: Bool = false,
@@ -93,13 +95,23 @@ internal fn TaxYear.prepare(self, draft: Return, edit losses: Pool, edit credits
   claim result.tax + result.credits_used
     == tax_on(result.taxable_income(), @brackets, @whole_dollars)
 
-  loss_deduction = losses.draw(@year, share_of(draft.net_income(), @loss_limit))
+  loss_deduction = @offset(draft.net_income(), @loss_limit, edit losses)
   tax_before_credits = tax_on(draft.net_income() - loss_deduction, @brackets, @whole_dollars)
-  credits_used = credits.draw(@year, share_of(tax_before_credits, @credit_limit))
+  credits_used = @offset(tax_before_credits, @credit_limit, edit credits)
   Return { ..draft, loss_deduction, credits_used, tax: tax_before_credits - credits_used }
 }
 
-// This rounds down, so that a limit is never exceeded.
+// Draws on `pool` to offset as much of an income or a tax as `limit` allows, and returns how much.
+fn TaxYear.offset(self, amount: Amount, limit: Rate, edit pool: Pool) -> NonNegative {
+  room = share_of(amount, limit)
+  if not @whole_dollars { return pool.draw(@year, room) }
+
+  // Rounding up may pass the limit, but it can't use more than is left or offset what isn't there.
+  rounded = min(nearest_dollar(room), amount)
+  pool.draw(@year, without_cents(pool.usable(rounded)))
+}
+
+// This rounds down to the cent.
 fn share_of(amount: Amount, rate: Rate) -> Amount {
   claim result.units == amount.units * rate.units / 1_000_000
   claim result <= amount

@@ -25,3 +25,9 @@ internal fn nearest_dollar(amount: Amount) -> Amount {
 
   Money.units((amount.units + 50) / 100 * 100)
 }
+
+internal fn without_cents(amount: Amount) -> Amount {
+  claim result.units % 100 == 0 and 0 <= amount - result < 1
+
+  Money.units(amount.units / 100 * 100)
+}
