@@ -8,7 +8,7 @@ import ./history { History }
 import ./problem { Problem }
 import ./ripple { Change, Share }
 import ./tax_year { Return, TaxYear }
-import ./units { Money, Year }
+import ./units { Money, Rate, Year }
 
 // The life, in years, of an amount that never expires.
 pub const endless = 1_000_000
@@ -23,7 +23,10 @@ pub data Lot {
   left: Money,
 }
 
-pub data Outcome { prepared: List<Return>, lots: List<Lot> }
+// All that a year could have used, had it the room.
+pub data Offer { losses: Money = 0, credits: Money = 0 }
+
+pub data Outcome { prepared: List<Return>, lots: List<Lot>, offers: List<Offer> }
 
 // The filed returns, with each correction written over its year's facts.
 pub fn amended_drafts(history: History, corrections: [Correction]) -> List<Return> {
@@ -159,26 +162,31 @@ fn net_balance(history: History, corrections: [Correction]) -> Money {
 }
 
 pub fn work_out(history: History, drafts: [Return]) -> Outcome {
-  var outcome = Outcome { prepared: copy drafts, lots: [] }
+  var outcome = Outcome { prepared: copy drafts, lots: [], offers: drafts.map(_ => Offer {}) }
   loop {
-    next = one_round(history, outcome.prepared)
+    next = one_round(history, outcome)
     if next == outcome { return outcome }
     outcome = next
   }
 }
 
-// Credits are placed against the tax that the previous round found.
-fn one_round(history: History, previous: [Return]) -> Outcome {
-  var prepared = previous.map(draft => Return { ..draft, loss_deduction: 0, credits_used: 0 })
-  var lots = list_lots(history, previous)
+// Credits are placed against the tax that the previous round found, and a whole-dollar year's lines
+// are rounded from what that round offered it.
+fn one_round(history: History, previous: Outcome) -> Outcome {
+  var prepared =
+    previous.prepared.map(draft => Return { ..draft, loss_deduction: 0, credits_used: 0 })
+  var lots = list_lots(history, previous.prepared)
+  var offers = prepared.map(_ => Offer {})
   for edit lot in lots {
     for at, year in history.years {
       if year.year < lot.first or year.year > lot.last { continue }
+      if lot.kind is :loss { offers[at].losses += lot.left } else { offers[at].credits += lot.left }
       edit sheet = prepared[at]
       var placed: Money = 0
       var step = lot.left
       while step > 0 {
-        if placed + step <= lot.left and has_room(step, lot.kind, year, sheet, previous[at]) {
+        if placed + step <= lot.left
+            and has_room(step, lot.kind, year, sheet, previous.prepared[at], previous.offers[at]) {
           if lot.kind is :loss { sheet.loss_deduction += step } else { sheet.credits_used += step }
           placed += step
         } else {
@@ -198,16 +206,40 @@ fn one_round(history: History, previous: [Return]) -> Outcome {
     sheet.tax = tax - sheet.credits_used
   }
 
-  Outcome { prepared, lots }
+  Outcome { prepared, lots, offers }
 }
 
-fn has_room(more: Money, kind: Kind, year: TaxYear, sheet: Return, previous: Return) -> Bool {
+fn has_room(
+  more: Money,
+  kind: Kind,
+  year: TaxYear,
+  sheet: Return,
+  previous: Return,
+  offer: Offer,
+) -> Bool {
   match kind {
+    :loss if year.whole_dollars => sheet.loss_deduction + more
+      <= rounded_line(offer.losses, max(sheet.income - sheet.deductions, 0), year.loss_limit)
+    :credit(_) if year.whole_dollars => sheet.credits_used + more
+      <= rounded_line(offer.credits, previous.tax + previous.credits_used, year.credit_limit)
     :loss => i128((sheet.loss_deduction + more).units) * 1_000_000
       <= i128((sheet.income - sheet.deductions).units) * year.loss_limit.units
     :credit(_) => i128((sheet.credits_used + more).units) * 1_000_000
       <= i128((previous.tax + previous.credits_used).units) * year.credit_limit.units
   }
+}
+
+// Works out the line in cents, and then goes up from 50 cents, if there's that much to use and to
+// set it against.
+fn rounded_line(offered: Money, against: Money, limit: Rate) -> Money {
+  in_cents = min(offered.units, Int(i128(against.units) * limit.units / 1_000_000))
+  down = Money(in_cents / 100)
+  if in_cents % 100 >= 50 and down + 1 <= offered and down + 1 <= against { down + 1 } else { down }
+}
+
+fn rounded_tax(year: TaxYear, millionths: i128) -> Money {
+  if year.whole_dollars { return Money(Int((millionths + 50_000_000) / 100_000_000)) }
+  Money.units(Int((millionths + 500_000) / 1_000_000))
 }
 
 // Each bracket's step up or down in the rate applies to all of the income above it.
@@ -218,7 +250,7 @@ pub fn tax_by_steps(year: TaxYear, taxable: Money) -> Money {
     rate = bracket.rate.units
   }
 
-  Money.units(Int((millionths + 500_000) / 1_000_000))
+  rounded_tax(year, millionths)
 }
 
 // This is plainer still, but too slow for a large income.
@@ -229,7 +261,7 @@ pub fn tax_by_cents(year: TaxYear, taxable: Money) -> Money {
     millionths += reached[reached.size - 1].rate.units
   }
 
-  Money.units((millionths + 500_000) / 1_000_000)
+  rounded_tax(year, millionths)
 }
 
 fn amounts(history: History, drafts: [Return]) -> List<(Kind, Year, Money)> {

@@ -17,18 +17,30 @@ import ./units { Amount, Money, Rate, Year }
 const credit_names: List<Text> = ["wind", "solar"]
 
 // Amounts are drawn in lumps, and none is more than 100 of them. `lump` is its size in cents.
-type Dice { rng: Rng, lump: Int }
+// With `has_whole_dollars`, about half of the years are in whole dollars.
+type Mix { lump: Int, has_whole_dollars: Bool = false }
 
-const lumps: List<Int> = [1, 100_000, 9_000_000_000_000]
+const mixes: List<Mix> = [
+  Mix { lump: 1 },
+  Mix { lump: 100_000 },
+  Mix { lump: 9_000_000_000_000 },
+  Mix { lump: 10, has_whole_dollars: true },
+  Mix { lump: 9_000_000_000_000, has_whole_dollars: true },
+]
 
-fn Dice.new(seed: u64, lump: Int) -> Dice { Dice { rng: random.new(seed), lump } }
+type Dice { rng: Rng, mix: Mix }
+
+fn Dice.new(seed: u64, mix: Mix) -> Dice { Dice { rng: random.new(seed), mix } }
 
 fn Dice.below(edit self, limit: Int) -> Int { @rng.below(limit) }
 
 // Half of the amounts are whole lumps, so that large ones tie too.
 fn Dice.amount(edit self, low: Int, high: Int) -> Money {
-  if @below(2) == 0 { return Money.units((low + @below(high - low + 1)) * @lump) }
-  Money.units(low * @lump + @below((high - low) * @lump + 1))
+  if @below(2) == 0 {
+    return Money.units((low + @below(high - low + 1)) * @mix.lump)
+  }
+
+  Money.units(low * @mix.lump + @below((high - low) * @mix.lump + 1))
 }
 
 fn random_rate(edit dice: Dice) -> Rate {
@@ -73,6 +85,7 @@ fn random_year(edit dice: Dice, year: Year) -> TaxYear {
     brackets: random_brackets(edit dice),
     loss_limit: random_rate(edit dice),
     credit_limit: random_rate(edit dice),
+    whole_dollars: dice.mix.has_whole_dollars and dice.below(2) == 0,
     filed: Return {
       income: dice.amount(-20, 100),
       deductions: dice.amount(0, 40),
@@ -178,31 +191,40 @@ fn expect_as_modeled(report: Report, history: History, amendment: MultiYearAmend
     expect shares.sum(share => share.balance) == report.balance
   }
 
+  for change in report.changes {
+    if history.years[change.year - 2020].whole_dollars {
+      sheet = change.corrected
+      expect [sheet.loss_deduction, sheet.credits_used, sheet.tax].all(
+        line => line.units % 100 == 0
+      )
+    }
+  }
+
   expect_same(report.carryovers_before, before.lots, last_year)
   expect_same(report.carryovers_after, after.lots, last_year)
 }
 
 test "the model's tax is what each cent's rate adds up to" (seed: u64) {
-  var dice = Dice(seed, 1)
+  var dice = Dice(seed, each(mixes.filter(mix => mix.lump <= 10)))
   year = random_year(edit dice, 2020)
   taxable = dice.amount(-20, 100)
   expect model.tax_by_steps(year, taxable) == model.tax_by_cents(year, taxable)
 }
 
 test "the whole report matches the model's" {
-  lump = each(lumps)
+  mix = each(mixes)
   for seed in 0..1_000 {
-    var dice = Dice(u64(seed), lump)
+    var dice = Dice(u64(seed), mix)
     (history, amendment) = random_case(edit dice)
     expect_as_modeled(amend(history, amendment), history, amendment.to_multi_year())
   }
 }
 
 test "a history with slips is refused or corrected, as the model says" {
-  lump = each(lumps)
+  mix = each(mixes)
   var outcomes = Set<Text>()
   for seed in 0..1_000 {
-    var dice = Dice(u64(seed), lump)
+    var dice = Dice(u64(seed), mix)
     var (history, amendment) = random_case(edit dice)
     amendment.correct_miscalculations = dice.below(2) == 0
     for _ in 0..=dice.below(2) { make_slip(edit dice, edit history, edit amendment) }
@@ -249,10 +271,10 @@ fn random_multi_year_case(edit dice: Dice) -> (History, MultiYearAmendment) {
 }
 
 test "several corrections are answered or refused as the model says, in whatever order" {
-  lump = each(lumps)
+  mix = each(mixes)
   var answered = Set<Int>(), refused = Set<Int>()
   for seed in 0..500 {
-    var dice = Dice(u64(seed), lump)
+    var dice = Dice(u64(seed), mix)
     (history, amendment) = random_multi_year_case(edit dice)
     reversed = MultiYearAmendment { ..amendment, corrections: amendment.corrections.reversed() }
     problems = model.problems(history, amendment)
@@ -273,10 +295,10 @@ test "several corrections are answered or refused as the model says, in whatever
 }
 
 test "corrections end up as they would one at a time, and never cost more" {
-  lump = each(lumps)
+  mix = each(mixes)
   var times_cheaper = 0
   for seed in 0..1_000 {
-    var dice = Dice(u64(seed), lump)
+    var dice = Dice(u64(seed), mix)
     (history, amendment) = random_multi_year_case(edit dice)
     together = amend_years(history, amendment) catch _ { continue }
 
@@ -298,9 +320,9 @@ test "corrections end up as they would one at a time, and never cost more" {
 }
 
 test "the next history has no miscalculated year, and the same amendment then lists none" {
-  lump = each(lumps)
+  mix = each(mixes)
   for seed in 0..500 {
-    var dice = Dice(u64(seed), lump)
+    var dice = Dice(u64(seed), mix)
     (history, amendment) = random_multi_year_case(edit dice)
     report = amend_years(history, amendment) catch _ { continue }
     next = history_after(history, report)
@@ -312,7 +334,7 @@ test "the next history has no miscalculated year, and the same amendment then li
 }
 
 test "once the corrected returns are filed, nothing more changes" (seed: u64) {
-  var dice = Dice(seed, each(lumps))
+  var dice = Dice(seed, each(mixes))
   (history, amendment) = random_case(edit dice)
   first = amend(history, amendment)
   var filed = history.filed()
@@ -332,9 +354,9 @@ fn History.all_open(self) -> History {
 
 // What's paid is added up from the reports' balances alone, and never from their barred refunds.
 test "over many amendments, an open year pays its tax, and a closed one its highest since closing" {
-  lump = each(lumps)
+  mix = each(mixes)
   for seed in 0..200 {
-    var dice = Dice(u64(seed), lump)
+    var dice = Dice(u64(seed), mix)
     var history = random_case(edit dice).0.all_open()
     var right = history.filed()
     var paid: List<Money> = right.map(each => each.tax), highest = copy paid
@@ -363,7 +385,7 @@ test "over many amendments, an open year pays its tax, and a closed one its high
 }
 
 test "closing years changes no figure or carryover" (seed: u64) {
-  var dice = Dice(seed, each(lumps))
+  var dice = Dice(seed, each(mixes))
   (history, amendment) = random_case(edit dice)
   open = amend(history.all_open(), amendment)
   closed = amend(history, amendment)
@@ -407,9 +429,9 @@ fn TaxYear.copy_from(edit self, table: Str) -> Money {
 }
 
 test "the printed report gives each balance, and all that the next history needs" {
-  lump = each(lumps)
+  mix = each(mixes)
   for seed in 0..300 {
-    var dice = Dice(u64(seed), lump)
+    var dice = Dice(u64(seed), mix)
     (history, amendment) = random_case(edit dice)
     report = amend(history, amendment)
     text = layout.report_text(report)
@@ -431,10 +453,10 @@ test "the printed report gives each balance, and all that the next history needs
 }
 
 test "the printed report names the miscalculated years, and otherwise says nothing of them" {
-  lump = each(lumps)
+  mix = each(mixes)
   var counts = Set<Int>()
   for seed in 0..300 {
-    var dice = Dice(u64(seed), lump)
+    var dice = Dice(u64(seed), mix)
     var (history, amendment) = random_case(edit dice)
     amendment.correct_miscalculations = true
     for _ in 0..dice.below(4) { make_slip(edit dice, edit history, edit amendment) }
