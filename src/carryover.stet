@@ -66,6 +66,15 @@ internal spec fn Carryover.cents_used_in(self, year: Int) -> Int {
   @uses.sum(use => if use.year == year { use.amount.units } else { 0 })
 }
 
+internal spec fn Carryover.cents_used_before(self, year: Int) -> Int {
+  @uses.sum(use => if use.year < year { use.amount.units } else { 0 })
+}
+
+// All that `year` could use of the amount, once the earlier years have had theirs.
+internal spec fn Carryover.cents_usable_in(self, year: Int) -> Int {
+  if @window.covers(year) { @original.units - @cents_used_before(year) } else { 0 }
+}
+
 // Whether all of the amount was used, in `year` or earlier.
 internal spec fn Carryover.is_used_up_by(self, year: Int) -> Bool {
   @available == 0 and @expired == 0 and every use in @uses { use.year <= year }

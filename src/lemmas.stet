@@ -3,9 +3,9 @@ import ./amendment { Correction }
 import ./carryover { Carryover, Kind }
 import ./history { History }
 import ./promises {
-  are_equal, are_right_shares, cannot_carry, cents_due, cents_shared, corrects, filed_returns,
-  is_amended_through, cents_arisen, credits_in, have_same_facts, is_amended, is_worked_out,
-  losses_in,
+  are_equal, are_right_shares, are_rounded, cannot_carry, cents_due, cents_shared, corrects,
+  filed_returns, is_amended_through, cents_arisen, credits_in, have_same_facts, is_amended,
+  is_worked_out, losses_in,
 }
 import ./ripple { Share }
 import ./tax_year { Return, TaxYear, has_same_facts }
@@ -38,6 +38,15 @@ pub proof fn equal_returns_are_worked_out(
   claim is_worked_out(history, b, carryovers)
 
   only_facts_arise(history, a, b)
+}
+
+pub proof fn worked_out_returns_are_rounded(
+  history: History,
+  sheets: [Return],
+  carryovers: [Carryover],
+) {
+  require is_worked_out(history, sheets, carryovers)
+  claim are_rounded(history.years, sheets)
 }
 
 pub proof fn equal_returns_have_same_facts(a: [Return], b: [Return]) {

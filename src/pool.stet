@@ -88,11 +88,26 @@ pub spec fn cents_used(queue: [Carryover], year: Int) -> Int {
 
 pub spec fn Pool.cents_used_in(self, year: Int) -> Int { cents_used(@carryovers, year) }
 
-// The years before `year` used as much as they had, and what they used up is still used up.
+// All that `year` could use, had it the room.
+pub spec fn cents_usable(queue: [Carryover], year: Int) -> Int {
+  queue.sum(each => each.cents_usable_in(year))
+}
+
+pub proof fn draining_uses_all(queue: [Carryover], year: Int) {
+  claim if is_drained(queue, year) { cents_used(queue, year) == cents_usable(queue, year) }
+
+  if is_drained(queue, year) {
+    prove every each in queue { each.cents_used_in(year) == each.cents_usable_in(year) }
+  }
+}
+
+// The years before `year` used as much as they had, out of as much, and what they used up is still
+// used up.
 pub spec fn keeps_the_past(before: [Carryover], after: [Carryover], year: Int) -> Bool {
   every earlier: Int {
     if earlier < year {
       cents_used(after, earlier) == cents_used(before, earlier)
+        and cents_usable(after, earlier) == cents_usable(before, earlier)
         and (not is_drained(before, earlier) or is_drained(after, earlier))
     }
   }
@@ -118,8 +133,12 @@ fn start(entry: Entry, first_year: Year) -> Carryover {
 
 // How much of `room` the next year could fill.
 pub fn Pool.usable(self, room: Amount) -> Amount {
+  claim result.units == min(room.units, cents_usable(@carryovers, @next_year))
+
   var unfilled = room
-  for each in @carryovers {
+  for at, each in @carryovers {
+    invariant unfilled.units == max(room.units - cents_usable(@carryovers[..at], @next_year), 0)
+
     if each.window.covers(@next_year) { unfilled -= min(unfilled, each.available) }
     if unfilled == 0 { break }
   }
@@ -143,6 +162,7 @@ pub fn Pool.draw(edit self, year: Year, room: NonNegative) -> NonNegative {
 
   // Room is left over only if there was nothing more to use.
   claim result == room or is_drained(@carryovers, year)
+  claim cents_usable(@carryovers, year) == cents_usable(old @carryovers, year)
 
   var left = room
   for at in 0..@carryovers.size {

@@ -4,12 +4,11 @@ import ./amendment { Correction, MultiYearAmendment }
 import ./carryover { Carryover, Kind, Window }
 import ./history { History }
 import ./pool {
-  Entry, cents_used, entries_of, is_drained, is_oldest_first, is_queued, is_up_to_date,
-  is_used_in_order,
+  Entry, cents_used, entries_of, is_oldest_first, is_queued, is_up_to_date, is_used_in_order,
 }
 import ./problem { Problem }
 import ./ripple { Change, Share }
-import ./tax_year { Credits, Return, TaxYear, cents_of_credit, has_same_facts }
+import ./tax_year { Credits, Return, Room, TaxYear, cents_of_credit, has_same_facts }
 import ./units { Money, Year }
 
 // Picks one kind's amount from a year's loss and credits.
@@ -55,10 +54,9 @@ pub spec fn lists_each_once(history: History, sheets: [Return], entries: [Entry]
   }) and every entry in entries { is_right_entry(history, sheets, entry) }
 }
 
-// A return claims what the amounts record as used in its year. That's all of its room, unless there
-// was nothing more to use.
-spec fn claims_all_it_can(queue: [Carryover], year: Int, claimed: Int, room: Int) -> Bool {
-  claimed == cents_used(queue, year) and (claimed == room or is_drained(queue, year))
+// A return claims what the amounts record as used in its year. That's all that its room allows.
+spec fn claims_all_it_can(queue: [Carryover], year: Int, claimed: Int, room: Room) -> Bool {
+  claimed == cents_used(queue, year) and room.is_filled(queue, year)
 }
 
 pub spec fn is_right_for_year(
@@ -80,6 +78,18 @@ pub spec fn is_right_for_year(
       sheet.credits_used.units,
       year.room_for_credits(sheet),
     )
+}
+
+spec fn has_no_cents(sheet: Return) -> Bool {
+  sheet.loss_deduction.units % 100 == 0
+    and sheet.credits_used.units % 100 == 0
+    and sheet.tax.units % 100 == 0
+}
+
+pub spec fn are_rounded(years: [TaxYear], sheets: [Return]) -> Bool {
+  sheets.size == years.size and every at, year in years {
+    if year.whole_dollars { has_no_cents(sheets[at]) }
+  }
 }
 
 pub spec fn is_unused_before(queue: [Carryover], first_year: Int) -> Bool {

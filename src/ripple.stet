@@ -11,8 +11,8 @@ import ./lemmas
 import ./pool { entries_of }
 import ./problem { Problem }
 import ./promises {
-  are_equal, are_right_shares, are_share_years, cannot_carry, cents_due, cents_shared, corrects,
-  is_amended_through, is_balance_through, corrected_returns, filed_returns, has_year,
+  are_equal, are_right_shares, are_rounded, are_share_years, cannot_carry, cents_due, cents_shared,
+  corrects, is_amended_through, is_balance_through, corrected_returns, filed_returns, has_year,
   have_same_facts, is_amended, is_earliest_first, is_justified, is_miscalculation,
   is_unknown_credit, is_worked_out, lists_each_once, names_known_credits, names_miscalculated,
   settles,
@@ -104,6 +104,11 @@ pub fn amend_years(history: History, amendment: MultiYearAmendment) -> Report fa
 
   claim if succeeds and not amendment.correct_miscalculations {
     result.miscalculated_years.is_empty()
+  }
+
+  // In a whole-dollar year, none of the three lines has cents, whether or not the year is listed.
+  claim if succeeds {
+    are_rounded(history.years, corrected_returns(history.years, result.changes))
   }
 
   // No year is listed twice or for nothing, and each has the right balance.
@@ -200,6 +205,11 @@ pub fn amend_years(history: History, amendment: MultiYearAmendment) -> Report fa
   proof lemmas.equal_returns_are_worked_out(
     history,
     after.prepared,
+    corrected,
+    after.losses.carryovers + after.credits.carryovers,
+  )
+  proof lemmas.worked_out_returns_are_rounded(
+    history,
     corrected,
     after.losses.carryovers + after.credits.carryovers,
   )

@@ -3,7 +3,10 @@
 pub module
 
 import ./brackets { Brackets, cents_of_tax, tax_on }
-import ./pool { Pool, is_drained, keeps_the_past }
+import ./carryover { Carryover }
+import ./pool {
+  Pool, cents_usable, cents_used, draining_uses_all, entries_of, is_drained, keeps_the_past,
+}
 import ./units {
   Amount, Money, NonNegative, Rate, SignedAmount, Year, nearest_dollar, without_cents,
 }
@@ -53,22 +56,41 @@ internal spec fn has_same_facts(a: Return, b: Return) -> Bool {
   a.income == b.income and a.deductions == b.deductions and a.credits_earned == b.credits_earned
 }
 
-// The most, in cents, that `sheet` may deduct for carried losses.
-internal spec fn TaxYear.room_for_losses(self, sheet: Return) -> Int {
-  max(sheet.income.units - sheet.deductions.units, 0) * @loss_limit.units / 1_000_000
+// What a year's losses or credits are set against, and the most of that which its limit allows, in
+// cents.
+internal spec data Room { against: Int, limit: Int, whole_dollars: Bool }
+
+spec fn TaxYear.room(self, against: Int, limit: Rate) -> Room {
+  Room { against, limit: against * limit.units / 1_000_000, whole_dollars: @whole_dollars }
 }
 
-// The most, in cents, that `sheet` may take off its tax for credits.
-internal spec fn TaxYear.room_for_credits(self, sheet: Return) -> Int {
-  (sheet.tax.units + sheet.credits_used.units) * @credit_limit.units / 1_000_000
+internal spec fn TaxYear.room_for_losses(self, sheet: Return) -> Room {
+  @room(max(sheet.income.units - sheet.deductions.units, 0), @loss_limit)
 }
 
-// The return keeps to the year's limits, and its tax is what the brackets give, less its credits.
+internal spec fn TaxYear.room_for_credits(self, sheet: Return) -> Room {
+  @room(sheet.tax.units + sheet.credits_used.units, @credit_limit)
+}
+
+// The line is worked out in cents, and goes to the nearest dollar. It goes down instead if going up
+// would take more than is usable, or more than it's set against.
+spec fn Room.rounded_line(self, usable: Int) -> Int {
+  nearest = (min(@limit, usable) + 50) / 100 * 100
+  if nearest <= usable and nearest <= @against { nearest } else { nearest - 100 }
+}
+
+// The year used all that its limit allows, unless there was nothing more to use. In whole dollars,
+// it used that figure rounded.
+internal spec fn Room.is_filled(self, queue: [Carryover], year: Int) -> Bool {
+  used = cents_used(queue, year)
+  if @whole_dollars { return used == @rounded_line(cents_usable(queue, year)) }
+  used <= @limit and (used == @limit or is_drained(queue, year))
+}
+
+// The return's tax is what the brackets give, less its credits.
 internal spec fn TaxYear.adds_up(self, sheet: Return) -> Bool {
   taxable = max(sheet.income.units - sheet.deductions.units, 0) - sheet.loss_deduction.units
   taxable >= 0
-    and sheet.loss_deduction.units <= @room_for_losses(sheet)
-    and sheet.credits_used.units <= @room_for_credits(sheet)
     and sheet.tax.units + sheet.credits_used.units
       == cents_of_tax(taxable, @brackets, @whole_dollars)
 }
@@ -84,11 +106,8 @@ internal fn TaxYear.prepare(self, draft: Return, edit losses: Pool, edit credits
   claim result.credits_used.units == credits.cents_used_in(@year)
   claim has_same_facts(result, draft) and @adds_up(result)
 
-  // Room is left over only if there was nothing more to use.
-  claim result.loss_deduction.units == @room_for_losses(result)
-    or is_drained(losses.carryovers, @year)
-  claim result.credits_used.units == @room_for_credits(result)
-    or is_drained(credits.carryovers, @year)
+  claim @room_for_losses(result).is_filled(losses.carryovers, @year)
+  claim @room_for_credits(result).is_filled(credits.carryovers, @year)
 
   // No loss or credit is spent on income or tax that isn't there.
   claim result.loss_deduction <= max(draft.income - draft.deductions, 0)
@@ -103,12 +122,27 @@ internal fn TaxYear.prepare(self, draft: Return, edit losses: Pool, edit credits
 
 // Draws on `pool` to offset as much of an income or a tax as `limit` allows, and returns how much.
 fn TaxYear.offset(self, amount: Amount, limit: Rate, edit pool: Pool) -> NonNegative {
+  proved require pool.next_year == @year
+  claim pool.next_year == @year + 1 and keeps_the_past(old pool.carryovers, pool.carryovers, @year)
+  claim identical(entries_of(pool.carryovers), entries_of(old pool.carryovers))
+  claim result.units == pool.cents_used_in(@year)
+  claim @room(amount.units, limit).is_filled(pool.carryovers, @year)
+
+  // Rounding never offsets what isn't there, passes the limit by at most 50 cents, and holds back
+  // less than a dollar.
+  claim result <= amount and result <= share_of(amount, limit) + 0.50
+  claim if @whole_dollars {
+    min(share_of(amount, limit).units, cents_usable(pool.carryovers, @year)) - result.units < 100
+  }
+
   room = share_of(amount, limit)
   if not @whole_dollars { return pool.draw(@year, room) }
 
   // Rounding up may pass the limit, but it can't use more than is left or offset what isn't there.
   rounded = min(nearest_dollar(room), amount)
-  pool.draw(@year, without_cents(pool.usable(rounded)))
+  drawn = pool.draw(@year, without_cents(pool.usable(rounded)))
+  proof draining_uses_all(pool.carryovers, @year)
+  drawn
 }
 
 // This rounds down to the cent.

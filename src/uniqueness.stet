@@ -4,24 +4,24 @@ import ./carryover { Carryover, Kind, Window }
 import ./history { History }
 import ./lemmas { only_facts_arise }
 import ./pool {
-  Entry, cents_used, entries_of, goes_before, is_drained, is_queued, is_up_to_date,
+  Entry, cents_usable, cents_used, entries_of, goes_before, is_drained, is_queued, is_up_to_date,
   is_used_in_order,
 }
 import ./promises {
   are_alike, are_equal, cents_arisen, credits_in, have_same_facts, is_carried_through,
   is_right_entry, is_unused_before, is_worked_out, lists_each_once, losses_in, times_listed,
 }
-import ./tax_year { Return }
+import ./tax_year { Return, Room }
 import ./units { Year }
 
-spec fn used_before(amount: Carryover, year: Int) -> Int {
-  amount.uses.sum(use => if use.year < year { use.amount.units } else { 0 })
-}
-
 proof fn use_in_a_year(amount: Carryover, year: Int) {
-  claim used_before(amount, year + 1) == used_before(amount, year) + amount.cents_used_in(year)
-  claim used_before(amount, year + 1) <= amount.original.units
-  claim if amount.is_used_up_by(year) { used_before(amount, year + 1) == amount.original.units }
+  claim amount.cents_used_before(year + 1)
+    == amount.cents_used_before(year) + amount.cents_used_in(year)
+  claim amount.cents_used_before(year + 1) <= amount.original.units
+  claim if amount.is_used_up_by(year) {
+    amount.cents_used_before(year + 1) == amount.original.units
+  }
+
   claim amount.cents_used_in(year) >= 0
   claim (amount.cents_used_in(year) > 0) == any use in amount.uses { use.year == year }
 }
@@ -34,8 +34,9 @@ spec fn fills(queue: [Carryover], year: Int, room: Int) -> Bool {
 }
 
 spec fn agree_before(a: [Carryover], b: [Carryover], year: Int) -> Bool {
-  a.size == b.size
-    and every at in 0..a.size { used_before(a[at], year) == used_before(b[at], year) }
+  a.size == b.size and every at in 0..a.size {
+    a[at].cents_used_before(year) == b[at].cents_used_before(year)
+  }
 }
 
 // If `a` used more of one amount, `b` left some of it, and so filled its room without touching any
@@ -61,7 +62,7 @@ proof fn uses_no_more(a: [Carryover], b: [Carryover], year: Int, room: Int, at: 
 proof fn nothing_is_used_before(queue: [Carryover], first_year: Int, at: Int) {
   require is_unused_before(queue, first_year), 0 <= at < queue.size
   claim every use in queue[at].uses { use.year >= first_year }
-  claim used_before(queue[at], first_year) == 0
+  claim queue[at].cents_used_before(first_year) == 0
 
   prove every use in queue[at].uses { use.year >= first_year } by {
     prove cents_used(queue, use.year) > 0
@@ -69,12 +70,13 @@ proof fn nothing_is_used_before(queue: [Carryover], first_year: Int, at: Int) {
 }
 
 // `rooms` has one for each year, starting at `first_year`.
-spec fn fills_each_year(queue: [Carryover], first_year: Int, rooms: [Int]) -> Bool {
+spec fn fills_each_year(queue: [Carryover], first_year: Int, rooms: [Room]) -> Bool {
   is_unused_before(queue, first_year)
-    and every at, room in rooms { fills(queue, first_year + at, room) }
+    and is_used_in_order(queue)
+    and every at, room in rooms { room.is_filled(queue, first_year + at) }
 }
 
-proof fn agree_each_year(a: [Carryover], b: [Carryover], first_year: Year, rooms: [Int]) {
+proof fn agree_each_year(a: [Carryover], b: [Carryover], first_year: Year, rooms: [Room]) {
   require identical(entries_of(a), entries_of(b)), rooms.size <= 9999
   require fills_each_year(a, first_year, rooms), fills_each_year(b, first_year, rooms)
   claim agree_before(a, b, first_year + rooms.size)
@@ -85,18 +87,23 @@ proof fn agree_each_year(a: [Carryover], b: [Carryover], first_year: Year, rooms
   if rooms.last() is some(room) {
     year = first_year + rooms.size - 1
     agree_each_year(a, b, first_year, rooms[..rooms.size - 1])
+
+    // In whole dollars, both had as much to use, and so round to the same line.
+    prove cents_usable(a, year) == cents_usable(b, year)
+    most = if room.whole_dollars { cents_used(a, year) } else { room.limit }
+    prove fills(a, year, most) and fills(b, year, most)
     prove every at in 0..a.size {
       a[at].cents_used_in(year) == b[at].cents_used_in(year)
-        and used_before(a[at], year + 1) == used_before(b[at], year + 1)
+        and a[at].cents_used_before(year + 1) == b[at].cents_used_before(year + 1)
     } by {
       // Neither uses more than the other.
-      uses_no_more(a, b, year, room, at)
-      uses_no_more(b, a, year, room, at)
+      uses_no_more(a, b, year, most, at)
+      uses_no_more(b, a, year, most, at)
       use_in_a_year(a[at], year)
     }
   } else {
     prove every at in 0..a.size {
-      used_before(a[at], first_year) == used_before(b[at], first_year)
+      a[at].cents_used_before(first_year) == b[at].cents_used_before(first_year)
     } by {
       nothing_is_used_before(a, first_year, at)
       nothing_is_used_before(b, first_year, at)
@@ -105,7 +112,7 @@ proof fn agree_each_year(a: [Carryover], b: [Carryover], first_year: Year, rooms
 }
 
 // Each year's room settles all that becomes of a queue.
-proof fn queues_are_alike(history: History, a: [Carryover], b: [Carryover], rooms: [Int]) {
+proof fn queues_are_alike(history: History, a: [Carryover], b: [Carryover], rooms: [Room]) {
   require identical(entries_of(a), entries_of(b)), rooms.size == history.years.size
   require is_carried_through(history, a), fills_each_year(a, history.years[0].year, rooms)
   require is_carried_through(history, b), fills_each_year(b, history.years[0].year, rooms)
