@@ -47,3 +47,15 @@ grep -qFx 'Net balance: 89,091,000,000,000,000.00 due' out
 grep -qFx '  Miscalculations: +89,991,000,000,000,000.00' out
 seq 100 | sed 's/.*/  &: -9,000,000,000,000.00/' > shares
 sed -n 7,106p out | cmp - shares
+
+# In whole dollars, each of the 9,999 years has 60 cents of tax to round up.
+long_history '"income": 8999999999999.60, "tax": 0' | sed 's/"filed"/"whole_dollars": true, &/' > cents
+echo '{"year": 1, "correct_miscalculations": true}' | "$PROGRAM" cents - > out
+grep -qFx 'Net balance: 89,991,000,000,000,000.00 due' out
+
+# Far more credit is usable than a figure can hold, and the last year can't round up what's left.
+sed 's/"filed"/"whole_dollars": true, &/' credits > rounded_credits
+echo '{"year": 1, "credits_earned": {"c": 8999999999999.60}}' | "$PROGRAM" rounded_credits - > out
+grep -qFx 'Years to amend: 1, 9999' out
+grep -qFx 'Net balance: 1.00 due' out
+grep -q '^  9999 c credit .* 0.60  9998: 0.40; 9999: 8,999,999,999,999.00$' out

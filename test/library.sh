@@ -59,6 +59,10 @@ fn main() {
 
   next = filing.history_after(longer, together) catch RefundTooLarge(e) { panic("{e.year}") }
   Console.print("{next.years[1].filed.tax}")
+
+  // A year can be in whole dollars, so this tax of 60.50 goes up.
+  in_dollars = History { ..given, years: [TaxYear { ..given.years[0], whole_dollars: true }] }
+  Console.print("{ripple.amend(in_dollars, Amendment { year: 2022, income: 1_005 }).balance}")
 }
 END
 stet build --dev -o ../caller
@@ -70,4 +74,5 @@ there's no return for 2019 to amend
 2022: -70.00
 2023: 40.00
 80.00
+1.00
 END
