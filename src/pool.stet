@@ -95,10 +95,6 @@ pub spec fn cents_usable(queue: [Carryover], year: Int) -> Int {
 
 pub proof fn draining_uses_all(queue: [Carryover], year: Int) {
   claim if is_drained(queue, year) { cents_used(queue, year) == cents_usable(queue, year) }
-
-  if is_drained(queue, year) {
-    prove every each in queue { each.cents_used_in(year) == each.cents_usable_in(year) }
-  }
 }
 
 // The years before `year` used as much as they had, out of as much, and what they used up is still
