@@ -61,6 +61,7 @@ Amounts have up to two decimal places, and go up to 9 trillion. Only income may 
 | **`year`**, **`brackets`** | The brackets are a rising list of `{over, rate}` that starts at 0. |
 | **`filed`** | **`income`**, `deductions` and `credits_earned: {NAME: amount}`, and the lines worked out from them: `loss_deduction`, `credits_used` and **`tax`**. Give them as they stand today, after any earlier amendment or carryback claim. |
 | `loss_limit`, `credit_limit` | The share of net income that losses may offset, and of tax that credits may. Both default to 1. |
+| `whole_dollars` | True if the year is filed in [whole dollars](#whole-dollars). It's false by default, and a history may have years of both kinds. |
 | `closed_to_refunds` | True if it's too late to claim a refund. |
 | `barred_refund` | What's left overpaid in this closed year, as given by the latest report that listed it. It's set against any new tax for the year. |
 
@@ -82,6 +83,18 @@ Amounts have up to two decimal places, and go up to 9 trillion. Only income may 
 The rules apply to the filed returns too, so any that already deduct a 2022 carryback then count as miscalculated.
 
 **A report can't always be fed back in.** A year whose filed `tax` and `barred_refund` come to over 9 trillion is accepted, and its report is right. But that may give a `barred_refund` of over 9 trillion, which the next history can't hold. So `--save-history` names the year and exits with 1, and a history with that figure typed in is refused with exit code 2.
+
+### Whole dollars
+
+In a year with `"whole_dollars": true`, three lines are rounded to the nearest dollar, with 50 cents going up. In order:
+
+1. The loss deduction is worked out as in any year, and then rounded. So a limit of 80% on 50,001 gives 40,001, and on 50,003 gives 40,002.
+2. The tax before credits is what the brackets give after that deduction, added up exactly and rounded once. So 1,000.496 is 1,000.
+3. The credits used are worked out from that rounded tax, and then rounded.
+
+The tax is line 2 less line 3. Cents that are rounded off a loss or a credit carry on, or expire, like any other remainder. Income, deductions, credits earned, amounts brought forward and `barred_refund` stay as given, and the report keeps its two decimal places. The filed lines are checked against the rounded ones, so a whole-dollar year that was filed with a tax of 11,000.66 is miscalculated. A saved history keeps each year's setting.
+
+**Rounding up never uses what isn't there.** If only 100.60 of loss or credit is left, the year uses 100, and the 60 cents carry on or expire. A net income of 100.60 likewise takes a loss deduction of at most 100. A return that was filed with 101 in either case is miscalculated.
 
 ## The library
 
@@ -113,9 +126,10 @@ Proved:
 - Each loss and credit on those returns, or brought forward, is in `carryovers_after` once and at its full amount, and nothing else is. Its used, expired and available parts add up to that amount.
 - Its window of years is the one given by the rule in force in its year of origin. It isn't used outside that window, doesn't stay available after it, and doesn't expire before it ends.
 - No loss is used while an older loss that the same year could use has something left, and the same goes for credits. Of two credits from one year, the one that expires sooner goes first, and then the first by name.
-- Each corrected return claims exactly what `carryovers_after` records as used in its year. That's all that its income, tax and limits allow, unless nothing usable is left. Its tax is what its brackets give, to the cent, less its credits.
+- Each corrected return claims exactly what `carryovers_after` records as used in its year. That's all that its income, tax and limits allow, unless nothing usable is left. Its tax is what its brackets give, to the cent, less its credits. In a whole-dollar year, those lines are then rounded exactly as [above](#whole-dollars).
 - The same holds of `carryovers_before` and the returns as they should have been filed, given their filed income, deductions and credits earned.
 - `miscalculated_years` has each year that was filed with another loss deduction, credits used or tax than those returns have, once and earliest first, and no other. When it's empty, `carryovers_before` agrees with every return as it was filed. Without `correct_miscalculations`, a report is only given if it's empty.
+- In a whole-dollar year, the corrected loss deduction, credits used and tax have no cents. Rounding never deducts more than the net income, passes a limit by at most 50 cents, and holds back less than a dollar of the losses or of the credits.
 - A year is listed exactly when its return changes, once and in order. An open year's balance is the change in its tax, and the net balance is the sum over the listed years.
 - A closed year yields no refund, and is billed only for tax beyond its filed tax and `barred_refund`. Whichever years are closed, the corrected returns are the same, and so is what becomes of each amount.
 - Once the corrected returns are filed, the same amendment is accepted and lists no year.
@@ -135,11 +149,12 @@ Only tested:
 - Reading and writing JSON, the printed report with the lines that it derives, the wording of refusals, and exit codes.
 - That a saved file reads back as the same history, and that it's whole or absent after a failing disk, a kill, a power loss or a second run at the same time.
 - That the order of the corrections changes nothing else in a report, nor a refusal's reason.
+- That a history with no whole-dollar year gets the same report, byte for byte, as before there was that setting, and that a history saved back then still opens. The rules that are proved of its figures haven't changed.
 - That a report lists losses ahead of credits, and gives each amount one use a year, earliest first.
 - That over several amendments, what's paid for a closed year comes to its highest tax since it closed. Each step of that is proved.
 - That another project can add the library and call it.
-- That a history of 9,999 years is answered. Time grows with the number of years times the number of losses and credits, and times the number of corrections. On 9,999 years that each have a credit, a correction adds about 0.15 s.
+- That a history of 9,999 years is answered. Time grows with the number of years times the number of losses and credits, and times the number of corrections. On 9,999 years that each have a credit, a correction adds about 0.15 s, or a quarter more in whole dollars.
 
-As a check on the claims themselves, whole reports and refusals are compared with a separate model that repeats until nothing changes. That takes 6,000 random histories, with figures from a few cents up to the largest, and a user's slips in half of them, and 1,500 more with a list of corrections.
+As a check on the claims themselves, whole reports and refusals are compared with a separate model that repeats until nothing changes. That takes 10,000 random histories, with figures from a few cents up to the largest, and a user's slips in half of them, and 2,500 more with a list of corrections. In two fifths of them, each year has an even chance of being in whole dollars.
 
 The input's ranges and order are checked at run time. Bad JSON gets an error, and building such a value in code panics.
