@@ -124,30 +124,31 @@ The proofs are about the `Report` that `amend` or `amend_years` returns, for eve
 Proved:
 - The corrected returns have every correction's figures, and the filed income, deductions and credits earned everywhere else. An amendment is never accepted with a credit that's neither in the rules nor on that year's return.
 - Each loss and credit on those returns, or brought forward, is in `carryovers_after` once and at its full amount, and nothing else is. Its used, expired and available parts add up to that amount.
-- Its window of years is the one given by the rule in force in its year of origin. It isn't used outside that window, doesn't stay available after it, and doesn't expire before it ends.
+- Each of them is used only in the years allowed by the rule in force in its year of origin. What's left expires after the last of those years, and no sooner.
 - No loss is used while an older loss that the same year could use has something left, and the same goes for credits. Of two credits from one year, the one that expires sooner goes first, and then the first by name.
-- Each corrected return claims exactly what `carryovers_after` records as used in its year. That's all that its income, tax and limits allow, unless nothing usable is left. Its tax is what its brackets give, to the cent, less its credits. In a whole-dollar year, those lines are then rounded exactly as [above](#whole-dollars).
-- The same holds of `carryovers_before` and the returns as they should have been filed, given their filed income, deductions and credits earned.
-- `miscalculated_years` has each year that was filed with another loss deduction, credits used or tax than those returns have, once and earliest first, and no other. When it's empty, `carryovers_before` agrees with every return as it was filed. Without `correct_miscalculations`, a report is only given if it's empty.
-- In a whole-dollar year, the corrected loss deduction, credits used and tax have no cents. Rounding never deducts more than the net income, passes a limit by at most 50 cents, and holds back less than a dollar of the losses or of the credits.
+- Each corrected return uses as much of the losses and credits as its income, tax and limits allow, and `carryovers_after` records the same amounts for its year. Its tax is what its brackets give, to the cent, less its credits. A whole-dollar year rounds these lines exactly as [above](#whole-dollars).
+- Those rules for losses, credits and tax also hold of `carryovers_before` and the returns as they should have been filed, given their filed income, deductions and credits earned.
+- `miscalculated_years` names each year whose filed loss deduction, credits used or tax differs from what should have been filed, once and earliest first, and no other. When it's empty, `carryovers_before` agrees with every return as it was filed. Without `correct_miscalculations`, a report is only given if it's empty.
+- In a whole-dollar year, the corrected loss deduction, credits used and tax have no cents. The loss deduction is never more than the net income. Rounding up passes a limit by at most 50 cents, and rounding down takes less than a dollar off a line.
 - A year is listed exactly when its return changes, once and in order. An open year's balance is the change in its tax, and the net balance is the sum over the listed years.
 - A closed year yields no refund, and is billed only for tax beyond its filed tax and `barred_refund`. Whichever years are closed, the corrected returns are the same, and so is what becomes of each amount.
 - Once the corrected returns are filed, the same amendment is accepted and lists no year.
-- With two or more corrections, each has one share, earliest first, after one for miscalculations exactly if there are any. Each share is as defined above, and they add up to the net balance.
+- With two or more corrections, each has one share, earliest first. A share for miscalculations comes ahead of them exactly when a year is miscalculated. Each share is as [defined above](#two-amendments-in-a-row), and they add up to the net balance.
 - Reordering the corrections changes no corrected return, nothing that becomes of an amount, and not the net balance.
-- Filing some of the corrections first, and the rest on the history that results, ends with the same returns and carryovers as making them together, and never costs less. That's proved for any one split whose amendments are all accepted. One at a time is that split repeated, which is also tested.
-- `history_after` gives each listed year its corrected return and the report's `barred_refund`, and changes nothing else. It fails exactly when one of those is over 9 trillion, and names such a year. Its history has no miscalculated year, and the same amendment is accepted and lists no year.
-- The command saves only after the amendment is accepted, and prints the report only after saving has succeeded. It writes only by the call that refuses an existing file, and never removes a file that was there when it began to save.
+- Filing some of the corrections first, and the rest on the history that results, ends with the same returns and carryovers as making them together, and never costs less. That's proved for two steps, provided that all three amendments are accepted. Longer chains are tested.
+- `history_after` gives each listed year its corrected return and the report's `barred_refund`, and changes nothing else. It fails exactly when a `barred_refund` is over 9 trillion, and names such a year. In the history that it gives, no year is miscalculated, and the same amendment is accepted and lists no year.
+- With `--save-history`, the command saves only after the amendment is accepted, and prints the report only after trying to save. Its only way of writing refuses an existing file, and it never removes a file that was there when it began to save. That a failed save stops the report is only tested.
 - The reason in every `Problem` is true, and amending never panics or overflows, short of running out of memory.
 - These rules allow only one set of figures for the same facts ([src/uniqueness.stet](src/uniqueness.stet)).
 
 Where the proofs stop:
+- They show that these rules are followed, and one of the rules has a known fault. **A credit whose rule has a `carry_back` goes to earlier years before its own year uses any,** though only an unused credit should be carried. That can waste it in a closed year, or call a rightly filed return miscalculated. See [REVIEWS.md](REVIEWS.md).
 - They take the history as given. A wrong bracket or rule that the filed lines also follow goes unnoticed, and so does a `barred_refund` that wasn't passed on.
 - They start after the JSON is read, and end before the report or the next history is written as text.
 
 Only tested:
 - Reading and writing JSON, the printed report with the lines that it derives, the wording of refusals, and exit codes.
-- That a saved file reads back as the same history, and that it's whole or absent after a failing disk, a kill, a power loss or a second run at the same time.
+- That a saved file holds the history that `history_after` gave, and that it's whole or absent after a failing disk, a kill, a power loss or a second run at the same time.
 - That the order of the corrections changes nothing else in a report, nor a refusal's reason.
 - That a history with no whole-dollar year gets the same report, byte for byte, as before there was that setting, and that a history saved back then still opens. The rules that are proved of its figures haven't changed.
 - That a report lists losses ahead of credits, and gives each amount one use a year, earliest first.
