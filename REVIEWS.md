@@ -41,3 +41,24 @@ README.md or NOTES.md names each of these gaps. Each was tried, at a flat 20%, a
 - A history cut short, pipes, links, closed streams, the report piped back in, saving onto a link or a pipe, and 20 runs saving to one name at once, of which one succeeded.
 - 9,999 whole-dollar years with a credit each and 5 corrections took 1.6 s. 100 years with 50 credits each and 100 corrections took 0.1 s, as did 20,000 credits in each of two years.
 - The library from another project, with a report sent through JSON and then filed.
+
+## 2027-01-06, second review, at 1a2cb20
+No new bug was found. The code is the same as in the review above, so its two bugs are still open.
+
+### For the owner to decide
+These are named gaps that the review above didn't list. Each was tried, at a flat 20%.
+- **A credit can expire unused while a long-lived one is spent.** 2022 has 10,000 of tax, covered by a 2021 credit that lasts until 2041. A forgotten 2,000 credit that's good for 2022 alone then gives "nothing due", and all of it expires. Using it first would have refunded 2,000.00 in 2023. The owner has accepted this already.
+- **Income that moves between two closed years is taxed twice.** Moving 20,000 from 2022 to 2023 in one amendment gives "4,000.00 due", with 4,000.00 overpaid in 2022. The owner has accepted this too.
+- **Cents that are rounded off can make a later year miscalculated.** A loss of 1,000.40 is deducted as 1,000 in a whole-dollar year. If the next year is in cents and didn't deduct the 0.40, amendments are refused, and `correct_miscalculations` lists that year for a refund of 0.08. It follows from the ticket, but is the kind of amendment that the ticket wanted to end.
+- **A rule whose `expires_after` was forgotten never expires.** A 3,000 credit from 2000 was used in 2022, so 7,000.00 was billed for 10,000 of new tax. The filed lines can't show the slip if the credit was never used. The only sign is "none" under "Last year".
+- **`skip_earlier_years` can turn a spent carryback into a refund.** 20,000 of a 30,000 loss went to years before the first, and the next year rightly deducted 10,000. That history is refused, and the way to describe it is to add the earlier years. With `correct_miscalculations` as well, 4,000.00 is refunded. The report names the year as miscalculated, but doesn't say that earlier years were skipped.
+- **Exit code 3 may or may not leave a saved history.** With the report sent to a full disk, the file stays, and the same command then exits with 2. Running it without `--save-history` gets the report back.
+
+### Tried, with nothing found
+- The printed report, which the review above didn't compare with a model. Every line of 6,000 reports agreed with a separate layout of the same report's JSON. They came from 2,000 random histories, each amended three times in a row.
+- On those histories, three checks that need no model of the tax rules. Up to five corrections made one at a time ended with the same returns and carryovers as together, and never cost less. Undoing an amendment restored the carryovers, and the two balances added up to the change in barred refunds. With carrybacks turned off, 1,742 histories cut in two, with the first part's remainders as `brought_forward`, were accepted with no year listed.
+- About 2,900 inputs that put odd values in each field of a history and of both forms of amendment, or an unknown or repeated name in each object. None panicked, and no figure was rounded or misread. README.md's way of waiving a carryback works.
+- About 30 command lines: saving through a linked folder, to long and non-UTF-8 names, and under limits on file size and open files. A failed sync or rename gave exit code 3, no report and no file.
+- Ctrl-C, SIGTERM and SIGKILL in the middle of saving 15 MB. FILE was never there, but a hidden `.FILE.….saving~` stayed in the folder until the next save to that name removed it.
+- Other large inputs, each in under a second and each saved and read back: one loss used over 9,998 years, 2,000 brackets in each of 100 years, 9,899 amounts brought forward under 9,999 rules, 1,000 corrections on 1,000 years, and 50,000 kinds of credit.
+- The library, with credits given in another order, two reports filed one after the other, and a report's JSON with altered carryovers, which was refused.
