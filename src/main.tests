@@ -676,3 +676,21 @@ test "a history that was saved without the setting still opens, in cents" with s
     expect (read_file("next.json") else panic("it was saved")).contains(`"whole_dollars": false`)
   })
 }
+
+const two_credits: [u8] = embed "../test/nulls/history.json"
+const null_credits_report: [u8] = embed "../test/nulls/report.txt"
+
+test "a null credit stays as filed" with scenarios {
+  credits = each("null", `{"research": null}`)
+  with_tool(() => {
+    outcome = run_command("history -", input: `{"year": 2023, "credits_earned": ` + credits + "}")
+    expect outcome.stderr == "" and outcome.stdout.starts_with("No year needs amendment.\n")
+
+    write_file("history", two_credits)
+    expect_report(
+      `{"corrections": [{"year": 2022, "credits_earned": null},`
+        + `{"year": 2023, "deductions": 1000, "credits_earned": {"research": null}}]}`,
+      null_credits_report,
+    )
+  })
+}
