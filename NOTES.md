@@ -19,6 +19,7 @@
 13. An existing file is never replaced or changed, and a history that couldn't be saved leaves no report and no file.
 14. In a whole-dollar year, the corrected loss deduction, credits used and tax never have cents.
 15. A history with no whole-dollar year gets the same report as it did before there were any.
+16. A null figure in a correction gives the same answer as leaving it out.
 
 ## Other rules
 - A closed year still owes extra tax. Its lost refund isn't set against another year's tax, and a carryback doesn't reopen it.

@@ -68,7 +68,7 @@ Amounts have up to two decimal places, and go up to 9 trillion. Only income may 
 | In the [amendment](examples/amendment.json) | Meaning |
 |-|-|
 | **`year`** | The year to amend, unless there are `corrections`. |
-| `income`, `deductions`, `credits_earned` | The corrected figures. A figure that's left out or null stays as filed. So does a credit that's left out, so withdraw one by giving it 0. A credit that's neither in the rules nor on that year's return is refused, even at 0. |
+| `income`, `deductions`, `credits_earned` | The corrected figures. A figure that's left out or null stays as filed. So does a credit that's left out or null, so withdraw one by giving it 0. A credit that's neither in the rules nor on that year's return is refused, even at 0, unless it's null. |
 | `corrections` | To amend several years, a list of `{year, income, deductions, credits_earned}` in place of those four fields. It has one or more, in any order and with each year once. If one is refused, they all are. |
 | `correct_miscalculations` | Also corrects every year whose filed lines don't follow from the rules, such as a forgotten carryover. Without it, such a history is refused, so that a mistyped bracket can't pass for a refund. |
 

@@ -16,6 +16,55 @@ pub data Correction {
 
 Correction is Json
 
+// A correction as it's written in JSON, where any figure may be null.
+data WrittenCorrection {
+  year: Year,
+  income: SignedAmount? = none,
+  deductions: Amount? = none,
+  credits_earned: WrittenCredits? = none,
+}
+
+type WrittenCredits = Map<Text, Amount?>
+
+pub WrittenCorrection is Json
+
+pub Correction is StandIn {
+  fn stand_in(self) -> WrittenCorrection {
+    WrittenCorrection {
+      year: @year,
+      income: @income,
+      deductions: @deductions,
+      credits_earned: as_written(@credits_earned),
+    }
+  }
+
+  fn from_stand_in(take written: WrittenCorrection) -> Correction? {
+    Correction {
+      year: written.year,
+      income: written.income,
+      deductions: written.deductions,
+      credits_earned: without_nulls(written.credits_earned),
+    }
+  }
+}
+
+fn as_written(credits: Credits) -> WrittenCredits {
+  var written: WrittenCredits = Map()
+  for name, amount in credits { written[name] = amount }
+  written
+}
+
+// A null is as if it were left out.
+fn without_nulls(written: WrittenCredits?) -> Credits {
+  var credits: Credits = Map()
+  named = written else return credits
+  for name, given in named {
+    if given is some(amount) { credits[name] = amount }
+  }
+
+  credits
+}
+
 // They may come in any order.
 pub type Corrections = List<Correction>
   where it.size > 0 and repeated_year(it) is none, "must be one or more, with each year once"
@@ -40,6 +89,38 @@ pub data Amendment {
 }
 
 Amendment is Json
+
+data WrittenAmendment {
+  year: Year,
+  income: SignedAmount? = none,
+  deductions: Amount? = none,
+  credits_earned: WrittenCredits? = none,
+  correct_miscalculations: Bool = false,
+}
+
+pub WrittenAmendment is Json
+
+pub Amendment is StandIn {
+  fn stand_in(self) -> WrittenAmendment {
+    WrittenAmendment {
+      year: @year,
+      income: @income,
+      deductions: @deductions,
+      credits_earned: as_written(@credits_earned),
+      correct_miscalculations: @correct_miscalculations,
+    }
+  }
+
+  fn from_stand_in(take written: WrittenAmendment) -> Amendment? {
+    Amendment {
+      year: written.year,
+      income: written.income,
+      deductions: written.deductions,
+      credits_earned: without_nulls(written.credits_earned),
+      correct_miscalculations: written.correct_miscalculations,
+    }
+  }
+}
 
 pub fn Amendment.to_multi_year(self) -> MultiYearAmendment {
   claim result.correct_miscalculations == @correct_miscalculations

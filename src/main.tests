@@ -728,3 +728,8 @@ test "a null figure is read as if it were left out, in either form of amendment"
 
   expect decode_amendment(with_nulls) == decode_amendment(without)
 }
+
+test "any amendment reads back as it was written" (one: Amendment, several: MultiYearAmendment) {
+  expect decode_amendment(indented(one)) == one.to_multi_year()
+  expect decode_amendment(indented(several)) == several
+}
