@@ -733,3 +733,77 @@ test "any amendment reads back as it was written" (one: Amendment, several: Mult
   expect decode_amendment(indented(one)) == one.to_multi_year()
   expect decode_amendment(indented(several)) == several
 }
+
+const closed_history: [u8] = embed "../test/own_year/closed_history.json"
+const forgotten_report: [u8] = embed "../test/own_year/forgotten_report.txt"
+const used_report: [u8] = embed "../test/own_year/used_report.txt"
+const first_year_report: [u8] = embed "../test/own_year/first_year_report.txt"
+const rounded_history: [u8] = embed "../test/own_year/rounded_history.json"
+const rounded_report: [u8] = embed "../test/own_year/rounded_report.txt"
+const displaced_history: [u8] = embed "../test/own_year/displaced_history.json"
+const displaced_report: [u8] = embed "../test/own_year/displaced_report.json"
+const steps_history: [u8] = embed "../test/own_year/steps_history.json"
+const steps_report: [u8] = embed "../test/own_year/steps_report.txt"
+
+test "a forgotten credit is refunded in its own year, and not spent in a closed one"
+    with scenarios {
+  with_tool(() => {
+    write_file("history", closed_history)
+    expect_report(`{"year": 2023, "credits_earned": {"research": 3000}}`, forgotten_report)
+  })
+}
+
+test "a return that used its own credit isn't miscalculated" with scenarios {
+  with_tool(() => {
+    used = `"credits_earned": {"research": 3000}, "credits_used": 3000, "tax": 7000}}` + "\n"
+    write_file("history", closed_history.replace(`"tax": 10000}}` + "\n", used))
+    expect_report(`{"year": 2023, "deductions": 1000}`, used_report)
+    expect_report(
+      `{"year": 2023, "deductions": 1000, "correct_miscalculations": true}`,
+      used_report,
+    )
+  })
+}
+
+test "a whole-dollar year uses its own credit up to its rounded line, and the rest goes back"
+    with scenarios {
+  with_tool(() => {
+    write_file("history", rounded_history)
+    expect_report(`{"year": 2023, "credits_earned": {"research": 15000}}`, rounded_report)
+  })
+}
+
+test "a credit that an older one pushes out of its own year is carried back" with scenarios {
+  with_tool(() => {
+    write_file("history", displaced_history)
+    expect_report(
+      `{"year": 2022, "credits_earned": {"wind": 14000}}`,
+      displaced_report,
+      "--json history -",
+    )
+  })
+}
+
+test "a credit needs the earlier years only if its own year leaves some unused" with scenarios {
+  with_tool(() => {
+    write_file("history", closed_history.replace(`"closed_to_refunds": true, `, ""))
+    expect_report(`{"year": 2022, "credits_earned": {"research": 3000}}`, first_year_report)
+    too_much = `{"year": 2022, "credits_earned": {"research": 10000.01}}`
+    expect run_command("history -", input: too_much) == refusal(
+      1,
+      "the 2022 research credit is carried back to 2021, before the first year given. "
+        + "Add the earlier years, or set skip_earlier_years if they can't use any of it",
+    )
+  })
+}
+
+test "a share is worked out as if the earlier years were skipped" with scenarios {
+  with_tool(() => {
+    write_file("history", steps_history)
+    expect_report(
+      `{"corrections": [{"year": 2022, "credits_earned": {"research": 8000}},`
+        + `{"year": 2023, "deductions": 20000}]}`,
+      steps_report,
+    )
+  })
+}
