@@ -126,6 +126,20 @@ pub spec fn is_worked_out(history: History, sheets: [Return], carryovers: [Carry
     and every at, year in history.years { is_right_for_year(year, sheets[at], losses, credits) }
 }
 
+// Only an unused credit is carried. Its own year uses all of it, but for the cents of a
+// whole-dollar year, or else is filled by that credit and those ahead of it in the queue.
+pub spec fn own_years_go_first(history: History, sheets: [Return], credits: [Carryover]) -> Bool {
+  sheets.size == history.years.size and every at, year in history.years {
+    room = year.room_for_credits(sheets[at])
+    every place, credit in credits {
+      if credit.origin == year.year {
+        credit.original.units - credit.cents_used_in(year.year) < room.step()
+          or cents_used(credits[..place + 1], year.year) >= room.most()
+      }
+    }
+  }
+}
+
 pub spec fn have_same_facts(a: [Return], b: [Return]) -> Bool {
   a.size == b.size and every at in 0..a.size { has_same_facts(a[at], b[at]) }
 }

@@ -345,6 +345,38 @@ test "once the corrected returns are filed, nothing more changes" (seed: u64) {
   expect second.carryovers_after == first.carryovers_after
 }
 
+// This asks nothing of the model. It goes by the report's own tax, and by the year's limit.
+test "no credit is carried back while its own year could use more of it" {
+  mix = each(mixes)
+  var carried_back = 0
+  for seed in 0..1_000 {
+    var dice = Dice(u64(seed), mix)
+    var (history, amendment) = random_case(edit dice)
+    amendment.correct_miscalculations = true
+    report = amend(history, amendment)
+    next = after_filing(history, report)
+    credits = report.carryovers_after.filter(each => each.kind is :credit(_))
+    for at, credit in credits {
+      year = next.years.get(credit.origin - 2020) else continue
+      if credit.uses.all(use => use.year >= year.year) { continue }
+      carried_back += 1
+
+      // A newer credit that took the room is no excuse.
+      limit: Money = year.filed.tax_before_credits().mul(year.credit_limit, :down)
+        else panic("it's no more than the tax")
+      room = limit - used_in(credits[..at + 1], year.year)
+      unused = credit.original - used_in([credit], year.year)
+      expect if year.whole_dollars { room < 0.50 or unused < 1 } else { room == 0 }
+    }
+  }
+
+  expect carried_back > 100
+}
+
+fn used_in(amounts: [Carryover], year: Year) -> Money {
+  amounts.sum(each => each.uses.filter(use => use.year == year).sum(use => use.amount))
+}
+
 fn History.all_open(self) -> History {
   History {
     ..self,

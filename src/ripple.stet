@@ -15,7 +15,7 @@ import ./promises {
   corrects, is_amended_through, is_balance_through, corrected_returns, filed_returns, has_year,
   have_same_facts, is_amended, is_earliest_first, is_justified, is_miscalculation,
   is_unknown_credit, is_worked_out, lists_each_once, names_known_credits, names_miscalculated,
-  settles,
+  credits_in, own_years_go_first, settles,
 }
 import ./tax_year { Return, TaxYear }
 import ./units { Money, NonNegative, Year, max_figure }
@@ -80,6 +80,12 @@ pub fn amend_years(history: History, amendment: MultiYearAmendment) -> Report fa
     corrected = corrected_returns(history.years, result.changes)
     is_amended(history, amendment.corrections, corrected)
       and is_worked_out(history, corrected, result.carryovers_after)
+  }
+
+  // No credit is carried back, or forward, while its own year could use more of it.
+  claim if succeeds {
+    corrected = corrected_returns(history.years, result.changes)
+    own_years_go_first(history, corrected, credits_in(result.carryovers_after))
   }
 
   // `carryovers_before` follows from the filed facts. Every year whose other filed lines don't is

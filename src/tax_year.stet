@@ -79,6 +79,16 @@ spec fn Room.rounded_line(self, usable: Int) -> Int {
   if nearest <= usable and nearest <= @against { nearest } else { nearest - 100 }
 }
 
+// All that the year could use, however much there was.
+internal spec fn Room.most(self) -> Int {
+  if @whole_dollars { @rounded_line(@against) } else { @limit }
+}
+
+// The least that the year can use.
+internal spec fn Room.step(self) -> Int {
+  if @whole_dollars { 100 } else { 1 }
+}
+
 // The year used all that its limit allows, unless there was nothing more to use. In whole dollars,
 // it used that figure rounded.
 internal spec fn Room.is_filled(self, queue: [Carryover], year: Int) -> Bool {
