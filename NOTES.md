@@ -1,11 +1,11 @@
 # Notes
 
 ## Open questions
-- Should a whole-dollar year round a loss deduction or its credits up past what there is? The ticket rounds 100.60 to 101 without exception. But if only 100.60 of loss or credit is left, that breaks rule 1, and if the net income is only 100.60, a loss deduction of 101 breaks rule 5. On just those inputs the line is rounded down, to 100, and the cents carry on or expire. So a return that was filed with 101 there counts as miscalculated.
+None.
 
 ## Rules that must always hold
 1. Every loss or credit is used, expired or still available, and those parts add up to its original amount.
-2. No amount is used while an older one that the same year could use has something left.
+2. No amount is used while an older one that the same year could use has something left. What a credit's own year uses isn't there for an earlier year.
 3. No amount is used after it expires, or further back than its rule allows, and none expires early.
 4. A year closed to refunds yields none, and closing it changes no figure or carryover in any year.
 5. A year uses all the losses and credits that it can, but never more than its income or its tax.
@@ -14,19 +14,22 @@
 8. A report names every miscalculated year, and no other.
 9. When it names none, the "before" table agrees with every return as it was filed.
 10. The corrections' shares add up to the net balance exactly.
-11. In whatever order the corrections are given, the returns and carryovers end up as if they'd been amended one at a time, and the net balance is never more.
+11. In whatever order the corrections are given, the returns and carryovers end up as if they'd been amended one at a time, and the net balance is never more. One of those steps may be refused for a credit's carryback to before the first year, though the whole is accepted.
 12. A saved history is accepted with no year miscalculated, and the same amendment then lists no year.
 13. An existing file is never replaced or changed, and a history that couldn't be saved leaves no report and no file.
 14. In a whole-dollar year, the corrected loss deduction, credits used and tax never have cents.
 15. A history with no whole-dollar year gets the same report as it did before there were any.
 16. A null figure in a correction gives the same answer as leaving it out.
+17. No credit is carried back while its own year could use more of it, apart from cents that rounding keeps a whole-dollar year from using.
+18. A history in which no credit has a `carry_back` gets the same report as it did when credits went to the earliest year first.
 
 ## Other rules
 - A closed year still owes extra tax. Its lost refund isn't set against another year's tax, and a carryback doesn't reopen it.
 - There's one kind of loss. It's what deductions exceed income by, and it offsets any income.
-- Losses are applied before credits, and each goes to the earliest year that can use it.
+- Losses are applied before credits, and each loss goes to the earliest year that can use it.
 - Credits of all kinds wait in one queue, oldest first, even where a newer one expires as a result.
 - Of two credits from the same year, the one that expires sooner is used first, and then the first by name.
+- A credit's carryback to before the first year is refused even if all that its own year leaves is cents that were rounded off. A missing rule or a loss's carryback in the same returns is reported ahead of it.
 - Credits only reduce tax. None is paid out.
 - "Expired" and "available" are as of the end of the last year given, so what's left of an amount whose last year that is has expired.
 - Tax is rounded once to the cent, with half a cent going up, or in a whole-dollar year once to the dollar, with 50 cents going up. The limits on losses and credits round down to the cent.

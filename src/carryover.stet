@@ -62,6 +62,10 @@ internal fn Carryover.new(
 
 pub fn Carryover.used(self) -> Money { @uses.sum(use => use.amount) }
 
+internal fn Carryover.is_spent_in_own_year(self) -> Bool {
+  @uses.any(use => use.year == @origin and use.amount == @original)
+}
+
 internal spec fn Carryover.cents_used_in(self, year: Int) -> Int {
   @uses.sum(use => if use.year == year { use.amount.units } else { 0 })
 }
@@ -95,6 +99,20 @@ internal fn Carryover.pass_through(edit self, year: Year, room: NonNegative) -> 
 
   @expire_before(year + 1)
   amount
+}
+
+// Adds to what `year` has used. The years may come in any order, and the uses stay earliest first.
+internal fn Carryover.use_in(edit self, year: Year, amount: Money) {
+  proved require 0 < amount <= @available, @window.covers(year)
+
+  at = @uses.partition_point(use => use.year < year)
+  if at < @uses.size and @uses[at].year == year {
+    @uses[at].amount += amount
+  } else {
+    @uses.insert(at, Use { year, amount })
+  }
+
+  @available -= amount
 }
 
 // Expires what's left, if its window has closed by the start of `year`.

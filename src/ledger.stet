@@ -1,8 +1,9 @@
 // Works out every year of a history, and follows each loss and credit through them.
 import ./carryover { Carryover, Kind }
+import ./credits { place }
 import ./history { History }
 import ./lemmas
-import ./pool { Entry, Pool, entries_of, is_by_name, is_queued }
+import ./pool { Entry, Pool, cents_used, entries_of, is_by_name, is_queued }
 import ./problem { Problem }
 import ./promises {
   cannot_carry, cents_arisen, cents_of_kind, have_same_facts, is_right_entry, is_right_for_year,
@@ -12,16 +13,16 @@ import ./promises {
 import ./tax_year { Credits, Return }
 import ./units { NonNegative, Year }
 
-// A return for each year, and the pools as they stand after the last.
-pub data Ledger { prepared: List<Return>, losses: Pool, credits: Pool }
+// A return for each year, and the losses and credits as they stand after the last.
+pub data Ledger { prepared: List<Return>, losses: Pool, credits: List<Carryover> }
 
-pub fn Ledger.carryovers(self) -> List<Carryover> { @losses.carryovers + @credits.carryovers }
+pub fn Ledger.carryovers(self) -> List<Carryover> { @losses.carryovers + @credits }
 
-// `drafts` has the facts for each year of `history`.
+// `drafts` has the facts for each year of `history`. A credit's carryback passes over the years
+// before the first, and `check_carrybacks` says whether it may.
 //
-// One pass leaves nothing more to change, even with carrybacks. How much loss or credit arises in a
-// year depends only on that year's facts, so the pools can hold every amount from the start. What a
-// year uses then depends only on what the years before it left.
+// One pass for the losses and one for the credits leave nothing more to change. How much arises in
+// a year depends only on that year's facts, and credits change no year's tax before credits.
 pub fn compute(history: History, drafts: [Return]) -> Ledger {
   require drafts.size == history.years.size
   claim if succeeds { result.prepared.size == drafts.size }
@@ -32,53 +33,56 @@ pub fn compute(history: History, drafts: [Return]) -> Ledger {
   claim if fails problem { cannot_carry(history, drafts, problem) }
   claim if succeeds { have_same_facts(result.prepared, drafts) }
   claim if succeeds {
-    is_worked_out(history, result.prepared, result.losses.carryovers + result.credits.carryovers)
+    is_worked_out(history, result.prepared, result.losses.carryovers + result.credits)
   }
 
   entries = all_entries(history, drafts)
   var losses = Pool(entries.filter(entry => entry.kind is :loss), history.first_year())
-  var credits = Pool(entries.filter(entry => entry.kind is :credit(_)), history.first_year())
+  credits = Pool(entries.filter(entry => entry.kind is :credit(_)), history.first_year())
   spec first_losses = entries_of(losses.carryovers)
   spec first_credits = entries_of(credits.carryovers)
   prove is_queued(first_losses) and is_queued(first_credits)
   prove is_permutation(first_losses + first_credits, entries)
   prove lists_each_once(history, drafts, first_losses + first_credits)
 
-  var prepared = List<Return>()
-  for at, year in history.years {
-    invariant prepared.size == at
-    invariant losses.next_year == history.first_year() + at
-      and credits.next_year == losses.next_year
-    invariant is_backed(prepared, history.first_year(), losses, credits)
-    invariant identical(entries_of(losses.carryovers), first_losses)
-    invariant identical(entries_of(credits.carryovers), first_credits)
-    invariant have_same_facts(prepared, drafts[..at])
-    invariant is_unused_before(losses.carryovers, history.years[0].year)
-    invariant is_unused_before(credits.carryovers, history.years[0].year)
-    invariant every done, sheet in prepared {
-      is_right_for_year(history.years[done], sheet, losses.carryovers, credits.carryovers)
+  var before_credits = List<Return>()
+  for at, year in history.years { before_credits.push(year.prepare(drafts[at], edit losses)) }
+
+  allowances = List.filled_by(
+    drafts.size,
+    at => history.years[at].allowance_for_credits(before_credits[at].tax),
+  )
+  placement = place(credits.carryovers, history.first_year(), allowances)
+  prepared = List.filled_by(drafts.size, at => Return {
+    ..before_credits[at],
+    credits_used: placement.used[at],
+    tax: before_credits[at].tax - placement.used[at],
+  })
+
+  Ledger { prepared, losses, credits: placement.credits }
+}
+
+// A year that wasn't given might use what a credit's own year leaves, and later years would then
+// claim too much.
+pub fn check_carrybacks(history: History, credits: [Carryover]) {
+  for credit in credits {
+    if lacks_year(history, credit.origin, credit.window.first)
+        and not credit.is_spent_in_own_year() {
+      fail Problem.needs_earlier_years(credit.kind, credit.origin, credit.window.first)
     }
-
-    prepared.push(year.prepare(drafts[at], edit losses, edit credits))
   }
+}
 
-  spec carryovers = losses.carryovers + credits.carryovers
-  prove every entry in first_losses { entry.kind is :loss }
-  prove every entry in first_credits { entry.kind is :credit(_) }
-  prove every each in losses.carryovers { each.kind is :loss }
-  prove every each in credits.carryovers { each.kind is :credit(_) }
-  proof lemmas.kinds_come_apart(losses.carryovers, credits.carryovers)
-  prove identical(entries_of(carryovers), first_losses + first_credits)
-  proof lemmas.only_facts_arise(history, drafts, prepared)
-  prove lists_each_once(history, prepared, entries_of(carryovers))
-  Ledger { prepared, losses, credits }
+// Whether a carryback from `origin` to `back_to` would reach a year that wasn't given or skipped.
+fn lacks_year(history: History, origin: Year, back_to: Int) -> Bool {
+  back_to < history.first_year() <= origin and not history.skip_earlier_years
 }
 
 // Each return claims exactly what the carried amounts record as used in its year.
-spec fn is_backed(prepared: [Return], first_year: Int, losses: Pool, credits: Pool) -> Bool {
+spec fn is_backed(prepared: [Return], first_year: Int, losses: Pool, credits: [Carryover]) -> Bool {
   every at, each in prepared {
     each.loss_deduction.units == losses.cents_used_in(first_year + at)
-      and each.credits_used.units == credits.cents_used_in(first_year + at)
+      and each.credits_used.units == cents_used(credits, first_year + at)
   }
 }
 
@@ -195,8 +199,8 @@ fn entry_for(history: History, kind: Kind, origin: Year, amount: NonNegative) ->
 
   window = history.rules.window(kind, origin) else fail Problem.no_rule(kind, origin)
 
-  // A year that wasn't given might use the amount first, and later years would then claim too much.
-  if window.first < history.first_year() <= origin and not history.skip_earlier_years {
+  // A year that wasn't given might use the loss first, and later years would then claim too much.
+  if kind is :loss and lacks_year(history, origin, window.first) {
     fail Problem.needs_earlier_years(kind, origin, window.first)
   }
 

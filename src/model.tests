@@ -23,10 +23,8 @@ pub data Lot {
   left: Money,
 }
 
-// All that a year could have used, had it the room.
-pub data Offer { losses: Money = 0, credits: Money = 0 }
-
-pub data Outcome { prepared: List<Return>, lots: List<Lot>, offers: List<Offer> }
+// `offers` has all the losses that each year could have used, had it the room.
+pub data Outcome { prepared: List<Return>, lots: List<Lot>, offers: List<Money> }
 
 // The filed returns, with each correction written over its year's facts.
 pub fn amended_drafts(history: History, corrections: [Correction]) -> List<Return> {
@@ -99,17 +97,30 @@ fn carry_problems(history: History, drafts: [Return]) -> List<Problem> {
       continue
     }
 
-    // What's brought forward has already been through the years before the first.
-    is_given = history.years.any(year => year.year == origin)
-    reaches = origin - rule.carry_back
-    if is_given
-        and not history.skip_earlier_years
-        and history.years.all(year => year.year != reaches) {
-      found.push(:needs_earlier_years(kind, origin, reaches))
+    if kind is :loss and is_cut_off(history, origin, origin - rule.carry_back) {
+      found.push(:needs_earlier_years(kind, origin, origin - rule.carry_back))
+    }
+  }
+
+  // What a credit's own year leaves unused is only known once everything has a rule.
+  if found.any(problem => problem is :no_rule(_, _)) { return found }
+  for lot in work_out(history, drafts).lots {
+    in_own_year = lot.uses.filter(use => use.year == lot.origin).sum(use => use.amount)
+    if lot.kind is :credit(_)
+        and in_own_year < lot.original
+        and is_cut_off(history, lot.origin, lot.first) {
+      found.push(:needs_earlier_years(lot.kind, lot.origin, lot.first))
     }
   }
 
   found
+}
+
+// What's brought forward has already been through the years before the first.
+fn is_cut_off(history: History, origin: Int, reaches: Int) -> Bool {
+  history.years.any(year => year.year == origin)
+    and not history.skip_earlier_years
+    and history.years.all(year => year.year != reaches)
 }
 
 // Goes by what has been paid for each year. In a closed year, that can only go up.
@@ -162,7 +173,7 @@ fn net_balance(history: History, corrections: [Correction]) -> Money {
 }
 
 pub fn work_out(history: History, drafts: [Return]) -> Outcome {
-  var outcome = Outcome { prepared: copy drafts, lots: [], offers: drafts.map(_ => Offer {}) }
+  var outcome = Outcome { prepared: copy drafts, lots: [], offers: List.filled(drafts.size, 0) }
   loop {
     next = one_round(history, outcome)
     if next == outcome { return outcome }
@@ -170,32 +181,32 @@ pub fn work_out(history: History, drafts: [Return]) -> Outcome {
   }
 }
 
-// Credits are placed against the tax that the previous round found, and a whole-dollar year's lines
-// are rounded from what that round offered it.
+// Credits are placed against the tax that the previous round found, and a whole-dollar year's loss
+// deduction is rounded from what that round offered it.
 fn one_round(history: History, previous: Outcome) -> Outcome {
   var prepared =
     previous.prepared.map(draft => Return { ..draft, loss_deduction: 0, credits_used: 0 })
   var lots = list_lots(history, previous.prepared)
-  var offers = prepared.map(_ => Offer {})
+  var offers: List<Money> = List.filled(prepared.size, 0)
   for edit lot in lots {
     for at, year in history.years {
-      if year.year < lot.first or year.year > lot.last { continue }
-      if lot.kind is :loss { offers[at].losses += lot.left } else { offers[at].credits += lot.left }
-      edit sheet = prepared[at]
-      var placed: Money = 0
-      var step = lot.left
-      while step > 0 {
-        if placed + step <= lot.left
-            and has_room(step, lot.kind, year, sheet, previous.prepared[at], previous.offers[at]) {
-          if lot.kind is :loss { sheet.loss_deduction += step } else { sheet.credits_used += step }
-          placed += step
-        } else {
-          step = Money.units(step.units / 2)
+      if lot.kind is not :loss or not lot.reaches(year.year) { continue }
+      offers[at] += lot.left
+      lot.place(year, edit prepared[at], previous.prepared[at], previous.offers[at])
+    }
+  }
+
+  // Each year uses the credits so far, and what's left then goes back, earliest year first.
+  for own, latest in history.years {
+    for at in [own] + List.filled_by(own, earlier => earlier) {
+      year = history.years[at]
+      offer = prepared[at].credits_used
+        + lots.filter(lot => lot.is_credit_for(year.year, latest.year)).sum(lot => lot.left)
+      for edit lot in lots {
+        if lot.is_credit_for(year.year, latest.year) {
+          lot.place(year, edit prepared[at], previous.prepared[at], offer)
         }
       }
-
-      lot.left -= placed
-      if placed > 0 { lot.uses.push(Use { year: year.year, amount: placed }) }
     }
   }
 
@@ -209,19 +220,44 @@ fn one_round(history: History, previous: Outcome) -> Outcome {
   Outcome { prepared, lots, offers }
 }
 
+fn Lot.reaches(self, year: Int) -> Bool { @first <= year <= @last }
+
+fn Lot.is_credit_for(self, year: Int, latest: Int) -> Bool {
+  @kind is :credit(_) and @origin <= latest and @reaches(year)
+}
+
+// `offer` is all of the losses, or all of the credits, that the year's line is rounded from.
+fn Lot.place(edit self, year: TaxYear, edit sheet: Return, previous: Return, offer: Money) {
+  var placed = @uses.filter(use => use.year == year.year).sum(use => use.amount)
+  var step = @left
+  while step > 0 {
+    if step <= @left and has_room(step, @kind, year, sheet, previous, offer) {
+      if @kind is :loss { sheet.loss_deduction += step } else { sheet.credits_used += step }
+      placed += step
+      @left -= step
+    } else {
+      step = Money.units(step.units / 2)
+    }
+  }
+
+  @uses.retain(use => use.year != year.year)
+  if placed > 0 { @uses.push(Use { year: year.year, amount: placed }) }
+  @uses.sort_by(use => use.year)
+}
+
 fn has_room(
   more: Money,
   kind: Kind,
   year: TaxYear,
   sheet: Return,
   previous: Return,
-  offer: Offer,
+  offer: Money,
 ) -> Bool {
   match kind {
     :loss if year.whole_dollars => sheet.loss_deduction + more
-      <= rounded_line(offer.losses, max(sheet.income - sheet.deductions, 0), year.loss_limit)
+      <= rounded_line(offer, max(sheet.income - sheet.deductions, 0), year.loss_limit)
     :credit(_) if year.whole_dollars => sheet.credits_used + more
-      <= rounded_line(offer.credits, previous.tax + previous.credits_used, year.credit_limit)
+      <= rounded_line(offer, previous.tax + previous.credits_used, year.credit_limit)
     :loss => i128((sheet.loss_deduction + more).units) * 1_000_000
       <= i128((sheet.income - sheet.deductions).units) * year.loss_limit.units
     :credit(_) => i128((sheet.credits_used + more).units) * 1_000_000

@@ -1,4 +1,5 @@
-// The amounts that compete for the same room in each year: all the losses, or all the credits.
+// Amounts that compete for the same room in each year, queued oldest first. The losses are drawn
+// from a pool year by year. The credits are queued by one too, and credits.stet then places them.
 import ./carryover { Carryover, Kind, Window }
 import ./units { Amount, Money, NonNegative, Year }
 

@@ -174,6 +174,7 @@ pub fn amend_years(history: History, amendment: MultiYearAmendment) -> Report fa
   check_corrections(history, amendment.corrections)
 
   before = ledger.compute(history, history.years.map(year => year.filed))
+  ledger.check_carrybacks(history, before.credits)
   proof lemmas.only_facts_arise(history, before.prepared, filed_returns(history))
   if not amendment.correct_miscalculations {
     for at, year in history.years {
@@ -186,22 +187,19 @@ pub fn amend_years(history: History, amendment: MultiYearAmendment) -> Report fa
   miscalculated_years = list_miscalculated(history.years, before.prepared)
   prove amendment.correct_miscalculations or miscalculated_years.is_empty()
   prove if miscalculated_years.is_empty() {
-    is_worked_out(
-      history,
-      filed_returns(history),
-      before.losses.carryovers + before.credits.carryovers,
-    )
+    is_worked_out(history, filed_returns(history), before.losses.carryovers + before.credits)
   } by {
     lemmas.equal_returns_are_worked_out(
       history,
       before.prepared,
       filed_returns(history),
-      before.losses.carryovers + before.credits.carryovers,
+      before.losses.carryovers + before.credits,
     )
   }
 
   drafts = amended_drafts(history, amendment.corrections)
   after = ledger.compute(history, drafts)
+  ledger.check_carrybacks(history, after.credits)
 
   changes = list_changes(history.years, after.prepared)
   spec corrected = corrected_returns(history.years, changes)
@@ -212,12 +210,12 @@ pub fn amend_years(history: History, amendment: MultiYearAmendment) -> Report fa
     history,
     after.prepared,
     corrected,
-    after.losses.carryovers + after.credits.carryovers,
+    after.losses.carryovers + after.credits,
   )
   proof lemmas.worked_out_returns_are_rounded(
     history,
     corrected,
-    after.losses.carryovers + after.credits.carryovers,
+    after.losses.carryovers + after.credits,
   )
   proof lemmas.equal_returns_owe_the_same(
     history.years, after.prepared, corrected, history.years.size,
@@ -232,7 +230,7 @@ pub fn amend_years(history: History, amendment: MultiYearAmendment) -> Report fa
       drafts,
       shares,
       after.prepared,
-      after.losses.carryovers + after.credits.carryovers,
+      after.losses.carryovers + after.credits,
     )
     shares
   } else {
@@ -297,7 +295,8 @@ fn list_shares(history: History, amended: [Return], years: [Year?]) -> List<Shar
   shares
 }
 
-// The net balance with only the corrections up to the year `last`.
+// The net balance with only the corrections up to the year `last`. That's never filed, so a
+// credit's carryback to before the first year is no reason to refuse it.
 fn balance_through(history: History, amended: [Return], last: Int) -> Money {
   proved require amended.size == history.years.size
   claim never panics

@@ -4,6 +4,7 @@ pub module
 
 import ./brackets { Brackets, cents_of_tax, tax_on }
 import ./carryover { Carryover }
+import ./credits { Allowance }
 import ./pool {
   Pool, cents_usable, cents_used, draining_uses_all, entries_of, is_drained, keeps_the_past,
 }
@@ -105,32 +106,31 @@ internal spec fn TaxYear.adds_up(self, sheet: Return) -> Bool {
       == cents_of_tax(taxable, @brackets, @whole_dollars)
 }
 
-// Works out this year's return from the facts in `draft`, and takes what it uses from the pools.
-internal fn TaxYear.prepare(self, draft: Return, edit losses: Pool, edit credits: Pool) -> Return {
-  require losses.next_year == @year, credits.next_year == @year
-  claim losses.next_year == @year + 1 and credits.next_year == @year + 1
+// Works out this year's return from the facts in `draft`, and takes what it uses from `losses`. No
+// credit is used yet.
+internal fn TaxYear.prepare(self, draft: Return, edit losses: Pool) -> Return {
+  require losses.next_year == @year
+  claim losses.next_year == @year + 1
   claim keeps_the_past(old losses.carryovers, losses.carryovers, @year)
-  claim keeps_the_past(old credits.carryovers, credits.carryovers, @year)
 
-  claim result.loss_deduction.units == losses.cents_used_in(@year)
-  claim result.credits_used.units == credits.cents_used_in(@year)
+  claim result.loss_deduction.units == losses.cents_used_in(@year) and result.credits_used == 0
   claim has_same_facts(result, draft) and @adds_up(result)
-
   claim @room_for_losses(result).is_filled(losses.carryovers, @year)
-  claim @room_for_credits(result).is_filled(credits.carryovers, @year)
 
-  // No loss or credit is spent on income or tax that isn't there.
+  // No loss is spent on income that isn't there.
   claim result.loss_deduction <= max(draft.income - draft.deductions, 0)
-  claim result.tax + result.credits_used
-    == tax_on(result.taxable_income(), @brackets, @whole_dollars)
+  claim result.tax == tax_on(result.taxable_income(), @brackets, @whole_dollars)
 
   loss_deduction = @offset(draft.net_income(), @loss_limit, edit losses)
-  tax_before_credits = tax_on(draft.net_income() - loss_deduction, @brackets, @whole_dollars)
-  credits_used = @offset(tax_before_credits, @credit_limit, edit credits)
-  Return { ..draft, loss_deduction, credits_used, tax: tax_before_credits - credits_used }
+  tax = tax_on(draft.net_income() - loss_deduction, @brackets, @whole_dollars)
+  Return { ..draft, loss_deduction, credits_used: 0, tax }
 }
 
-// Draws on `pool` to offset as much of an income or a tax as `limit` allows, and returns how much.
+internal fn TaxYear.allowance_for_credits(self, tax: Amount) -> Allowance {
+  Allowance { most: @most_offset(tax, @credit_limit), whole_dollars: @whole_dollars }
+}
+
+// Draws on `pool` to offset as much of an income as `limit` allows, and returns how much.
 fn TaxYear.offset(self, amount: Amount, limit: Rate, edit pool: Pool) -> NonNegative {
   proved require pool.next_year == @year
   claim pool.next_year == @year + 1 and keeps_the_past(old pool.carryovers, pool.carryovers, @year)
@@ -145,14 +145,20 @@ fn TaxYear.offset(self, amount: Amount, limit: Rate, edit pool: Pool) -> NonNega
     min(share_of(amount, limit).units, cents_usable(pool.carryovers, @year)) - result.units < 100
   }
 
-  room = share_of(amount, limit)
+  room = @most_offset(amount, limit)
   if not @whole_dollars { return pool.draw(@year, room) }
 
-  // Rounding up may pass the limit, but it can't use more than is left or offset what isn't there.
-  rounded = min(nearest_dollar(room), amount)
-  drawn = pool.draw(@year, without_cents(pool.usable(rounded)))
+  // Rounding up can't use more than is left.
+  drawn = pool.draw(@year, without_cents(pool.usable(room)))
   proof draining_uses_all(pool.carryovers, @year)
   drawn
+}
+
+// The most of an income or a tax that may be offset. Rounding up may pass the limit, but it can't
+// offset what isn't there.
+fn TaxYear.most_offset(self, amount: Amount, limit: Rate) -> Amount {
+  share = share_of(amount, limit)
+  if @whole_dollars { without_cents(min(nearest_dollar(share), amount)) } else { share }
 }
 
 // This rounds down to the cent.

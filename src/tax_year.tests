@@ -1,5 +1,7 @@
 import ./brackets { Bracket }
-import ./carryover { Kind, Window }
+import ./history { BroughtForward }
+import ./ledger
+import ./samples { history_of, solar }
 
 const year_2020 = TaxYear {
   year: 2020,
@@ -7,16 +9,11 @@ const year_2020 = TaxYear {
   filed: Return { income: 1_200, deductions: 200, tax: 200 },
 }
 
-fn pool_of(kind: Kind, amount: Amount) -> Pool {
-  Pool(
-    [pool.Entry { kind, origin: 2019, window: Window { first: 2019, last: none }, amount }],
-    2020,
-  )
-}
-
 fn prepared(year: TaxYear, loss: Amount, credit: Amount) -> Return {
-  var losses = pool_of(:loss, loss), credits = pool_of(:credit("solar"), credit)
-  year.prepare(year.filed, edit losses, edit credits)
+  var history = history_of([year.filed])
+  history.years = [year]
+  history.brought_forward = [BroughtForward { origin: 2019, loss, credits: solar(credit) }]
+  ledger.compute(history, [year.filed]).prepared[0]
 }
 
 test "losses come off the income, and then credits come off the tax" {

@@ -53,9 +53,9 @@ long_history '"income": 8999999999999.60, "tax": 0' | sed 's/"filed"/"whole_doll
 echo '{"year": 1, "correct_miscalculations": true}' | "$PROGRAM" cents - > out
 grep -qFx 'Net balance: 89,991,000,000,000,000.00 due' out
 
-# Far more credit is usable than a figure can hold, and the last year can't round up what's left.
+# Far more credit is usable than a figure can hold, and the first year can't round up what it has.
 sed 's/"filed"/"whole_dollars": true, &/' credits > rounded_credits
 echo '{"year": 1, "credits_earned": {"c": 8999999999999.60}}' | "$PROGRAM" rounded_credits - > out
-grep -qFx 'Years to amend: 1, 9999' out
+grep -qFx 'Years to amend: 1' out
 grep -qFx 'Net balance: 1.00 due' out
-grep -q '^  9999 c credit .* 0.60  9998: 0.40; 9999: 8,999,999,999,999.00$' out
+grep -q '^  9999 c credit .* 0.60  9999: 8,999,999,999,999.40$' out
