@@ -54,7 +54,7 @@ Amounts have up to two decimal places, and go up to 9 trillion. Only income may 
 | **`years`** | Every year, in order and with no gap. |
 | `rules.losses`, `rules.credits.NAME` | A list of `{from, carry_back, expires_after}`, earliest first. An amount follows the rule in force in its year of origin. By default a rule has always applied, carries nothing back and never expires. Every loss and credit needs a rule. |
 | `brought_forward` | What was left from before the first year, as a list of `{origin, loss, credits: {NAME: amount}}`, oldest first. |
-| `skip_earlier_years` | Says that the years before the first can't use any carryback. Without it, a carryback that reaches them is refused. |
+| `skip_earlier_years` | Says that the years before the first can't use any carryback. Without it, a loss's carryback that reaches them is refused, and so is [a credit's](#the-order-of-use) if its own year leaves some of it unused. |
 
 | In a year | Meaning |
 |-|-|
@@ -84,6 +84,20 @@ The rules apply to the filed returns too, so any that already deduct a 2022 carr
 
 **A report can't always be fed back in.** A year whose filed `tax` and `barred_refund` come to over 9 trillion is accepted, and its report is right. But that may give a `barred_refund` of over 9 trillion, which the next history can't hold. So `--save-history` names the year and exits with 1, and a history with that figure typed in is refused with exit code 2.
 
+### The order of use
+
+Losses come first, and each goes to the earliest year that can use it. Only an unused credit is carried, so credits are placed by taking the years in order:
+
+1. A year uses the credits carried forward to it, and then its own, within its limit. That holds for a closed year too.
+2. What's left of its own goes back as far as its rule allows, earliest year first, into the room that those years still have.
+3. The rest goes forward.
+
+Each year takes the oldest credit first. Of two from one year, it takes the one that expires sooner, and then the first by name. What a credit's own year uses isn't there for an earlier year, so it doesn't hold up another credit's carryback.
+
+Without `skip_earlier_years`, a credit whose carryback reaches before the first year is refused only if its own year leaves some of it unused, before the amendment or after the whole of it. The steps between, which give each correction's share, are worked out as if the earlier years were skipped.
+
+A history that was saved when credits still went to the earliest year first opens as before, but any filed lines that follow that order are miscalculated.
+
 ### Whole dollars
 
 In a year with `"whole_dollars": true`, three lines are rounded to the nearest dollar, with 50 cents going up. In order:
@@ -94,7 +108,9 @@ In a year with `"whole_dollars": true`, three lines are rounded to the nearest d
 
 The tax is line 2 less line 3. Cents that are rounded off a loss or a credit carry on, or expire, like any other remainder. Income, deductions, credits earned, amounts brought forward and `barred_refund` stay as given, and the report keeps its two decimal places. The filed lines are checked against the rounded ones, so a whole-dollar year that was filed with a tax of 11,000.66 is miscalculated. A saved history keeps each year's setting.
 
-**Rounding up never uses what isn't there.** If only 100.60 of loss or credit is left, the year uses 100, and the 60 cents carry on or expire. A net income of 100.60 likewise takes a loss deduction of at most 100. A return that was filed with 101 in either case is miscalculated.
+**Rounding up never uses what isn't there.** If only 100.60 of loss or credit is left, the year uses 100, and the 60 cents carry on or expire. A net income of 100.60 likewise takes a loss deduction of at most 100. A return that was filed with 101 in either case is miscalculated. So give a whole-dollar year's figures as they stand on the return, such as a credit earned of 101 and not 100.60.
+
+**A whole-dollar year takes credits a whole dollar at a time,** up to its rounded line, both in its own turn and from each later year's carryback. The cents that it leaves go back or forward like any other remainder. If they're still left when a carryback arrives, they count toward it and go first. So a year that used 100 of its own 100.60 takes those 0.60 and 50.40 of a carryback of 50.70.
 
 ## The library
 
@@ -125,11 +141,15 @@ Proved:
 - The corrected returns have every correction's figures, and the filed income, deductions and credits earned everywhere else. An amendment is never accepted with a credit that's neither in the rules nor on that year's return.
 - Each loss and credit on those returns, or brought forward, is in `carryovers_after` once and at its full amount, and nothing else is. Its used, expired and available parts add up to that amount.
 - Each of them is used only in the years allowed by the rule in force in its year of origin. What's left expires after the last of those years, and no sooner.
-- No loss is used while an older loss that the same year could use has something left, and the same goes for credits. Of two credits from one year, the one that expires sooner goes first, and then the first by name.
-- Each corrected return uses as much of the losses and credits as its income, tax and limits allow, and `carryovers_after` records the same amounts for its year. Its tax is what its brackets give, to the cent, less its credits. A whole-dollar year rounds these lines exactly as [above](#whole-dollars).
+- No loss is used while an older loss that the same year could use has something left. Each corrected return deducts as much of the losses as its income and limit allow.
+- The credits are used exactly in [the order above](#the-order-of-use), with each year taking all that its tax and limit allow at each of its turns.
+- No credit is carried, back or forward, while its own year could use more of it, apart from less than a dollar in a whole-dollar year. A year is only excused if that credit and the ones ahead of it fill it.
+- No year uses a credit while one ahead of it, which that year could use, ends up expired or still available. Nor does a year end up with room for what's left, apart from less than a dollar in a whole-dollar year.
+- Without `skip_earlier_years`, no report is given if a carryback reaches before the first year for a loss, or for a credit that its own year doesn't use in full, either before the amendment or after it.
+- `carryovers_after` records the same amounts for each year as its corrected return. That return's tax is what its brackets give, to the cent, less its credits. A whole-dollar year rounds these lines exactly as [above](#whole-dollars).
 - Those rules for losses, credits and tax also hold of `carryovers_before` and the returns as they should have been filed, given their filed income, deductions and credits earned.
 - `miscalculated_years` names each year whose filed loss deduction, credits used or tax differs from what should have been filed, once and earliest first, and no other. When it's empty, `carryovers_before` agrees with every return as it was filed. Without `correct_miscalculations`, a report is only given if it's empty.
-- In a whole-dollar year, the corrected loss deduction, credits used and tax have no cents. The loss deduction is never more than the net income. Rounding up passes a limit by at most 50 cents, and rounding down takes less than a dollar off a line.
+- In a whole-dollar year, the corrected loss deduction, credits used and tax have no cents. The loss deduction is never more than the net income. Rounding up passes a limit by at most 50 cents, and rounding down takes less than a dollar off a limit, or off what a year is offered at one time.
 - A year is listed exactly when its return changes, once and in order. An open year's balance is the change in its tax, and the net balance is the sum over the listed years.
 - A closed year yields no refund, and is billed only for tax beyond its filed tax and `barred_refund`. Whichever years are closed, the corrected returns are the same, and so is what becomes of each amount.
 - Once the corrected returns are filed, the same amendment is accepted and lists no year.
@@ -142,7 +162,6 @@ Proved:
 - These rules allow only one set of figures for the same facts ([src/uniqueness.stet](src/uniqueness.stet)).
 
 Where the proofs stop:
-- They show that these rules are followed, and one of the rules has a known fault. **A credit whose rule has a `carry_back` goes to earlier years before its own year uses any,** though only an unused credit should be carried. That can waste it in a closed year, or call a rightly filed return miscalculated. See [REVIEWS.md](REVIEWS.md).
 - They take the history as given. A wrong bracket or rule that the filed lines also follow goes unnoticed, and so does a `barred_refund` that wasn't passed on.
 - They start after the JSON is read, and end before the report or the next history is written as text.
 
@@ -151,6 +170,8 @@ Only tested:
 - That a saved file holds the history that `history_after` gave, and that it's whole or absent after a failing disk, a kill, a power loss or a second run at the same time.
 - That the order of the corrections changes nothing else in a report, nor a refusal's reason.
 - That a history with no whole-dollar year gets the same report, byte for byte, as before there was that setting, and that a history saved back then still opens. The rules that are proved of its figures haven't changed.
+- That a null figure is read as if it were left out.
+- That credits with no `carry_back` are used just as they were when each went to the earliest year first.
 - That a report lists losses ahead of credits, and gives each amount one use a year, earliest first.
 - That over several amendments, what's paid for a closed year comes to its highest tax since it closed. Each step of that is proved.
 - That another project can add the library and call it.

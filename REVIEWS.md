@@ -1,7 +1,7 @@
 # Reviews
 
 ## 2027-01-06, at 7a41ff3
-Two bugs were found, and neither is fixed yet.
+Two bugs were found. Both have since been fixed, and the owner has answered the open question: a whole-dollar year never rounds up past what there is.
 
 ### Bug 1: a credit is carried back before its own year has used any
 With this history:
@@ -43,7 +43,7 @@ README.md or NOTES.md names each of these gaps. Each was tried, at a flat 20%, a
 - The library from another project, with a report sent through JSON and then filed.
 
 ## 2027-01-06, second review, at 1a2cb20
-No new bug was found. The code is the same as in the review above, so its two bugs are still open.
+No new bug was found. The code is the same as in the review above, so its two bugs were still open.
 
 ### For the owner to decide
 These are named gaps that the review above didn't list. Each was tried, at a flat 20%.

@@ -63,7 +63,27 @@ internal fn Carryover.new(
 pub fn Carryover.used(self) -> Money { @uses.sum(use => use.amount) }
 
 internal fn Carryover.is_spent_in_own_year(self) -> Bool {
-  @uses.any(use => use.year == @origin and use.amount == @original)
+  claim result == (@cents_used_in(@origin) == @original.units)
+
+  @available == 0 and @expired == 0 and @uses.all(use => use.year == @origin)
+}
+
+internal spec fn Carryover.cents_left(self) -> Int { @available.units + @expired.units }
+
+internal spec fn Carryover.is_unused(self) -> Bool {
+  @cents_left() == @original.units and every year: Int { @cents_used_in(year) == 0 }
+}
+
+// `after` is the same amount, once `year` has used that many more cents of it.
+internal spec fn Carryover.gives(self, after: Carryover, year: Int, cents: Int) -> Bool {
+  identical(after.kind, @kind)
+    and after.origin == @origin
+    and identical(after.window, @window)
+    and after.original == @original
+    and after.cents_left() == @cents_left() - cents
+    and every other: Int {
+      after.cents_used_in(other) == @cents_used_in(other) + if other == year { cents } else { 0 }
+    }
 }
 
 internal spec fn Carryover.cents_used_in(self, year: Int) -> Int {
@@ -104,6 +124,8 @@ internal fn Carryover.pass_through(edit self, year: Year, room: NonNegative) -> 
 // Adds to what `year` has used. The years may come in any order, and the uses stay earliest first.
 internal fn Carryover.use_in(edit self, year: Year, amount: Money) {
   proved require 0 < amount <= @available, @window.covers(year)
+  claim never panics
+  claim (old self).gives(self, year, amount.units) and @expired == old @expired
 
   at = @uses.partition_point(use => use.year < year)
   if at < @uses.size and @uses[at].year == year {

@@ -1,80 +1,324 @@
 // Places the credits. Unlike a loss, a credit goes to its own year first, and only the rest is
 // carried.
 import ./carryover { Carryover, Window }
+import ./pool { cents_used, entries_of, is_up_to_date }
+import ./turn_lemmas
+import ./turns {
+  Cap, cents_offered, cents_wanted, fills_years, has_had_turns, have_same_uses, is_placed, is_turn,
+  offer_of, takes,
+}
 import ./units { Amount, Money, NonNegative, Year, without_cents }
 
 // The most that a year may use of the credits.
 pub data Allowance { most: Amount, whole_dollars: Bool }
 
-// The lists other than `credits` have an item for each year, starting at `first_year`.
-pub type Placement {
+pub spec fn caps_of(allowances: [Allowance]) -> [Cap] {
+  allowances.map(each => Cap { most: each.most.units, whole_dollars: each.whole_dollars })
+}
+
+// `used` and `offers` have an item for each year, starting at `first_year`.
+pub data Placement {
   first_year: Year,
-  allowances: List<Allowance>,
-  pub readonly credits: List<Carryover>,
-  pub readonly used: List<Amount>,
+  credits: List<Carryover>,
+  used: List<Amount>,
   // The cents that are left of the credits so far which each year can reach. Adding them up for
   // every turn would take time for each credit and each pair of years.
   offers: List<i128>,
 }
 
-// `queue` has the credits of every year, unused and in the order in which a year takes them.
-pub fn place(take queue: List<Carryover>, first_year: Year, allowances: [Allowance]) -> Placement {
+pub spec fn Placement.adds_up(self, allowances: [Allowance]) -> Bool {
+  @used.size == allowances.size and every at in 0..@used.size {
+    @used[at].units == cents_used(@credits, @first_year + at)
+      and @used[at] <= allowances[at].most
+      and (not allowances[at].whole_dollars or @used[at].units % 100 == 0)
+  }
+}
+
+spec fn are_offers(offers: [i128], credits: [Carryover], first_year: Int, latest: Int) -> Bool {
+  first_year + offers.size <= 10_000 and every at in 0..offers.size {
+    offers[at]
+      == if latest < first_year { 0 } else { cents_offered(credits, first_year + at, latest) }
+  }
+}
+
+// Nothing that a year could use has expired yet.
+spec fn are_live(credits: [Carryover], first_year: Int) -> Bool {
+  every each in credits { each.expired == 0 or each.window.ends_before(first_year) }
+}
+
+spec fn Placement.is_ready(self, allowances: [Allowance], latest: Int) -> Bool {
+  @adds_up(allowances)
+    and @offers.size == allowances.size
+    and are_offers(@offers, @credits, @first_year, latest)
+    and are_live(@credits, @first_year)
+}
+
+// The year at `at` can't use any more of the credits so far.
+spec fn Placement.is_settled(self, allowances: [Allowance], at: Int) -> Bool {
+  0 <= at < min(allowances.size, min(@used.size, @offers.size))
+    and min(allowances[at].most.units - @used[at].units, @offers[at])
+      < if allowances[at].whole_dollars { 100 } else { 1 }
+}
+
+// `queue` has the credits of every year, in the order in which a year takes them.
+pub fn place(queue: List<Carryover>, first_year: Year, allowances: [Allowance]) -> Placement {
+  proved require allowances.size > 0, first_year + allowances.size <= 10_000
+  proved require every each in queue { each.is_unused() and is_up_to_date(each, first_year) }
+  claim never panics
+  claim result.first_year == first_year and result.adds_up(allowances)
+  claim identical(entries_of(result.credits), entries_of(queue))
+  claim is_placed(result.credits, caps_of(allowances), first_year)
+  claim fills_years(result.credits, caps_of(allowances), first_year)
+  claim are_expired(result.credits, first_year + allowances.size)
+
   var placement = Placement {
     first_year,
-    allowances,
     credits: queue,
     used: List.filled(allowances.size, 0),
     offers: List.filled(allowances.size, 0),
   }
 
+  prove every year: Int { cents_used(queue, year) == 0 }
   end = first_year + allowances.size
   for latest in first_year..end {
-    reach = placement.offer_credits_of(latest)
-    placement.take_turn(latest, latest)
-    for earlier in reach..latest { placement.take_turn(earlier, latest) }
+    invariant placement.first_year == first_year and placement.is_ready(allowances, latest - 1)
+    invariant identical(entries_of(placement.credits), entries_of(queue))
+    invariant has_had_turns(
+      placement.credits,
+      caps_of(allowances),
+      first_year,
+      latest - 1,
+      latest - 1,
+    )
+    invariant every at in 0..latest - first_year { placement.is_settled(allowances, at) }
+
+    placement.add_year(allowances, latest)
   }
 
   // Nothing expires sooner, since a whole-dollar year can add its leftover cents to a carryback.
-  for edit credit in placement.credits { credit.expire_before(end) }
+  spec before = placement.credits
+  expire_before(edit placement.credits, first_year, end)
+  proof turn_lemmas.same_uses_had_same_turns(
+    before,
+    placement.credits,
+    caps_of(allowances),
+    first_year,
+    end - 1,
+  )
+  prove every at in 0..allowances.size {
+    cents_used(placement.credits, first_year + at) == cents_used(before, first_year + at)
+      and cents_offered(placement.credits, first_year + at, end - 1) == placement.offers[at]
+  } by {
+    turn_lemmas.same_uses_add_up_alike(before, placement.credits, first_year + at, end - 1)
+  }
+
   placement
+}
+
+pub spec fn are_expired(credits: [Carryover], year: Int) -> Bool {
+  every each in credits {
+    if each.window.ends_before(year) { each.available == 0 } else { each.expired == 0 }
+  }
+}
+
+fn expire_before(edit credits: List<Carryover>, first_year: Year, year: Int) {
+  proved require are_live(credits, first_year), first_year <= year
+  claim never panics
+  claim have_same_uses(old credits, credits) and are_expired(credits, year)
+  claim identical(entries_of(credits), entries_of(old credits))
+
+  for edit credit in credits { credit.expire_before(year) }
+}
+
+// The year `latest` uses what's carried forward and its own, and what's left then goes back.
+fn Placement.add_year(edit self, allowances: [Allowance], latest: Year) {
+  proved require @first_year <= latest < @first_year + allowances.size,
+    @is_ready(allowances, latest - 1)
+  proved require has_had_turns(@credits, caps_of(allowances), @first_year, latest - 1, latest - 1)
+  proved require every at in 0..latest - @first_year { @is_settled(allowances, at) }
+  claim never panics
+  claim @first_year == old @first_year and @is_ready(allowances, latest)
+  claim identical(entries_of(@credits), entries_of(old @credits))
+  claim has_had_turns(@credits, caps_of(allowances), @first_year, latest, latest)
+  claim every at in 0..latest - @first_year + 1 { @is_settled(allowances, at) }
+
+  spec caps = caps_of(allowances)
+  reach = offer_credits_of(latest, @credits, @first_year, edit @offers)
+  prove every at in 0..reach - @first_year { @is_settled(allowances, at) }
+  spec unused = @credits
+  @take_turn(allowances, latest, latest)
+  proof turn_lemmas.own_turn_follows(unused, @credits, caps, @first_year, latest)
+  prove every at in 0..reach - @first_year {
+    @is_settled(allowances, at) and cents_wanted(@credits, caps[at], @first_year + at, latest) == 0
+  }
+
+  proof turn_lemmas.idle_turns_pass(@credits, caps, @first_year, latest, reach)
+
+  for earlier in reach..latest {
+    invariant @first_year == old @first_year and @is_ready(allowances, latest)
+    invariant identical(entries_of(@credits), entries_of(unused))
+    invariant has_had_turns(@credits, caps, @first_year, latest, earlier)
+    invariant every at in 0..earlier - @first_year { @is_settled(allowances, at) }
+    invariant @is_settled(allowances, latest - @first_year)
+
+    spec before = @credits
+    @take_turn(allowances, earlier, latest)
+    proof turn_lemmas.carryback_follows(before, @credits, caps, @first_year, latest, earlier)
+  }
 }
 
 // Adds a year's credits to the offers, and returns the earliest year that they reach. Those that
 // are brought forward come with the first year's.
-fn Placement.offer_credits_of(edit self, year: Year) -> Year {
+fn offer_credits_of(
+  year: Year,
+  credits: List<Carryover>,
+  first_year: Year,
+  edit offers: List<i128>,
+) -> Year {
+  proved require first_year <= year, are_live(credits, first_year)
+  proved require are_offers(offers, credits, first_year, year - 1)
+  claim never panics
+  claim offers.size == old offers.size and are_offers(offers, credits, first_year, year)
+  claim first_year <= result <= year
+  claim every at in 0..offers.size { first_year + at >= result or offers[at] == (old offers)[at] }
+
+  proof turn_lemmas.offers_are_bounded(credits)
   var reach = year
-  for credit in @credits {
-    if max(credit.origin, @first_year) == year {
-      add_over_window(edit @offers, @first_year, credit.window, credit.available.units)
-      reach = min(reach, max(credit.window.first, @first_year))
+  for done, credit in credits {
+    invariant offers.size == old offers.size and first_year <= reach <= year
+    invariant every at in 0..offers.size {
+      first_year + at >= reach or offers[at] == (old offers)[at]
+    }
+
+    invariant every at in 0..offers.size {
+      offers[at]
+        == (old offers)[at]
+          + cents_offered(credits[..done], first_year + at, year)
+          - if year == first_year {
+            0
+          } else {
+            cents_offered(credits[..done], first_year + at, year - 1)
+          }
+    }
+
+    invariant every at in 0..offers.size {
+      0 <= offers[at] <= (2 * credits.size + done) * Int.max_value()
+    }
+
+    proof turn_lemmas.one_more(credits, done)
+    if max(credit.origin, first_year) == year {
+      add_over_window(edit offers, first_year, credit.window, credit.available.units)
+      reach = min(reach, max(credit.window.first, first_year))
     }
   }
 
   reach
 }
 
-// Lets `year` use all that it still can of the credits up to `latest`, oldest first.
-fn Placement.take_turn(edit self, year: Year, latest: Year) {
-  at = year - @first_year
-  allowance = @allowances[at]
-  usable: Amount = Money.units(Int(min(i128((allowance.most - @used[at]).units), @offers[at])))
-  var wanted: NonNegative = if allowance.whole_dollars { without_cents(usable) } else { usable }
-  @used[at] += wanted
+// Lets `year` use all that it still can of the credits up to `latest`.
+fn Placement.take_turn(edit self, allowances: [Allowance], year: Year, latest: Year) {
+  proved require @first_year <= year <= latest < @first_year + allowances.size,
+    @is_ready(allowances, latest)
+  claim never panics
+  claim @first_year == old @first_year and @is_ready(allowances, latest)
+  claim identical(entries_of(@credits), entries_of(old @credits))
+  claim is_turn(old @credits, @credits, caps_of(allowances)[year - @first_year], year, latest)
+  claim @is_settled(allowances, year - @first_year)
+  claim every at in 0..allowances.size {
+    if (old self).is_settled(allowances, at) { @is_settled(allowances, at) }
+  }
 
-  for edit credit in @credits {
-    if wanted == 0 { break }
-    if credit.available > 0 and credit.origin <= latest and credit.window.covers(year) {
-      amount = min(wanted, credit.available)
-      credit.use_in(year, amount)
-      add_over_window(edit @offers, @first_year, credit.window, -amount.units)
-      wanted -= amount
+  at = year - @first_year
+  allowance = allowances[at]
+  usable: Amount = Money.units(Int(min(i128((allowance.most - @used[at]).units), @offers[at])))
+  wanted = if allowance.whole_dollars { without_cents(usable) } else { usable }
+  spec before = @credits
+  prove wanted.units == cents_wanted(before, caps_of(allowances)[at], year, latest)
+  draw(edit @credits, edit @offers, @first_year, year, latest, wanted)
+  proof turn_lemmas.taking_adds_up(before, @credits, year, latest, wanted.units, before.size)
+  proof turn_lemmas.taking_keeps_entries(before, @credits, year, latest, wanted.units)
+  @used[at] += wanted
+}
+
+// Takes `wanted` for `year` from the credits up to `latest`, oldest first.
+fn draw(
+  edit credits: List<Carryover>,
+  edit offers: List<i128>,
+  first_year: Year,
+  year: Year,
+  latest: Year,
+  wanted: Amount,
+) {
+  proved require first_year <= year <= latest, are_live(credits, first_year)
+  proved require are_offers(offers, credits, first_year, latest)
+  claim never panics
+  claim takes(old credits, credits, year, latest, wanted.units) and are_live(credits, first_year)
+  claim offers.size == old offers.size and are_offers(offers, credits, first_year, latest)
+  claim every at in 0..offers.size { offers[at] <= (old offers)[at] }
+  claim if year - first_year < offers.size {
+    offers[year - first_year] == max((old offers)[year - first_year] - wanted.units, 0)
+  }
+
+  spec before = credits
+  var unmet: NonNegative = wanted
+  for at in 0..credits.size {
+    invariant credits.size == before.size and offers.size == old offers.size
+    invariant unmet.units == max(wanted.units - cents_offered(before[..at], year, latest), 0)
+    invariant every done in 0..at {
+      was_unmet = max(wanted.units - cents_offered(before[..done], year, latest), 0)
+      before[done].gives(credits[done], year, min(was_unmet, offer_of(before[done], year, latest)))
+    }
+
+    invariant every rest in at..credits.size { identical(credits[rest], before[rest]) }
+    invariant are_live(credits, first_year) and are_offers(offers, credits, first_year, latest)
+    invariant every other in 0..offers.size { offers[other] <= (old offers)[other] }
+    invariant cents_offered(credits, year, latest)
+      == cents_offered(before, year, latest) - wanted.units + unmet.units
+
+    proof turn_lemmas.one_more(before, at)
+    if unmet == 0 {
+      prove every rest in at..before.size {
+        cents_offered(before[..rest], year, latest) >= cents_offered(before[..at], year, latest)
+      }
+
+      prove cents_offered(before, year, latest) >= cents_offered(before[..at], year, latest)
+      break
+    }
+
+    amount = min(unmet, credits[at].available)
+    if amount > 0 and credits[at].origin <= latest and credits[at].window.covers(year) {
+      spec so_far = credits
+      credits[at].use_in(year, amount)
+      prove every other: Int {
+        cents_offered(credits, other, latest)
+          == cents_offered(so_far, other, latest)
+            - if so_far[at].window.covers(other) { amount.units } else { 0 }
+      }
+
+      add_over_window(edit offers, first_year, credits[at].window, -amount.units)
+      unmet -= amount
     }
   }
 }
 
 fn add_over_window(edit offers: List<i128>, first_year: Year, window: Window, cents: Int) {
+  proved require first_year + offers.size <= 10_000
+  proved require every offer in offers {
+    0 <= offer and (cents <= 0 or offer <= (1 << 60) * Int.max_value())
+  }
+
+  claim never panics
+  claim offers.size == old offers.size and every at in 0..offers.size {
+    offers[at] == (old offers)[at] + if window.covers(first_year + at) { cents } else { 0 }
+  }
+
   last_year = first_year + offers.size - 1
-  for year in max(window.first, first_year)..min(window.last else last_year, last_year) + 1 {
+  start = max(window.first, first_year)
+  for year in start..min(window.last else last_year, last_year) + 1 {
+    invariant offers.size == old offers.size and every at in 0..offers.size {
+      offers[at] == (old offers)[at] + if start <= first_year + at < year { cents } else { 0 }
+    }
+
     offers[year - first_year] += cents
   }
 }

@@ -1,17 +1,19 @@
 // Works out every year of a history, and follows each loss and credit through them.
 import ./carryover { Carryover, Kind }
-import ./credits { place }
+import ./credits { Allowance, caps_of, place }
 import ./history { History }
 import ./lemmas
-import ./pool { Entry, Pool, cents_used, entries_of, is_by_name, is_queued }
+import ./pool { Entry, Pool, cents_used, entries_of, is_by_name, is_queued, is_up_to_date }
 import ./problem { Problem }
 import ./promises {
-  cannot_carry, cents_arisen, cents_of_kind, have_same_facts, is_right_entry, is_right_for_year,
-  is_unused_before, is_worked_out, lists_each_once, reaches_unknown_year, stops_carrying,
-  times_listed,
+  cannot_carry, cents_arisen, cents_of_kind, have_same_facts, is_right_entry,
+  is_right_before_credits, are_credits_carried, caps_on_credits, credits_in, is_carried_through,
+  names_cut_off, none_is_cut_off, is_unused_before, is_worked_out, lists_each_once,
+  reaches_unknown_year, stops_carrying, times_listed,
 }
-import ./tax_year { Credits, Return }
-import ./units { NonNegative, Year }
+import ./tax_year { Credits, Return, has_same_facts }
+import ./turn_lemmas
+import ./units { Amount, NonNegative, Year }
 
 // A return for each year, and the losses and credits as they stand after the last.
 pub data Ledger { prepared: List<Return>, losses: Pool, credits: List<Carryover> }
@@ -25,6 +27,7 @@ pub fn Ledger.carryovers(self) -> List<Carryover> { @losses.carryovers + @credit
 // a year depends only on that year's facts, and credits change no year's tax before credits.
 pub fn compute(history: History, drafts: [Return]) -> Ledger {
   require drafts.size == history.years.size
+  claim never panics
   claim if succeeds { result.prepared.size == drafts.size }
   claim if succeeds {
     is_backed(result.prepared, history.first_year(), result.losses, result.credits)
@@ -36,35 +39,128 @@ pub fn compute(history: History, drafts: [Return]) -> Ledger {
     is_worked_out(history, result.prepared, result.losses.carryovers + result.credits)
   }
 
+  claim if succeeds {
+    identical(credits_in(result.losses.carryovers + result.credits), result.credits)
+  }
+
   entries = all_entries(history, drafts)
   var losses = Pool(entries.filter(entry => entry.kind is :loss), history.first_year())
-  credits = Pool(entries.filter(entry => entry.kind is :credit(_)), history.first_year())
+  unused = Pool(entries.filter(entry => entry.kind is :credit(_)), history.first_year())
   spec first_losses = entries_of(losses.carryovers)
-  spec first_credits = entries_of(credits.carryovers)
+  spec first_credits = entries_of(unused.carryovers)
   prove is_queued(first_losses) and is_queued(first_credits)
   prove is_permutation(first_losses + first_credits, entries)
   prove lists_each_once(history, drafts, first_losses + first_credits)
+  proof lemmas.windows_cover_origins(history, drafts, first_losses, first_credits)
 
-  var before_credits = List<Return>()
-  for at, year in history.years { before_credits.push(year.prepare(drafts[at], edit losses)) }
+  var prepared = deduct_losses(history, drafts, edit losses)
+  credits = use_credits(history, edit prepared, unused)
 
-  allowances = List.filled_by(
-    drafts.size,
-    at => history.years[at].allowance_for_credits(before_credits[at].tax),
+  spec carryovers = losses.carryovers + credits
+  prove every entry in first_losses { entry.kind is :loss }
+  prove every entry in first_credits { entry.kind is :credit(_) }
+  prove every each in losses.carryovers { each.kind is :loss }
+  prove every each in credits { each.kind is :credit(_) }
+  proof lemmas.kinds_come_apart(losses.carryovers, credits)
+  prove identical(entries_of(carryovers), first_losses + first_credits)
+  prove have_same_facts(drafts, prepared)
+  proof lemmas.only_facts_arise(history, drafts, prepared)
+  prove lists_each_once(history, prepared, entries_of(carryovers))
+  Ledger { prepared, losses, credits }
+}
+
+// Works out each year's return as far as its tax before credits.
+fn deduct_losses(history: History, drafts: [Return], edit losses: Pool) -> List<Return> {
+  proved require drafts.size == history.years.size, losses.next_year == history.years[0].year
+  proved require is_unused_before(losses.carryovers, history.years[0].year)
+  claim never panics
+  claim have_same_facts(result, drafts) and losses.next_year == history.years[0].year + drafts.size
+  claim identical(entries_of(losses.carryovers), entries_of(old losses.carryovers))
+  claim is_unused_before(losses.carryovers, history.years[0].year)
+  claim every at, sheet in result {
+    sheet.credits_used == 0 and is_right_before_credits(history.years[at], sheet, losses.carryovers)
+  }
+
+  var prepared = List<Return>()
+  for at, year in history.years {
+    invariant prepared.size == at and losses.next_year == history.first_year() + at
+    invariant identical(entries_of(losses.carryovers), entries_of(old losses.carryovers))
+    invariant have_same_facts(prepared, drafts[..at])
+    invariant is_unused_before(losses.carryovers, history.years[0].year)
+    invariant every done, sheet in prepared {
+      sheet.credits_used == 0
+        and is_right_before_credits(history.years[done], sheet, losses.carryovers)
+    }
+
+    prepared.push(year.prepare(drafts[at], edit losses))
+  }
+
+  prepared
+}
+
+// Takes the credits off each return's tax, and returns them as they stand after the last year.
+fn use_credits(history: History, edit sheets: List<Return>, unused: Pool) -> List<Carryover> {
+  proved require sheets.size == history.years.size,
+    every sheet in sheets { sheet.credits_used == 0 }
+  proved require unused.next_year == history.years[0].year, is_queued(entries_of(unused.carryovers))
+  proved require every each in unused.carryovers { each.is_unused() }
+  proved require every entry in entries_of(unused.carryovers) { entry.window.covers(entry.origin) }
+  claim never panics
+  claim identical(entries_of(result), entries_of(unused.carryovers))
+  claim are_credits_carried(result, caps_on_credits(history, sheets), history.years[0].year)
+  claim sheets.size == old sheets.size and every at, sheet in sheets {
+    was = (old sheets)[at]
+    has_same_facts(sheet, was)
+      and sheet.loss_deduction == was.loss_deduction
+      and sheet.tax.units + sheet.credits_used.units == was.tax.units
+      and sheet.credits_used.units == cents_used(result, history.years[at].year)
+  }
+
+  first_year = history.first_year()
+  var allowances = List<Allowance>()
+  for at, year in history.years {
+    invariant allowances.size == at and every done, each in allowances {
+      each.most <= sheets[done].tax
+        and each.most.units == history.years[done].cap_on_credits(sheets[done]).most
+        and each.whole_dollars == history.years[done].whole_dollars
+        and (not each.whole_dollars or each.most.units % 100 == 0)
+    }
+
+    allowances.push(year.allowance_for_credits(sheets[at].tax))
+  }
+
+  prove history.years[sheets.size - 1].year <= 9999
+  placement = place(unused.carryovers, first_year, allowances)
+  for at, used in placement.used {
+    invariant sheets.size == old sheets.size and every other, sheet in sheets {
+      was = (old sheets)[other]
+      credits_used: Amount = if other < at { placement.used[other] } else { 0 }
+      has_same_facts(sheet, was)
+        and sheet.loss_deduction == was.loss_deduction
+        and sheet.tax.units + credits_used.units == was.tax.units
+        and sheet.credits_used == credits_used
+    }
+
+    sheets[at].credits_used = used
+    sheets[at].tax -= used
+  }
+
+  prove identical(caps_on_credits(history, sheets), caps_of(allowances))
+  proof lemmas.placed_credits_are_carried(
+    unused.carryovers,
+    placement.credits,
+    caps_of(allowances),
+    first_year,
   )
-  placement = place(credits.carryovers, history.first_year(), allowances)
-  prepared = List.filled_by(drafts.size, at => Return {
-    ..before_credits[at],
-    credits_used: placement.used[at],
-    tax: before_credits[at].tax - placement.used[at],
-  })
-
-  Ledger { prepared, losses, credits: placement.credits }
+  placement.credits
 }
 
 // A year that wasn't given might use what a credit's own year leaves, and later years would then
 // claim too much.
 pub fn check_carrybacks(history: History, credits: [Carryover]) {
+  claim succeeds == none_is_cut_off(history, credits)
+  claim if fails problem { names_cut_off(history, credits, problem) }
+
   for credit in credits {
     if lacks_year(history, credit.origin, credit.window.first)
         and not credit.is_spent_in_own_year() {
@@ -157,7 +253,7 @@ fn entries_of_year(
       entry.origin == origin
         and entry.amount.units == cents_of_kind(entry.kind, loss.units, credits)
         and history.rules.gives(entry.kind, origin, entry.window)
-        and not reaches_unknown_year(history, origin, entry.window.first)
+        and not (entry.kind is :loss and reaches_unknown_year(history, origin, entry.window.first))
     }
   }
 

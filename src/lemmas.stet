@@ -1,16 +1,20 @@
 // Facts about the promises that several proofs need.
 import ./amendment { Correction }
 import ./carryover { Carryover, Kind }
+import ./credits { are_expired }
 import ./history { History }
+import ./pool { Entry, entries_of, is_oldest_first, is_queued }
 import ./promises {
   are_equal, are_right_shares, are_rounded, cannot_carry, cents_due, cents_shared, corrects,
   filed_returns, is_amended_through, cents_arisen, credits_in, have_same_facts, is_amended,
-  is_worked_out, losses_in,
+  is_worked_out, losses_in, are_credits_carried, caps_on_credits, lists_each_once,
 }
 import ./ripple { Share }
 import ./tax_year { Return, TaxYear, has_same_facts }
+import ./turn_lemmas { are_whole, is_queue, turns_do_no_harm, uses_are_within }
+import ./turns { Cap, fills_years, is_placed }
 import ./uniqueness { is_the_only_answer }
-import ./units { max_figure }
+import ./units { Year, max_figure }
 
 // What arises in a year depends on its facts alone.
 pub proof fn only_facts_arise(history: History, a: [Return], b: [Return]) {
@@ -27,6 +31,38 @@ pub proof fn kinds_come_apart(losses: [Carryover], credits: [Carryover]) {
   claim identical(credits_in(losses + credits), credits)
 }
 
+pub proof fn windows_cover_origins(
+  history: History,
+  sheets: [Return],
+  losses: [Entry],
+  credits: [Entry],
+) {
+  require lists_each_once(history, sheets, losses + credits)
+  claim every entry in credits { entry.window.covers(entry.origin) }
+}
+
+pub proof fn placed_credits_are_carried(
+  unused: [Carryover],
+  credits: [Carryover],
+  caps: [Cap],
+  first: Year,
+) {
+  require identical(entries_of(credits), entries_of(unused)), is_queued(entries_of(unused))
+  require every entry in entries_of(unused) { entry.window.covers(entry.origin) }
+  require is_placed(credits, caps, first), fills_years(credits, caps, first), are_whole(caps)
+  require first + caps.size <= 10_000, are_expired(credits, first + caps.size)
+  claim are_credits_carried(credits, caps, first)
+
+  last = first + caps.size - 1
+  prove every at in 0..credits.size {
+    entries_of(credits)[at].origin == credits[at].origin
+      and credits[at].window.covers(credits[at].origin)
+  }
+
+  turns_do_no_harm(credits, caps, first, last, last)
+  uses_are_within(credits, first, last)
+}
+
 // Equal returns may still differ in the order of their credits, which makes no difference.
 pub proof fn equal_returns_are_worked_out(
   history: History,
@@ -38,6 +74,7 @@ pub proof fn equal_returns_are_worked_out(
   claim is_worked_out(history, b, carryovers)
 
   only_facts_arise(history, a, b)
+  prove identical(caps_on_credits(history, a), caps_on_credits(history, b))
 }
 
 pub proof fn worked_out_returns_are_rounded(
@@ -47,6 +84,10 @@ pub proof fn worked_out_returns_are_rounded(
 ) {
   require is_worked_out(history, sheets, carryovers)
   claim are_rounded(history.years, sheets)
+
+  prove every at, year in history.years {
+    caps_on_credits(history, sheets)[at].whole_dollars == year.whole_dollars
+  }
 }
 
 pub proof fn equal_returns_have_same_facts(a: [Return], b: [Return]) {

@@ -117,6 +117,7 @@ pub fn Pool.new(entries: [Entry], first_year: Year) -> Pool {
   claim is_permutation(entries_of(result.carryovers), entries)
   claim if is_by_name(entries) { is_queued(entries_of(result.carryovers)) }
   claim every year: Int { result.cents_used_in(year) == 0 }
+  claim every each in result.carryovers { each.is_unused() }
 
   queue = entries.sorted_by(entry => (entry.origin, entry.window.last else Int.max_value()))
   Pool { carryovers: queue.map(entry => start(entry, first_year)), next_year: first_year }

@@ -9,6 +9,7 @@ import ./pool {
 import ./problem { Problem }
 import ./ripple { Change, Share }
 import ./tax_year { Credits, Return, Room, TaxYear, cents_of_credit, has_same_facts }
+import ./turns { Cap, fills_years, go_to_own_years, is_placed, spares_none_ahead }
 import ./units { Money, Year }
 
 // Picks one kind's amount from a year's loss and credits.
@@ -43,7 +44,27 @@ pub spec fn reaches_unknown_year(history: History, origin: Int, back_to: Int) ->
 pub spec fn is_right_entry(history: History, sheets: [Return], entry: Entry) -> Bool {
   entry.amount.units == cents_arisen(history, sheets, entry.kind, entry.origin)
     and history.rules.gives(entry.kind, entry.origin, entry.window)
-    and not reaches_unknown_year(history, entry.origin, entry.window.first)
+    and not (entry.kind is :loss
+      and reaches_unknown_year(history, entry.origin, entry.window.first))
+}
+
+// What the credit's own year leaves would go back to a year that wasn't given.
+pub spec fn is_cut_off(history: History, credit: Carryover) -> Bool {
+  reaches_unknown_year(history, credit.origin, credit.window.first)
+    and credit.cents_used_in(credit.origin) != credit.original.units
+}
+
+pub spec fn none_is_cut_off(history: History, credits: [Carryover]) -> Bool {
+  every credit in credits { not is_cut_off(history, credit) }
+}
+
+pub spec fn names_cut_off(history: History, credits: [Carryover], problem: Problem) -> Bool {
+  problem is :needs_earlier_years(kind, origin, back_to) and any credit in credits {
+    is_cut_off(history, credit)
+      and credit.kind == kind
+      and credit.origin == origin
+      and credit.window.first == back_to
+  }
 }
 
 // Each loss and credit is listed once, at its full amount and with its rule's window. Nothing else
@@ -59,12 +80,7 @@ spec fn claims_all_it_can(queue: [Carryover], year: Int, claimed: Int, room: Roo
   claimed == cents_used(queue, year) and room.is_filled(queue, year)
 }
 
-pub spec fn is_right_for_year(
-  year: TaxYear,
-  sheet: Return,
-  losses: [Carryover],
-  credits: [Carryover],
-) -> Bool {
+pub spec fn is_right_before_credits(year: TaxYear, sheet: Return, losses: [Carryover]) -> Bool {
   year.adds_up(sheet)
     and claims_all_it_can(
       losses,
@@ -72,12 +88,27 @@ pub spec fn is_right_for_year(
       sheet.loss_deduction.units,
       year.room_for_losses(sheet),
     )
-    and claims_all_it_can(
-      credits,
-      year.year,
-      sheet.credits_used.units,
-      year.room_for_credits(sheet),
-    )
+}
+
+pub spec fn caps_on_credits(history: History, sheets: [Return]) -> [Cap] {
+  range_list(0, min(history.years.size, sheets.size))
+    .map(at => history.years[at].cap_on_credits(sheets[at]))
+}
+
+// The credits were used in their turns and only in the history's years, and expired when they
+// should. `caps` has one for each year, starting at `first`.
+pub spec fn are_credits_carried(credits: [Carryover], caps: [Cap], first: Year) -> Bool {
+  opaque
+
+  first + caps.size <= 10_000
+    and is_oldest_first(credits)
+    and is_queued(entries_of(credits))
+    and is_placed(credits, caps, first)
+    and fills_years(credits, caps, first)
+    and spares_none_ahead(credits)
+    and go_to_own_years(credits, caps, first, first + caps.size - 1)
+    and is_unused_before(credits, first)
+    and every each in credits { is_up_to_date(each, first + caps.size) }
 }
 
 spec fn has_no_cents(sheet: Return) -> Bool {
@@ -96,7 +127,7 @@ pub spec fn is_unused_before(queue: [Carryover], first_year: Int) -> Bool {
   every year: Int { year >= first_year or cents_used(queue, year) == 0 }
 }
 
-// The amounts were used oldest first and only in the history's years, and expired when they should.
+// The losses were used oldest first and only in the history's years, and expired when they should.
 pub spec fn is_carried_through(history: History, queue: [Carryover]) -> Bool {
   is_oldest_first(queue)
     and is_queued(entries_of(queue))
@@ -122,22 +153,17 @@ pub spec fn is_worked_out(history: History, sheets: [Return], carryovers: [Carry
   sheets.size == history.years.size
     and lists_each_once(history, sheets, entries_of(carryovers))
     and is_carried_through(history, losses)
-    and is_carried_through(history, credits)
-    and every at, year in history.years { is_right_for_year(year, sheets[at], losses, credits) }
+    and are_credits_carried(credits, caps_on_credits(history, sheets), history.years[0].year)
+    and every at, year in history.years {
+      is_right_before_credits(year, sheets[at], losses)
+        and sheets[at].credits_used.units == cents_used(credits, year.year)
+    }
 }
 
-// Only an unused credit is carried. Its own year uses all of it, but for the cents of a
-// whole-dollar year, or else is filled by that credit and those ahead of it in the queue.
+// No credit is carried while its own year could use more of it.
 pub spec fn own_years_go_first(history: History, sheets: [Return], credits: [Carryover]) -> Bool {
-  sheets.size == history.years.size and every at, year in history.years {
-    room = year.room_for_credits(sheets[at])
-    every place, credit in credits {
-      if credit.origin == year.year {
-        credit.original.units - credit.cents_used_in(year.year) < room.step()
-          or cents_used(credits[..place + 1], year.year) >= room.most()
-      }
-    }
-  }
+  first = history.years[0].year
+  go_to_own_years(credits, caps_on_credits(history, sheets), first, first + history.years.size - 1)
 }
 
 pub spec fn have_same_facts(a: [Return], b: [Return]) -> Bool {
@@ -289,6 +315,7 @@ pub spec fn stops_carrying(history: History, problem: Problem, kind: Kind, origi
   match problem {
     :no_rule(of, from) => of == kind and from == origin and not history.rules.has_rule(kind, origin)
     :needs_earlier_years(of, from, back_to) => of == kind
+      and kind is :loss
       and from == origin
       and reaches_unknown_year(history, origin, back_to)
       and any window: Window {
@@ -367,6 +394,12 @@ pub spec fn is_justified(
     :no_rule(_, _) | :needs_earlier_years(_, _, _) => {
       (any each in amendment.corrections { is_unknown_credit(history, each, problem) })
         or cannot_carry(history, filed_returns(history), problem)
+        or (any sheets: List<Return>, carryovers: List<Carryover> {
+          (have_same_facts(sheets, filed_returns(history))
+              or is_amended(history, amendment.corrections, sheets))
+            and is_worked_out(history, sheets, carryovers)
+            and names_cut_off(history, credits_in(carryovers), problem)
+        })
         or any sheets: List<Return> {
           is_amended(history, amendment.corrections, sheets)
             and cannot_carry(history, sheets, problem)

@@ -10,7 +10,8 @@ import ./promises {
   are_alike, are_equal, cannot_carry, cents_arisen, cents_due, cents_due_for, corrects,
   is_earliest_first, is_filed, settles, corrected_returns, credits_in, filed_returns, has_year,
   have_same_facts, have_same_law, is_amended, is_justified, is_worked_out, lists_each_once,
-  losses_in, names_known_credits, names_miscalculated, times_listed,
+  caps_on_credits, names_cut_off, none_is_cut_off, losses_in, names_known_credits,
+  names_miscalculated, times_listed,
 }
 import ./ripple { Change, Report, amend_years }
 import ./tax_year { Return, TaxYear, has_same_facts }
@@ -66,12 +67,7 @@ pub proof fn nothing_more_changes(
       sheets = corrected_returns(refiled.years, second.changes)
       amends_one_way(refiled, amendment.corrections, filed, sheets)
       is_the_only_answer(refiled, filed, first.carryovers_after, sheets, second.carryovers_after)
-      if second.changes.first() is some(change) {
-        at = change.year - refiled.years[0].year
-        prove change.corrected != refiled.years[at].filed
-        prove identical(sheets[at], change.corrected)
-        prove filed[at] == sheets[at]
-      }
+      equal_returns_list_no_year(refiled, second.changes)
     }
   }
 }
@@ -167,6 +163,22 @@ pub proof fn together_never_costs_more(
     equal_returns_owe_the_same(history.years, sheets, stepped, history.years.size)
     filing_pays_what_is_due(history, one.changes, next)
     two_steps_cost_no_less(history.years, halfway, next.years, stepped, history.years.size)
+  }
+}
+
+proof fn equal_returns_list_no_year(history: History, changes: [Change]) {
+  require are_equal(filed_returns(history), corrected_returns(history.years, changes))
+  require every change in changes {
+    any year in history.years { settles(change, year) }
+  }
+
+  claim changes.is_empty()
+
+  if changes.first() is some(change) {
+    at = change.year - history.years[0].year
+    prove change.corrected != history.years[at].filed
+    prove identical(corrected_returns(history.years, changes)[at], change.corrected)
+    prove filed_returns(history)[at] == corrected_returns(history.years, changes)[at]
   }
 }
 
@@ -276,6 +288,7 @@ proof fn nothing_justifies_refusal(
 ) {
   require is_worked_out(history, filed_returns(history), carryovers)
   require is_amended(history, amendment.corrections, filed_returns(history))
+  require none_is_cut_off(history, credits_in(carryovers))
   require every correction in amendment.corrections {
     has_year(history, correction.year) and names_known_credits(history, correction)
   }
@@ -291,6 +304,20 @@ proof fn nothing_justifies_refusal(
     is_the_only_answer(history, right, others, filed, carryovers)
   }
 
+  prove every sheets: List<Return>, others: List<Carryover> {
+    if (have_same_facts(sheets, filed) or is_amended(history, amendment.corrections, sheets))
+        and is_worked_out(history, sheets, others) {
+      none_is_cut_off(history, credits_in(others))
+    }
+  } by {
+    if not have_same_facts(sheets, filed) {
+      amends_one_way(history, amendment.corrections, sheets, filed)
+    }
+
+    is_the_only_answer(history, sheets, others, filed, carryovers)
+    are_cut_off_alike(history, credits_in(others), credits_in(carryovers))
+  }
+
   all_can_be_carried(history, filed, entries_of(carryovers), problem)
   prove every sheets: List<Return> {
     if is_amended(history, amendment.corrections, sheets) {
@@ -300,6 +327,13 @@ proof fn nothing_justifies_refusal(
     amends_one_way(history, amendment.corrections, sheets, filed)
     only_facts_arise(history, sheets, filed)
   }
+}
+
+proof fn are_cut_off_alike(history: History, a: [Carryover], b: [Carryover]) {
+  require are_alike(a, b), none_is_cut_off(history, b)
+  claim none_is_cut_off(history, a)
+
+  prove every at in 0..a.size { identical(entries_of(a)[at], entries_of(b)[at]) }
 }
 
 proof fn all_can_be_carried(
@@ -345,4 +379,6 @@ proof fn amends_one_way(history: History, corrections: [Correction], a: [Return]
 proof fn only_law_matters(a: History, b: History, sheets: [Return], carryovers: [Carryover]) {
   require have_same_law(a, b), is_worked_out(a, sheets, carryovers)
   claim is_worked_out(b, sheets, carryovers)
+
+  prove identical(caps_on_credits(a, sheets), caps_on_credits(b, sheets))
 }

@@ -15,9 +15,9 @@ import ./promises {
   corrects, is_amended_through, is_balance_through, corrected_returns, filed_returns, has_year,
   have_same_facts, is_amended, is_earliest_first, is_justified, is_miscalculation,
   is_unknown_credit, is_worked_out, lists_each_once, names_known_credits, names_miscalculated,
-  credits_in, own_years_go_first, settles,
+  credits_in, none_is_cut_off, own_years_go_first, settles,
 }
-import ./tax_year { Return, TaxYear }
+import ./tax_year { Return, TaxYear, has_same_facts }
 import ./units { Money, NonNegative, Year, max_figure }
 
 pub data Report {
@@ -86,6 +86,12 @@ pub fn amend_years(history: History, amendment: MultiYearAmendment) -> Report fa
   claim if succeeds {
     corrected = corrected_returns(history.years, result.changes)
     own_years_go_first(history, corrected, credits_in(result.carryovers_after))
+  }
+
+  // What a credit's own year leaves never passes over a year that wasn't given or skipped.
+  claim if succeeds {
+    none_is_cut_off(history, credits_in(result.carryovers_before))
+      and none_is_cut_off(history, credits_in(result.carryovers_after))
   }
 
   // `carryovers_before` follows from the filed facts. Every year whose other filed lines don't is
@@ -174,6 +180,10 @@ pub fn amend_years(history: History, amendment: MultiYearAmendment) -> Report fa
   check_corrections(history, amendment.corrections)
 
   before = ledger.compute(history, history.years.map(year => year.filed))
+  prove have_same_facts(before.prepared, filed_returns(history))
+  carryovers_before = before.carryovers()
+  prove is_worked_out(history, before.prepared, carryovers_before)
+  prove identical(credits_in(carryovers_before), before.credits)
   ledger.check_carrybacks(history, before.credits)
   proof lemmas.only_facts_arise(history, before.prepared, filed_returns(history))
   if not amendment.correct_miscalculations {
@@ -199,11 +209,14 @@ pub fn amend_years(history: History, amendment: MultiYearAmendment) -> Report fa
 
   drafts = amended_drafts(history, amendment.corrections)
   after = ledger.compute(history, drafts)
+  proof lemmas.same_facts_are_amended(history, amendment.corrections, drafts, after.prepared)
+  carryovers_after = after.carryovers()
+  prove is_worked_out(history, after.prepared, carryovers_after)
+  prove identical(credits_in(carryovers_after), after.credits)
   ledger.check_carrybacks(history, after.credits)
 
   changes = list_changes(history.years, after.prepared)
   spec corrected = corrected_returns(history.years, changes)
-  proof lemmas.same_facts_are_amended(history, amendment.corrections, drafts, after.prepared)
   proof lemmas.equal_returns_have_same_facts(after.prepared, corrected)
   proof lemmas.same_facts_are_amended(history, amendment.corrections, after.prepared, corrected)
   proof lemmas.equal_returns_are_worked_out(
@@ -242,8 +255,8 @@ pub fn amend_years(history: History, amendment: MultiYearAmendment) -> Report fa
     balance: net_balance(changes),
     miscalculated_years,
     by_correction,
-    carryovers_before: before.carryovers(),
-    carryovers_after: after.carryovers(),
+    carryovers_before,
+    carryovers_after,
   }
 }
 
@@ -378,6 +391,7 @@ fn check_correction(history: History, correction: Correction) {
 // Without this check, a mistyped bracket or rule would show up as a refund from the amendment.
 fn check_filed(year: TaxYear, computed: Return) {
   claim if fails problem { is_miscalculation(year, computed, problem) }
+  claim if succeeds and has_same_facts(computed, year.filed) { computed == year.filed }
 
   for (line, filed, expected) in [
     ("loss_deduction", year.filed.loss_deduction, computed.loss_deduction),

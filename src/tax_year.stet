@@ -8,6 +8,7 @@ import ./credits { Allowance }
 import ./pool {
   Pool, cents_usable, cents_used, draining_uses_all, entries_of, is_drained, keeps_the_past,
 }
+import ./turns { Cap }
 import ./units {
   Amount, Money, NonNegative, Rate, SignedAmount, Year, nearest_dollar, without_cents,
 }
@@ -69,8 +70,9 @@ internal spec fn TaxYear.room_for_losses(self, sheet: Return) -> Room {
   @room(max(sheet.income.units - sheet.deductions.units, 0), @loss_limit)
 }
 
-internal spec fn TaxYear.room_for_credits(self, sheet: Return) -> Room {
-  @room(sheet.tax.units + sheet.credits_used.units, @credit_limit)
+internal spec fn TaxYear.cap_on_credits(self, sheet: Return) -> Cap {
+  most = @room(sheet.tax.units + sheet.credits_used.units, @credit_limit).most()
+  Cap { most, whole_dollars: @whole_dollars }
 }
 
 // The line is worked out in cents, and goes to the nearest dollar. It goes down instead if going up
@@ -83,11 +85,6 @@ spec fn Room.rounded_line(self, usable: Int) -> Int {
 // All that the year could use, however much there was.
 internal spec fn Room.most(self) -> Int {
   if @whole_dollars { @rounded_line(@against) } else { @limit }
-}
-
-// The least that the year can use.
-internal spec fn Room.step(self) -> Int {
-  if @whole_dollars { 100 } else { 1 }
 }
 
 // The year used all that its limit allows, unless there was nothing more to use. In whole dollars,
@@ -112,6 +109,7 @@ internal fn TaxYear.prepare(self, draft: Return, edit losses: Pool) -> Return {
   require losses.next_year == @year
   claim losses.next_year == @year + 1
   claim keeps_the_past(old losses.carryovers, losses.carryovers, @year)
+  claim identical(entries_of(losses.carryovers), entries_of(old losses.carryovers))
 
   claim result.loss_deduction.units == losses.cents_used_in(@year) and result.credits_used == 0
   claim has_same_facts(result, draft) and @adds_up(result)
@@ -127,6 +125,9 @@ internal fn TaxYear.prepare(self, draft: Return, edit losses: Pool) -> Return {
 }
 
 internal fn TaxYear.allowance_for_credits(self, tax: Amount) -> Allowance {
+  claim result.most.units == @room(tax.units, @credit_limit).most() and result.most <= tax
+  claim result.whole_dollars == @whole_dollars
+
   Allowance { most: @most_offset(tax, @credit_limit), whole_dollars: @whole_dollars }
 }
 
@@ -157,6 +158,10 @@ fn TaxYear.offset(self, amount: Amount, limit: Rate, edit pool: Pool) -> NonNega
 // The most of an income or a tax that may be offset. Rounding up may pass the limit, but it can't
 // offset what isn't there.
 fn TaxYear.most_offset(self, amount: Amount, limit: Rate) -> Amount {
+  claim result.units == @room(amount.units, limit).most()
+  claim result <= amount and result <= share_of(amount, limit) + 0.50
+  claim share_of(amount, limit) - result < 1
+
   share = share_of(amount, limit)
   if @whole_dollars { without_cents(min(nearest_dollar(share), amount)) } else { share }
 }

@@ -8,10 +8,13 @@ import ./pool {
   is_used_in_order,
 }
 import ./promises {
-  are_alike, are_equal, cents_arisen, credits_in, have_same_facts, is_carried_through,
-  is_right_entry, is_unused_before, is_worked_out, lists_each_once, losses_in, times_listed,
+  are_alike, are_credits_carried, are_equal, caps_on_credits, cents_arisen, credits_in,
+  have_same_facts, is_carried_through, is_right_entry, is_unused_before, is_worked_out,
+  lists_each_once, losses_in, times_listed,
 }
 import ./tax_year { Return, Room }
+import ./turn_lemmas { same_uses_add_up_alike, turns_go_one_way }
+import ./turns { Cap }
 import ./units { Year }
 
 proof fn use_in_a_year(amount: Carryover, year: Int) {
@@ -130,6 +133,19 @@ proof fn queues_are_alike(history: History, a: [Carryover], b: [Carryover], room
   }
 }
 
+proof fn credits_are_alike(a: [Carryover], b: [Carryover], caps: [Cap], first: Year) {
+  require identical(entries_of(a), entries_of(b))
+  require are_credits_carried(a, caps, first), are_credits_carried(b, caps, first)
+  claim are_alike(a, b)
+  claim every year: Int { cents_used(a, year) == cents_used(b, year) }
+
+  last = first + caps.size - 1
+  turns_go_one_way(a, b, caps, first, last, last)
+  prove every year: Int { cents_used(a, year) == cents_used(b, year) } by {
+    same_uses_add_up_alike(a, b, year, last)
+  }
+}
+
 proof fn one_window(rules: CarryRules, kind: Kind, origin: Int, a: Window, b: Window) {
   require rules.gives(kind, origin, a), rules.gives(kind, origin, b)
   claim identical(a, b)
@@ -220,10 +236,7 @@ pub proof fn is_the_only_answer(
   loss_rooms = positions.map(at => history.years[at].room_for_losses(a_sheets[at]))
   queues_are_alike(history, losses_in(a), losses_in(b), loss_rooms)
   prove every at in 0..a_sheets.size { a_sheets[at].loss_deduction == b_sheets[at].loss_deduction }
-  prove every at, year in history.years {
-    year.room_for_credits(a_sheets[at]) == year.room_for_credits(b_sheets[at])
-  }
-
-  credit_rooms = positions.map(at => history.years[at].room_for_credits(a_sheets[at]))
-  queues_are_alike(history, credits_in(a), credits_in(b), credit_rooms)
+  caps = caps_on_credits(history, a_sheets)
+  prove identical(caps, caps_on_credits(history, b_sheets))
+  credits_are_alike(credits_in(a), credits_in(b), caps, history.years[0].year)
 }

@@ -1,0 +1,364 @@
+// What follows from the turns in which credits are used.
+import ./carryover { Carryover }
+import ./pool { cents_used, entries_of, is_oldest_first }
+import ./turns {
+  Cap, cents_offered, cents_wanted, go_to_own_years, goes_to_own_year, has_had_turns,
+  have_same_uses, is_turn, is_used_within, offer_of, spares_none_ahead, takes,
+}
+import ./units { Year }
+
+pub proof fn taking_adds_up(
+  before: [Carryover],
+  after: [Carryover],
+  year: Int,
+  latest: Int,
+  cents: Int,
+  count: Int,
+) {
+  require takes(before, after, year, latest, cents), cents >= 0, 0 <= count <= before.size
+  claim cents_used(after[..count], year)
+    == cents_used(before[..count], year) + min(cents, cents_offered(before[..count], year, latest))
+  claim every other: Int {
+    other == year or cents_used(after[..count], other) == cents_used(before[..count], other)
+  }
+
+  claim every other: Int {
+    cents_offered(after[..count], other, latest) <= cents_offered(before[..count], other, latest)
+  }
+
+  decreases count
+
+  if count > 0 {
+    taking_adds_up(before, after, year, latest, cents, count - 1)
+    one_more(before, count - 1)
+    one_more(after, count - 1)
+  }
+}
+
+pub proof fn one_more(queue: [Carryover], at: Int) {
+  require 0 <= at < queue.size
+  claim every year: Int {
+    cents_used(queue[..at + 1], year)
+      == cents_used(queue[..at], year) + queue[at].cents_used_in(year)
+  }
+
+  claim every year: Int, latest: Int {
+    cents_offered(queue[..at + 1], year, latest)
+      == cents_offered(queue[..at], year, latest) + offer_of(queue[at], year, latest)
+  }
+}
+
+pub proof fn offers_are_bounded(queue: [Carryover]) {
+  claim every year: Int, latest: Int {
+    cents_offered(queue, year, latest) <= queue.size * 2 * Int.max_value()
+  }
+
+  decreases queue.size
+
+  if queue.size > 0 {
+    offers_are_bounded(queue[..queue.size - 1])
+    one_more(queue, queue.size - 1)
+  }
+}
+
+pub proof fn same_uses_add_up_alike(a: [Carryover], b: [Carryover], year: Int, latest: Int) {
+  require have_same_uses(a, b)
+  claim cents_used(a, year) == cents_used(b, year)
+  claim cents_offered(a, year, latest) == cents_offered(b, year, latest)
+}
+
+pub proof fn own_turn_follows(
+  before: List<Carryover>,
+  after: [Carryover],
+  caps: [Cap],
+  first: Year,
+  latest: Int,
+) {
+  require first <= latest < first + caps.size <= 10_000
+  require has_had_turns(before, caps, first, latest - 1, latest - 1)
+  require is_turn(before, after, caps[latest - first], latest, latest)
+  claim has_had_turns(after, caps, first, latest, first)
+}
+
+pub proof fn carryback_follows(
+  before: List<Carryover>,
+  after: [Carryover],
+  caps: [Cap],
+  first: Year,
+  latest: Int,
+  year: Int,
+) {
+  require first <= year < latest < first + caps.size <= 10_000
+  require has_had_turns(before, caps, first, latest, year)
+  require is_turn(before, after, caps[year - first], year, latest)
+  claim has_had_turns(after, caps, first, latest, year + 1)
+}
+
+// A turn that takes nothing can be passed over.
+pub proof fn idle_turns_pass(
+  queue: List<Carryover>,
+  caps: [Cap],
+  first: Year,
+  latest: Int,
+  next: Int,
+) {
+  require first <= next <= latest < first + caps.size <= 10_000
+  require has_had_turns(queue, caps, first, latest, first)
+  require every at in 0..next - first { cents_wanted(queue, caps[at], first + at, latest) == 0 }
+  claim has_had_turns(queue, caps, first, latest, next)
+  decreases next - first
+
+  if next > first {
+    idle_turns_pass(queue, caps, first, latest, next - 1)
+    prove cents_wanted(queue, caps[next - 1 - first], next - 1, latest) == 0
+    prove takes(queue, queue, next - 1, latest, 0)
+    carryback_follows(queue, queue, caps, first, latest, next - 1)
+  }
+}
+
+proof fn takes_alike(
+  a_before: [Carryover],
+  a: [Carryover],
+  b_before: [Carryover],
+  b: [Carryover],
+  cap: Cap,
+  year: Int,
+  latest: Int,
+) {
+  require have_same_uses(a_before, b_before)
+  require is_turn(a_before, a, cap, year, latest), is_turn(b_before, b, cap, year, latest)
+  claim have_same_uses(a, b)
+
+  same_uses_add_up_alike(a_before, b_before, year, latest)
+  prove every at in 0..a.size { a[at].gives(b[at], 0, 0) } by {
+    same_uses_add_up_alike(a_before[..at], b_before[..at], year, latest)
+  }
+}
+
+pub proof fn taking_keeps_entries(
+  before: [Carryover],
+  after: [Carryover],
+  year: Int,
+  latest: Int,
+  cents: Int,
+) {
+  require takes(before, after, year, latest, cents)
+  claim identical(entries_of(before), entries_of(after))
+}
+
+// The turns leave no freedom.
+pub proof fn turns_go_one_way(
+  a: [Carryover],
+  b: [Carryover],
+  caps: [Cap],
+  first: Year,
+  latest: Int,
+  next: Int,
+) {
+  require identical(entries_of(a), entries_of(b))
+  require has_had_turns(a, caps, first, latest, next), has_had_turns(b, caps, first, latest, next)
+  claim have_same_uses(a, b)
+  decreases (latest - first + 1, next - first)
+
+  if latest >= first {
+    year = if next == first { latest } else { next - 1 }
+    was_latest = if next == first { latest - 1 } else { latest }
+    was_next = if next == first { latest - 1 } else { next - 1 }
+    cap = caps[year - first]
+    prove every x: List<Carryover>, y: List<Carryover> {
+      if has_had_turns(x, caps, first, was_latest, was_next)
+          and has_had_turns(y, caps, first, was_latest, was_next)
+          and is_turn(x, a, cap, year, latest)
+          and is_turn(y, b, cap, year, latest) {
+        have_same_uses(a, b)
+      }
+    } by {
+      taking_keeps_entries(x, a, year, latest, cents_wanted(x, cap, year, latest))
+      taking_keeps_entries(y, b, year, latest, cents_wanted(y, cap, year, latest))
+      turns_go_one_way(x, y, caps, first, was_latest, was_next)
+      takes_alike(x, a, y, b, cap, year, latest)
+    }
+  } else {
+    prove every at in 0..a.size { identical(entries_of(a)[at], entries_of(b)[at]) }
+  }
+}
+
+// Expiry changes no use.
+pub proof fn same_uses_had_same_turns(
+  a: [Carryover],
+  b: [Carryover],
+  caps: [Cap],
+  first: Year,
+  latest: Int,
+) {
+  require first <= latest, has_had_turns(a, caps, first, latest, latest), have_same_uses(a, b)
+  claim has_had_turns(b, caps, first, latest, latest)
+
+  year = if latest == first { latest } else { latest - 1 }
+  prove every x: List<Carryover> {
+    if is_turn(x, a, caps[year - first], year, latest) {
+      is_turn(x, b, caps[year - first], year, latest)
+    }
+  }
+}
+
+pub spec fn is_queue(queue: [Carryover]) -> Bool {
+  is_oldest_first(queue) and every each in queue { each.window.covers(each.origin) }
+}
+
+pub spec fn are_whole(caps: [Cap]) -> Bool {
+  every cap in caps { not cap.whole_dollars or cap.most % 100 == 0 }
+}
+
+proof fn taking_spares_none(
+  before: [Carryover],
+  after: [Carryover],
+  year: Int,
+  latest: Int,
+  cents: Int,
+) {
+  require takes(before, after, year, latest, cents),
+    is_oldest_first(before),
+    spares_none_ahead(before)
+  claim spares_none_ahead(after)
+
+  prove every j in 0..before.size {
+    every i in 0..j {
+      cents_offered(before[..i], year, latest) + offer_of(before[i], year, latest)
+        <= cents_offered(before[..j], year, latest)
+    }
+  } by {
+    offers_grow(before, year, latest, i, j)
+  }
+}
+
+proof fn offers_grow(queue: [Carryover], year: Int, latest: Int, i: Int, j: Int) {
+  require 0 <= i < j <= queue.size
+  claim cents_offered(queue[..i], year, latest) + offer_of(queue[i], year, latest)
+    <= cents_offered(queue[..j], year, latest)
+}
+
+proof fn own_turn_comes_first(
+  before: [Carryover],
+  after: [Carryover],
+  cap: Cap,
+  year: Int,
+  at: Int,
+) {
+  require is_turn(before, after, cap, year, year), 0 <= at < before.size
+  require not cap.whole_dollars or cap.most % 100 == 0
+  require every each in before { each.cents_used_in(year) == 0 }
+  require before[at].origin == year, before[at].window.covers(year), before[at].is_unused()
+  claim goes_to_own_year(after, at, cap)
+
+  prove cents_used(before, year) == 0 and cents_used(before[..at + 1], year) == 0
+
+  taking_adds_up(before, after, year, year, cents_wanted(before, cap, year, year), at + 1)
+  one_more(before, at)
+  offers_grow(before, year, year, at, before.size)
+  prove cents_offered(before[..at + 1], year, year) <= cents_offered(before, year, year)
+}
+
+proof fn own_year_keeps_its_use(
+  before: [Carryover],
+  after: [Carryover],
+  year: Int,
+  latest: Int,
+  cents: Int,
+  at: Int,
+  cap: Cap,
+) {
+  require takes(before, after, year, latest, cents), cents >= 0, goes_to_own_year(before, at, cap)
+  claim goes_to_own_year(after, at, cap)
+
+  taking_adds_up(before, after, year, latest, cents, at + 1)
+}
+
+proof fn turn_does_no_harm(
+  before: [Carryover],
+  after: [Carryover],
+  caps: [Cap],
+  first: Year,
+  was_latest: Int,
+  year: Int,
+  latest: Int,
+) {
+  require first <= year <= latest < first + caps.size <= 10_000, are_whole(caps), is_queue(before)
+  require was_latest == if year == latest { latest - 1 } else { latest }
+  require is_turn(before, after, caps[year - first], year, latest)
+  require is_used_within(before, first, was_latest), spares_none_ahead(before)
+  require go_to_own_years(before, caps, first, was_latest)
+  claim is_used_within(after, first, latest) and spares_none_ahead(after)
+  claim go_to_own_years(after, caps, first, latest)
+
+  cents = cents_wanted(before, caps[year - first], year, latest)
+  taking_spares_none(before, after, year, latest, cents)
+  prove every at in 0..before.size {
+    if first <= before[at].origin <= latest {
+      goes_to_own_year(after, at, caps[before[at].origin - first])
+    }
+  } by {
+    if before[at].origin <= was_latest {
+      own_year_keeps_its_use(
+        before,
+        after,
+        year,
+        latest,
+        cents,
+        at,
+        caps[before[at].origin - first],
+      )
+    } else {
+      own_turn_comes_first(before, after, caps[year - first], year, at)
+    }
+  }
+}
+
+proof fn was_queue(before: [Carryover], after: [Carryover], cap: Cap, year: Int, latest: Int) {
+  require is_turn(before, after, cap, year, latest), is_queue(after)
+  claim is_queue(before)
+}
+
+pub proof fn turns_do_no_harm(
+  queue: [Carryover],
+  caps: [Cap],
+  first: Year,
+  latest: Int,
+  next: Int,
+) {
+  require has_had_turns(queue, caps, first, latest, next), is_queue(queue), are_whole(caps)
+  claim is_used_within(queue, first, latest)
+    and spares_none_ahead(queue)
+    and go_to_own_years(queue, caps, first, latest)
+  decreases (latest - first + 1, next - first)
+
+  if latest >= first {
+    year = if next == first { latest } else { next - 1 }
+    was_latest = if next == first { latest - 1 } else { latest }
+    was_next = if next == first { latest - 1 } else { next - 1 }
+    prove every x: List<Carryover> {
+      if has_had_turns(x, caps, first, was_latest, was_next)
+          and is_turn(x, queue, caps[year - first], year, latest) {
+        is_used_within(queue, first, latest)
+          and spares_none_ahead(queue)
+          and go_to_own_years(queue, caps, first, latest)
+      }
+    } by {
+      was_queue(x, queue, caps[year - first], year, latest)
+      turns_do_no_harm(x, caps, first, was_latest, was_next)
+      turn_does_no_harm(x, queue, caps, first, was_latest, year, latest)
+    }
+  }
+}
+
+pub proof fn uses_are_within(queue: [Carryover], first: Year, latest: Int) {
+  require is_used_within(queue, first, latest)
+  claim every year: Int { year >= first or cents_used(queue, year) == 0 }
+  claim every each in queue {
+    every use in each.uses { use.year <= latest }
+  }
+
+  prove every each in queue {
+    every use in each.uses { each.cents_used_in(use.year) > 0 }
+  }
+}
