@@ -175,7 +175,7 @@ Only tested:
 - That a report lists losses ahead of credits, and gives each amount one use a year, earliest first.
 - That over several amendments, what's paid for a closed year comes to its highest tax since it closed. Each step of that is proved.
 - That another project can add the library and call it.
-- That a history of 9,999 years is answered. Time grows with the number of years times the number of losses and credits, and times the number of corrections. On 9,999 years that each have a credit, a correction adds about 0.15 s, or a quarter more in whole dollars.
+- That a history of 9,999 years is answered. Time grows with the number of years times the number of losses and credits, and times the number of corrections. On 9,999 years that each have a credit, a correction adds about 0.25 s, or up to 1 s if every credit may go back to the first year.
 
 As a check on the claims themselves, whole reports and refusals are compared with a separate model that repeats until nothing changes. That takes 10,000 random histories, with figures from a few cents up to the largest, and a user's slips in half of them, and 2,500 more with a list of corrections. In two fifths of them, each year has an even chance of being in whole dollars.
 

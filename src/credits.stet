@@ -1,7 +1,7 @@
 // Places the credits. Unlike a loss, a credit goes to its own year first, and only the rest is
 // carried.
 import ./carryover { Carryover, Window }
-import ./pool { cents_used, entries_of, is_up_to_date }
+import ./pool { cents_used, entries_of, is_oldest_first, is_up_to_date }
 import ./turn_lemmas
 import ./turns {
   Cap, cents_offered, cents_wanted, fills_years, has_had_turns, have_same_uses, is_placed, is_turn,
@@ -62,7 +62,7 @@ spec fn Placement.is_settled(self, allowances: [Allowance], at: Int) -> Bool {
 
 // `queue` has the credits of every year, in the order in which a year takes them.
 pub fn place(queue: List<Carryover>, first_year: Year, allowances: [Allowance]) -> Placement {
-  proved require allowances.size > 0, first_year + allowances.size <= 10_000
+  proved require is_oldest_first(queue), allowances.size > 0, first_year + allowances.size <= 10_000
   proved require every each in queue { each.is_unused() and is_up_to_date(each, first_year) }
   claim never panics
   claim result.first_year == first_year and result.adds_up(allowances)
@@ -92,6 +92,7 @@ pub fn place(queue: List<Carryover>, first_year: Year, allowances: [Allowance]) 
     )
     invariant every at in 0..latest - first_year { placement.is_settled(allowances, at) }
 
+    proof turn_lemmas.same_entries_keep_order(queue, placement.credits)
     placement.add_year(allowances, latest)
   }
 
@@ -134,6 +135,7 @@ fn expire_before(edit credits: List<Carryover>, first_year: Year, year: Int) {
 fn Placement.add_year(edit self, allowances: [Allowance], latest: Year) {
   proved require @first_year <= latest < @first_year + allowances.size,
     @is_ready(allowances, latest - 1)
+  proved require is_oldest_first(@credits)
   proved require has_had_turns(@credits, caps_of(allowances), @first_year, latest - 1, latest - 1)
   proved require every at in 0..latest - @first_year { @is_settled(allowances, at) }
   claim never panics
@@ -175,44 +177,49 @@ fn offer_credits_of(
   first_year: Year,
   edit offers: List<i128>,
 ) -> Year {
-  proved require first_year <= year, are_live(credits, first_year)
+  proved require first_year <= year, are_live(credits, first_year), is_oldest_first(credits)
   proved require are_offers(offers, credits, first_year, year - 1)
   claim never panics
   claim offers.size == old offers.size and are_offers(offers, credits, first_year, year)
   claim first_year <= result <= year
   claim every at in 0..offers.size { first_year + at >= result or offers[at] == (old offers)[at] }
 
+  start = if year == first_year { 0 } else { count_through(credits, year - 1) }
+  end = count_through(credits, year)
   proof turn_lemmas.offers_are_bounded(credits)
+  proof turn_lemmas.offers_grow_by_year(credits, start, end, first_year, year)
+  arriving = credits[start..end]
+
   var reach = year
-  for done, credit in credits {
+  for done, credit in arriving {
     invariant offers.size == old offers.size and first_year <= reach <= year
     invariant every at in 0..offers.size {
       first_year + at >= reach or offers[at] == (old offers)[at]
     }
 
     invariant every at in 0..offers.size {
-      offers[at]
-        == (old offers)[at]
-          + cents_offered(credits[..done], first_year + at, year)
-          - if year == first_year {
-            0
-          } else {
-            cents_offered(credits[..done], first_year + at, year - 1)
-          }
+      offers[at] == (old offers)[at] + cents_offered(arriving[..done], first_year + at, year)
     }
 
     invariant every at in 0..offers.size {
       0 <= offers[at] <= (2 * credits.size + done) * Int.max_value()
     }
 
-    proof turn_lemmas.one_more(credits, done)
-    if max(credit.origin, first_year) == year {
-      add_over_window(edit offers, first_year, credit.window, credit.available.units)
-      reach = min(reach, max(credit.window.first, first_year))
-    }
+    proof turn_lemmas.one_more(arriving, done)
+    add_over_window(edit offers, first_year, credit.window, credit.available.units)
+    reach = min(reach, max(credit.window.first, first_year))
   }
 
   reach
+}
+
+// How many of the credits are from `year` or earlier.
+fn count_through(credits: [Carryover], year: Int) -> Int {
+  proved require is_oldest_first(credits)
+  claim 0 <= result <= credits.size
+  claim every at, credit in credits { (at < result) == (credit.origin <= year) }
+
+  credits.partition_point(credit => credit.origin <= year)
 }
 
 // Lets `year` use all that it still can of the credits up to `latest`.
@@ -234,6 +241,8 @@ fn Placement.take_turn(edit self, allowances: [Allowance], year: Year, latest: Y
   wanted = if allowance.whole_dollars { without_cents(usable) } else { usable }
   spec before = @credits
   prove wanted.units == cents_wanted(before, caps_of(allowances)[at], year, latest)
+  if wanted == 0 { return }
+
   draw(edit @credits, edit @offers, @first_year, year, latest, wanted)
   proof turn_lemmas.taking_adds_up(before, @credits, year, latest, wanted.units, before.size)
   proof turn_lemmas.taking_keeps_entries(before, @credits, year, latest, wanted.units)
@@ -285,8 +294,10 @@ fn draw(
       break
     }
 
-    amount = min(unmet, credits[at].available)
-    if amount > 0 and credits[at].origin <= latest and credits[at].window.covers(year) {
+    if credits[at].available > 0
+        and credits[at].origin <= latest
+        and credits[at].window.covers(year) {
+      amount = min(unmet, credits[at].available)
       spec so_far = credits
       credits[at].use_in(year, amount)
       prove every other: Int {

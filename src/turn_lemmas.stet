@@ -61,6 +61,42 @@ pub proof fn offers_are_bounded(queue: [Carryover]) {
   }
 }
 
+// The credits from `start` to `end` are the ones that are first offered in `year`.
+pub proof fn offers_grow_by_year(
+  queue: [Carryover],
+  start: Int,
+  end: Int,
+  first: Year,
+  year: Year,
+) {
+  require 0 <= start <= end <= queue.size
+  require every at, each in queue {
+    (at < start) == (year != first and each.origin < year) and (at < end) == (each.origin <= year)
+  }
+
+  claim every other: Int {
+    cents_offered(queue, other, year)
+      == cents_offered(queue[start..end], other, year)
+        + if year == first { 0 } else { cents_offered(queue, other, year - 1) }
+  }
+
+  decreases queue.size
+
+  if queue.size > 0 {
+    last = queue.size - 1
+    offers_grow_by_year(queue[..last], min(start, last), min(end, last), first, year)
+    one_more(queue, last)
+    if start <= last < end { one_more(queue[start..end], last - start) }
+  }
+}
+
+pub proof fn same_entries_keep_order(a: [Carryover], b: [Carryover]) {
+  require identical(entries_of(a), entries_of(b)), is_oldest_first(a)
+  claim is_oldest_first(b)
+
+  prove every at in 0..a.size { entries_of(a)[at].origin == b[at].origin }
+}
+
 pub proof fn same_uses_add_up_alike(a: [Carryover], b: [Carryover], year: Int, latest: Int) {
   require have_same_uses(a, b)
   claim cents_used(a, year) == cents_used(b, year)

@@ -59,3 +59,11 @@ echo '{"year": 1, "credits_earned": {"c": 8999999999999.60}}' | "$PROGRAM" round
 grep -qFx 'Years to amend: 1' out
 grep -qFx 'Net balance: 1.00 due' out
 grep -q '^  9999 c credit .* 0.60  9999: 8,999,999,999,999.40$' out
+
+# The longest carryback: each year leaves 60 cents of its own credit, which every earlier year is
+# offered, and which end up in the first.
+long_history '"income": 9000, "credits_earned": {"c": 100.60}, "tax": 0' \
+  | sed 's/"filed"/"whole_dollars": true, &/; s/"carry_back": 9999/&, "expires_after": 0/' > spare_cents
+echo '{"year": 1, "correct_miscalculations": true}' | "$PROGRAM" spare_cents - > out
+grep -qFx 'Net balance: 88,985,101.00 due' out
+grep -q '^  9999 c credit .* 0.40  *0.00  1: 0.20; 9999: 100.00$' out
