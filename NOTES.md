@@ -28,7 +28,6 @@ None.
 - There's one kind of loss. It's what deductions exceed income by, and it offsets any income.
 - Losses are applied before credits, and each loss goes to the earliest year that can use it.
 - Credits of all kinds wait in one queue, oldest first, even where a newer one expires as a result.
-- Of two credits from the same year, the one that expires sooner is used first, and then the first by name.
 - A credit's carryback to before the first year is refused even if all that its own year leaves is cents that were rounded off. A missing rule or a loss's carryback in the same returns is reported ahead of it.
 - Credits only reduce tax. None is paid out.
 - "Expired" and "available" are as of the end of the last year given, so what's left of an amount whose last year that is has expired.

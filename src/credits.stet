@@ -4,8 +4,7 @@ import ./carryover { Carryover, Window }
 import ./pool { cents_used, entries_of, is_oldest_first, is_up_to_date }
 import ./turn_lemmas
 import ./turns {
-  Cap, cents_offered, cents_wanted, fills_years, has_had_turns, have_same_uses, is_placed, is_turn,
-  offer_of, takes,
+  Cap, cents_offered, fills_years, has_had_turns, have_same_uses, is_placed, is_turn, takes,
 }
 import ./units { Amount, Money, NonNegative, Year, without_cents }
 
@@ -81,18 +80,9 @@ pub fn place(queue: List<Carryover>, first_year: Year, allowances: [Allowance]) 
   prove every year: Int { cents_used(queue, year) == 0 }
   end = first_year + allowances.size
   for latest in first_year..end {
-    invariant placement.first_year == first_year and placement.is_ready(allowances, latest - 1)
-    invariant identical(entries_of(placement.credits), entries_of(queue))
-    invariant has_had_turns(
-      placement.credits,
-      caps_of(allowances),
-      first_year,
-      latest - 1,
-      latest - 1,
-    )
+    // No earlier year can use any more of the credits so far, so only a new one's reach is visited.
     invariant every at in 0..latest - first_year { placement.is_settled(allowances, at) }
 
-    proof turn_lemmas.same_entries_keep_order(queue, placement.credits)
     placement.add_year(allowances, latest)
   }
 
@@ -109,8 +99,6 @@ pub fn place(queue: List<Carryover>, first_year: Year, allowances: [Allowance]) 
   prove every at in 0..allowances.size {
     cents_used(placement.credits, first_year + at) == cents_used(before, first_year + at)
       and cents_offered(placement.credits, first_year + at, end - 1) == placement.offers[at]
-  } by {
-    turn_lemmas.same_uses_add_up_alike(before, placement.credits, first_year + at, end - 1)
   }
 
   placement
@@ -147,25 +135,15 @@ fn Placement.add_year(edit self, allowances: [Allowance], latest: Year) {
   spec caps = caps_of(allowances)
   reach = offer_credits_of(latest, @credits, @first_year, edit @offers)
   prove every at in 0..reach - @first_year { @is_settled(allowances, at) }
-  spec unused = @credits
   @take_turn(allowances, latest, latest)
-  proof turn_lemmas.own_turn_follows(unused, @credits, caps, @first_year, latest)
-  prove every at in 0..reach - @first_year {
-    @is_settled(allowances, at) and cents_wanted(@credits, caps[at], @first_year + at, latest) == 0
-  }
 
   proof turn_lemmas.idle_turns_pass(@credits, caps, @first_year, latest, reach)
 
   for earlier in reach..latest {
-    invariant @first_year == old @first_year and @is_ready(allowances, latest)
-    invariant identical(entries_of(@credits), entries_of(unused))
     invariant has_had_turns(@credits, caps, @first_year, latest, earlier)
-    invariant every at in 0..earlier - @first_year { @is_settled(allowances, at) }
     invariant @is_settled(allowances, latest - @first_year)
 
-    spec before = @credits
     @take_turn(allowances, earlier, latest)
-    proof turn_lemmas.carryback_follows(before, @credits, caps, @first_year, latest, earlier)
   }
 }
 
@@ -192,11 +170,6 @@ fn offer_credits_of(
 
   var reach = year
   for done, credit in arriving {
-    invariant offers.size == old offers.size and first_year <= reach <= year
-    invariant every at in 0..offers.size {
-      first_year + at >= reach or offers[at] == (old offers)[at]
-    }
-
     invariant every at in 0..offers.size {
       offers[at] == (old offers)[at] + cents_offered(arriving[..done], first_year + at, year)
     }
@@ -205,7 +178,6 @@ fn offer_credits_of(
       0 <= offers[at] <= (2 * credits.size + done) * Int.max_value()
     }
 
-    proof turn_lemmas.one_more(arriving, done)
     add_over_window(edit offers, first_year, credit.window, credit.available.units)
     reach = min(reach, max(credit.window.first, first_year))
   }
@@ -240,12 +212,10 @@ fn Placement.take_turn(edit self, allowances: [Allowance], year: Year, latest: Y
   usable: Amount = Money.units(Int(min(i128((allowance.most - @used[at]).units), @offers[at])))
   wanted = if allowance.whole_dollars { without_cents(usable) } else { usable }
   spec before = @credits
-  prove wanted.units == cents_wanted(before, caps_of(allowances)[at], year, latest)
   if wanted == 0 { return }
 
   draw(edit @credits, edit @offers, @first_year, year, latest, wanted)
   proof turn_lemmas.taking_adds_up(before, @credits, year, latest, wanted.units, before.size)
-  proof turn_lemmas.taking_keeps_entries(before, @credits, year, latest, wanted.units)
   @used[at] += wanted
 }
 
@@ -271,40 +241,20 @@ fn draw(
   spec before = credits
   var unmet: NonNegative = wanted
   for at in 0..credits.size {
-    invariant credits.size == before.size and offers.size == old offers.size
     invariant unmet.units == max(wanted.units - cents_offered(before[..at], year, latest), 0)
-    invariant every done in 0..at {
-      was_unmet = max(wanted.units - cents_offered(before[..done], year, latest), 0)
-      before[done].gives(credits[done], year, min(was_unmet, offer_of(before[done], year, latest)))
-    }
 
     invariant every rest in at..credits.size { identical(credits[rest], before[rest]) }
     invariant are_live(credits, first_year) and are_offers(offers, credits, first_year, latest)
-    invariant every other in 0..offers.size { offers[other] <= (old offers)[other] }
     invariant cents_offered(credits, year, latest)
       == cents_offered(before, year, latest) - wanted.units + unmet.units
 
-    proof turn_lemmas.one_more(before, at)
-    if unmet == 0 {
-      prove every rest in at..before.size {
-        cents_offered(before[..rest], year, latest) >= cents_offered(before[..at], year, latest)
-      }
-
-      prove cents_offered(before, year, latest) >= cents_offered(before[..at], year, latest)
-      break
-    }
+    if unmet == 0 { break }
 
     if credits[at].available > 0
         and credits[at].origin <= latest
         and credits[at].window.covers(year) {
       amount = min(unmet, credits[at].available)
-      spec so_far = credits
       credits[at].use_in(year, amount)
-      prove every other: Int {
-        cents_offered(credits, other, latest)
-          == cents_offered(so_far, other, latest)
-            - if so_far[at].window.covers(other) { amount.units } else { 0 }
-      }
 
       add_over_window(edit offers, first_year, credits[at].window, -amount.units)
       unmet -= amount
@@ -326,10 +276,6 @@ fn add_over_window(edit offers: List<i128>, first_year: Year, window: Window, ce
   last_year = first_year + offers.size - 1
   start = max(window.first, first_year)
   for year in start..min(window.last else last_year, last_year) + 1 {
-    invariant offers.size == old offers.size and every at in 0..offers.size {
-      offers[at] == (old offers)[at] + if start <= first_year + at < year { cents } else { 0 }
-    }
-
     offers[year - first_year] += cents
   }
 }

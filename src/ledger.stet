@@ -3,17 +3,17 @@ import ./carryover { Carryover, Kind }
 import ./credits { Allowance, caps_of, place }
 import ./history { History }
 import ./lemmas
-import ./pool { Entry, Pool, cents_used, entries_of, is_by_name, is_queued, is_up_to_date }
+import ./pool { Entry, Pool, cents_used, entries_of, is_by_name, is_queued }
 import ./problem { Problem }
 import ./promises {
-  cannot_carry, cents_arisen, cents_of_kind, have_same_facts, is_right_entry,
-  is_right_before_credits, are_credits_carried, caps_on_credits, credits_in, is_carried_through,
-  names_cut_off, none_is_cut_off, is_unused_before, is_worked_out, lists_each_once,
-  reaches_unknown_year, stops_carrying, times_listed,
+  are_credits_carried, cannot_carry, caps_on_credits, cents_arisen, cents_of_kind, credits_in,
+  have_same_facts, is_right_before_credits, is_right_entry, is_unused_before, is_worked_out,
+  lists_each_once, names_cut_off, none_is_cut_off, reaches_unknown_year, stops_carrying,
+  times_listed,
 }
 import ./tax_year { Credits, Return, has_same_facts }
 import ./turn_lemmas
-import ./units { Amount, NonNegative, Year }
+import ./units { NonNegative, Year }
 
 // A return for each year, and the losses and credits as they stand after the last.
 pub data Ledger { prepared: List<Return>, losses: Pool, credits: List<Carryover> }
@@ -82,18 +82,7 @@ fn deduct_losses(history: History, drafts: [Return], edit losses: Pool) -> List<
   }
 
   var prepared = List<Return>()
-  for at, year in history.years {
-    invariant prepared.size == at and losses.next_year == history.first_year() + at
-    invariant identical(entries_of(losses.carryovers), entries_of(old losses.carryovers))
-    invariant have_same_facts(prepared, drafts[..at])
-    invariant is_unused_before(losses.carryovers, history.years[0].year)
-    invariant every done, sheet in prepared {
-      sheet.credits_used == 0
-        and is_right_before_credits(history.years[done], sheet, losses.carryovers)
-    }
-
-    prepared.push(year.prepare(drafts[at], edit losses))
-  }
+  for at, year in history.years { prepared.push(year.prepare(drafts[at], edit losses)) }
 
   prepared
 }
@@ -129,18 +118,8 @@ fn use_credits(history: History, edit sheets: List<Return>, unused: Pool) -> Lis
     allowances.push(year.allowance_for_credits(sheets[at].tax))
   }
 
-  prove history.years[sheets.size - 1].year <= 9999
   placement = place(unused.carryovers, first_year, allowances)
   for at, used in placement.used {
-    invariant sheets.size == old sheets.size and every other, sheet in sheets {
-      was = (old sheets)[other]
-      credits_used: Amount = if other < at { placement.used[other] } else { 0 }
-      has_same_facts(sheet, was)
-        and sheet.loss_deduction == was.loss_deduction
-        and sheet.tax.units + credits_used.units == was.tax.units
-        and sheet.credits_used == credits_used
-    }
-
     sheets[at].credits_used = used
     sheets[at].tax -= used
   }

@@ -3,15 +3,15 @@ import ./amendment { Correction }
 import ./carryover { Carryover, Kind }
 import ./credits { are_expired }
 import ./history { History }
-import ./pool { Entry, entries_of, is_oldest_first, is_queued }
+import ./pool { Entry, entries_of, is_queued }
 import ./promises {
-  are_equal, are_right_shares, are_rounded, cannot_carry, cents_due, cents_shared, corrects,
-  filed_returns, is_amended_through, cents_arisen, credits_in, have_same_facts, is_amended,
-  is_worked_out, losses_in, are_credits_carried, caps_on_credits, lists_each_once,
+  are_credits_carried, are_equal, are_right_shares, are_rounded, caps_on_credits, cents_arisen,
+  cents_due, cents_shared, credits_in, filed_returns, have_same_facts, is_amended,
+  is_amended_through, is_worked_out, lists_each_once, losses_in,
 }
 import ./ripple { Share }
-import ./tax_year { Return, TaxYear, has_same_facts }
-import ./turn_lemmas { are_whole, is_queue, turns_do_no_harm, uses_are_within }
+import ./tax_year { Return, TaxYear }
+import ./turn_lemmas { are_whole, turns_do_no_harm, uses_are_within }
 import ./turns { Cap, fills_years, is_placed }
 import ./uniqueness { is_the_only_answer }
 import ./units { Year, max_figure }
@@ -54,10 +54,6 @@ pub proof fn placed_credits_are_carried(
   claim are_credits_carried(credits, caps, first)
 
   last = first + caps.size - 1
-  prove every at in 0..credits.size {
-    entries_of(credits)[at].origin == credits[at].origin
-      and credits[at].window.covers(credits[at].origin)
-  }
 
   turns_do_no_harm(credits, caps, first, last, last)
   uses_are_within(credits, first, last)

@@ -1,20 +1,19 @@
 // Rules that compare calls of `amend_years`.
 import ./amendment { Correction, MultiYearAmendment, has_each_year_once }
-import ./carryover { Carryover, Window }
+import ./carryover { Carryover }
 import ./filing { history_after, is_report_on }
 import ./history { History }
 import ./lemmas { equal_returns_owe_the_same, only_facts_arise }
 import ./pool { Entry, entries_of }
 import ./problem { Problem }
 import ./promises {
-  are_alike, are_equal, cannot_carry, cents_arisen, cents_due, cents_due_for, corrects,
-  is_earliest_first, is_filed, settles, corrected_returns, credits_in, filed_returns, has_year,
-  have_same_facts, have_same_law, is_amended, is_justified, is_worked_out, lists_each_once,
-  caps_on_credits, names_cut_off, none_is_cut_off, losses_in, names_known_credits,
-  names_miscalculated, times_listed,
+  are_alike, are_equal, cannot_carry, caps_on_credits, cents_due, cents_due_for, corrected_returns,
+  corrects, credits_in, filed_returns, has_year, have_same_facts, have_same_law, is_amended,
+  is_earliest_first, is_filed, is_justified, is_worked_out, lists_each_once, losses_in,
+  names_known_credits, names_miscalculated, none_is_cut_off, settles,
 }
-import ./ripple { Change, Report, amend_years }
-import ./tax_year { Return, TaxYear, has_same_facts }
+import ./ripple { Change, amend_years }
+import ./tax_year { Return, TaxYear }
 import ./uniqueness { is_the_only_answer }
 
 spec fn carry_alike(a: [Carryover], b: [Carryover]) -> Bool {
@@ -176,8 +175,6 @@ proof fn equal_returns_list_no_year(history: History, changes: [Change]) {
 
   if changes.first() is some(change) {
     at = change.year - history.years[0].year
-    prove change.corrected != history.years[at].filed
-    prove identical(corrected_returns(history.years, changes)[at], change.corrected)
     prove filed_returns(history)[at] == corrected_returns(history.years, changes)[at]
   }
 }
@@ -313,9 +310,6 @@ proof fn nothing_justifies_refusal(
     if not have_same_facts(sheets, filed) {
       amends_one_way(history, amendment.corrections, sheets, filed)
     }
-
-    is_the_only_answer(history, sheets, others, filed, carryovers)
-    are_cut_off_alike(history, credits_in(others), credits_in(carryovers))
   }
 
   all_can_be_carried(history, filed, entries_of(carryovers), problem)
@@ -324,16 +318,8 @@ proof fn nothing_justifies_refusal(
       not cannot_carry(history, sheets, problem)
     }
   } by {
-    amends_one_way(history, amendment.corrections, sheets, filed)
     only_facts_arise(history, sheets, filed)
   }
-}
-
-proof fn are_cut_off_alike(history: History, a: [Carryover], b: [Carryover]) {
-  require are_alike(a, b), none_is_cut_off(history, b)
-  claim none_is_cut_off(history, a)
-
-  prove every at in 0..a.size { identical(entries_of(a)[at], entries_of(b)[at]) }
 }
 
 proof fn all_can_be_carried(
@@ -344,16 +330,6 @@ proof fn all_can_be_carried(
 ) {
   require lists_each_once(history, sheets, entries)
   claim not cannot_carry(history, sheets, problem)
-
-  if problem is :no_rule(kind, origin) | :needs_earlier_years(kind, origin, _)
-      and cents_arisen(history, sheets, kind, origin) > 0 {
-    prove times_listed(entries, kind, origin) > 0
-    if entries.first_where(each => each.kind == kind and each.origin == origin) is some(entry) {
-      prove every window: Window {
-        if history.rules.gives(kind, origin, window) { window.first == entry.window.first }
-      }
-    }
-  }
 }
 
 proof fn amending_again_changes_nothing(

@@ -30,21 +30,6 @@ pub proof fn taking_adds_up(
 
   if count > 0 {
     taking_adds_up(before, after, year, latest, cents, count - 1)
-    one_more(before, count - 1)
-    one_more(after, count - 1)
-  }
-}
-
-pub proof fn one_more(queue: [Carryover], at: Int) {
-  require 0 <= at < queue.size
-  claim every year: Int {
-    cents_used(queue[..at + 1], year)
-      == cents_used(queue[..at], year) + queue[at].cents_used_in(year)
-  }
-
-  claim every year: Int, latest: Int {
-    cents_offered(queue[..at + 1], year, latest)
-      == cents_offered(queue[..at], year, latest) + offer_of(queue[at], year, latest)
   }
 }
 
@@ -55,10 +40,7 @@ pub proof fn offers_are_bounded(queue: [Carryover]) {
 
   decreases queue.size
 
-  if queue.size > 0 {
-    offers_are_bounded(queue[..queue.size - 1])
-    one_more(queue, queue.size - 1)
-  }
+  if queue.size > 0 { offers_are_bounded(queue[..queue.size - 1]) }
 }
 
 // The credits from `start` to `end` are the ones that are first offered in `year`.
@@ -85,49 +67,13 @@ pub proof fn offers_grow_by_year(
   if queue.size > 0 {
     last = queue.size - 1
     offers_grow_by_year(queue[..last], min(start, last), min(end, last), first, year)
-    one_more(queue, last)
-    if start <= last < end { one_more(queue[start..end], last - start) }
   }
-}
-
-pub proof fn same_entries_keep_order(a: [Carryover], b: [Carryover]) {
-  require identical(entries_of(a), entries_of(b)), is_oldest_first(a)
-  claim is_oldest_first(b)
-
-  prove every at in 0..a.size { entries_of(a)[at].origin == b[at].origin }
 }
 
 pub proof fn same_uses_add_up_alike(a: [Carryover], b: [Carryover], year: Int, latest: Int) {
   require have_same_uses(a, b)
   claim cents_used(a, year) == cents_used(b, year)
   claim cents_offered(a, year, latest) == cents_offered(b, year, latest)
-}
-
-pub proof fn own_turn_follows(
-  before: List<Carryover>,
-  after: [Carryover],
-  caps: [Cap],
-  first: Year,
-  latest: Int,
-) {
-  require first <= latest < first + caps.size <= 10_000
-  require has_had_turns(before, caps, first, latest - 1, latest - 1)
-  require is_turn(before, after, caps[latest - first], latest, latest)
-  claim has_had_turns(after, caps, first, latest, first)
-}
-
-pub proof fn carryback_follows(
-  before: List<Carryover>,
-  after: [Carryover],
-  caps: [Cap],
-  first: Year,
-  latest: Int,
-  year: Int,
-) {
-  require first <= year < latest < first + caps.size <= 10_000
-  require has_had_turns(before, caps, first, latest, year)
-  require is_turn(before, after, caps[year - first], year, latest)
-  claim has_had_turns(after, caps, first, latest, year + 1)
 }
 
 // A turn that takes nothing can be passed over.
@@ -144,12 +90,7 @@ pub proof fn idle_turns_pass(
   claim has_had_turns(queue, caps, first, latest, next)
   decreases next - first
 
-  if next > first {
-    idle_turns_pass(queue, caps, first, latest, next - 1)
-    prove cents_wanted(queue, caps[next - 1 - first], next - 1, latest) == 0
-    prove takes(queue, queue, next - 1, latest, 0)
-    carryback_follows(queue, queue, caps, first, latest, next - 1)
-  }
+  if next > first { idle_turns_pass(queue, caps, first, latest, next - 1) }
 }
 
 proof fn takes_alike(
@@ -210,12 +151,9 @@ pub proof fn turns_go_one_way(
       }
     } by {
       taking_keeps_entries(x, a, year, latest, cents_wanted(x, cap, year, latest))
-      taking_keeps_entries(y, b, year, latest, cents_wanted(y, cap, year, latest))
       turns_go_one_way(x, y, caps, first, was_latest, was_next)
       takes_alike(x, a, y, b, cap, year, latest)
     }
-  } else {
-    prove every at in 0..a.size { identical(entries_of(a)[at], entries_of(b)[at]) }
   }
 }
 
@@ -263,15 +201,7 @@ proof fn taking_spares_none(
       cents_offered(before[..i], year, latest) + offer_of(before[i], year, latest)
         <= cents_offered(before[..j], year, latest)
     }
-  } by {
-    offers_grow(before, year, latest, i, j)
   }
-}
-
-proof fn offers_grow(queue: [Carryover], year: Int, latest: Int, i: Int, j: Int) {
-  require 0 <= i < j <= queue.size
-  claim cents_offered(queue[..i], year, latest) + offer_of(queue[i], year, latest)
-    <= cents_offered(queue[..j], year, latest)
 }
 
 proof fn own_turn_comes_first(
@@ -290,9 +220,6 @@ proof fn own_turn_comes_first(
   prove cents_used(before, year) == 0 and cents_used(before[..at + 1], year) == 0
 
   taking_adds_up(before, after, year, year, cents_wanted(before, cap, year, year), at + 1)
-  one_more(before, at)
-  offers_grow(before, year, year, at, before.size)
-  prove cents_offered(before[..at + 1], year, year) <= cents_offered(before, year, year)
 }
 
 proof fn own_year_keeps_its_use(
@@ -350,11 +277,6 @@ proof fn turn_does_no_harm(
   }
 }
 
-proof fn was_queue(before: [Carryover], after: [Carryover], cap: Cap, year: Int, latest: Int) {
-  require is_turn(before, after, cap, year, latest), is_queue(after)
-  claim is_queue(before)
-}
-
 pub proof fn turns_do_no_harm(
   queue: [Carryover],
   caps: [Cap],
@@ -380,7 +302,6 @@ pub proof fn turns_do_no_harm(
           and go_to_own_years(queue, caps, first, latest)
       }
     } by {
-      was_queue(x, queue, caps[year - first], year, latest)
       turns_do_no_harm(x, caps, first, was_latest, was_next)
       turn_does_no_harm(x, queue, caps, first, was_latest, year, latest)
     }

@@ -4,16 +4,14 @@ import ./carryover { Carryover, Kind, Window }
 import ./history { History }
 import ./lemmas { only_facts_arise }
 import ./pool {
-  Entry, cents_usable, cents_used, entries_of, goes_before, is_drained, is_queued, is_up_to_date,
-  is_used_in_order,
+  Entry, cents_usable, cents_used, entries_of, is_drained, is_queued, is_used_in_order,
 }
 import ./promises {
-  are_alike, are_credits_carried, are_equal, caps_on_credits, cents_arisen, credits_in,
-  have_same_facts, is_carried_through, is_right_entry, is_unused_before, is_worked_out,
-  lists_each_once, losses_in, times_listed,
+  are_alike, are_credits_carried, are_equal, caps_on_credits, credits_in, have_same_facts,
+  is_carried_through, is_unused_before, is_worked_out, lists_each_once, losses_in, times_listed,
 }
 import ./tax_year { Return, Room }
-import ./turn_lemmas { same_uses_add_up_alike, turns_go_one_way }
+import ./turn_lemmas { turns_go_one_way }
 import ./turns { Cap }
 import ./units { Year }
 
@@ -129,7 +127,6 @@ proof fn queues_are_alike(history: History, a: [Carryover], b: [Carryover], room
   } by {
     // Outside the history's years, neither uses anything.
     nothing_is_used_before(a, first_year, at)
-    nothing_is_used_before(b, first_year, at)
   }
 }
 
@@ -141,9 +138,6 @@ proof fn credits_are_alike(a: [Carryover], b: [Carryover], caps: [Cap], first: Y
 
   last = first + caps.size - 1
   turns_go_one_way(a, b, caps, first, last, last)
-  prove every year: Int { cents_used(a, year) == cents_used(b, year) } by {
-    same_uses_add_up_alike(a, b, year, last)
-  }
 }
 
 proof fn one_window(rules: CarryRules, kind: Kind, origin: Int, a: Window, b: Window) {
