@@ -18,7 +18,7 @@ In the first example, 40,000 of deductions were missed in 2021. The larger loss 
       Tax                  2,000.00   1,000.00   -1,000.00
       Balance: nothing due (the year is closed, so 1,000.00 overpaid isn't refunded)
 
-A year is **miscalculated** if its filed `loss_deduction`, `credits_used` or `tax` differs from what the rules give when the whole history is worked out from its filed income, deductions and credits earned. The amendment's figures play no part, so a loss deducted a year late makes both years miscalculated, and such a year needs no amendment if the amendment makes its filed lines right. With `correct_miscalculations`, [the report](test/reports/late_loss.txt) names any such years under the net balance, and its first table of losses and credits is then titled "as they should have been filed". In the library and in JSON they're `miscalculated_years`, earliest first, which is `[]` if there are none.
+A year is **miscalculated** if its filed `loss_deduction`, `credits_used` or `tax` differs from what the rules give when the whole history is worked out from its filed income, deductions and credits earned. The amendment's figures play no part, so a loss deducted a year late makes both years miscalculated, and such a year needs no amendment if the amendment makes its filed lines right. With `correct_miscalculations`, [the report](test/cases/loss_deducted_a_year_late/report.txt) names any such years under the net balance, and its first table of losses and credits is then titled "as they should have been filed". In the library and in JSON they're `miscalculated_years`, earliest first, which is `[]` if there are none.
 
 With `--json`, a positive balance is owed and a negative one is a refund. The exit code is 1 if the amendment is refused, 2 for input that's unreadable or invalid, and 3 if output was lost. A closed pipe ends it by SIGPIPE.
 

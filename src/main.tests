@@ -5,8 +5,8 @@ import ./samples { after_filing }
 import ./tax_year
 
 const example_history: [u8] = embed "../examples/history.json"
-const example_amendment: [u8] = embed "../examples/amendment.json"
-const example_report: [u8] = embed "../examples/report.txt"
+const example_amendment: Str = embed "../examples/amendment.json"
+const example_report: Str = embed "../examples/report.txt"
 
 fn with_tool(scene: fn()) {
   scenarios.run(main, autostart: false, () => {
@@ -18,7 +18,7 @@ fn with_tool(scene: fn()) {
 
 test "the example prints its report" with scenarios {
   with_tool(() => {
-    expect run_command("history amendment") == CommandResult { stdout: example_report.utf8_lossy() }
+    expect run_command("history amendment") == CommandResult { stdout: example_report }
   })
 }
 
@@ -68,67 +68,70 @@ fn write_history(filed: [Str]) {
   write_file("history", `{"rules": {"losses": [{}]}, "years": [` + years.join(", ") + "]}")
 }
 
-fn expect_report(amendment: Str, report: [u8], command: Str = "history -") {
-  expect run_command(command, input: amendment) == CommandResult { stdout: report.utf8_lossy() }
+// Each folder is a case, with a history.json and an amendment.json. Where a test compares the whole
+// report, that's report.txt or report.json. If the saved history is amended in its turn, there's
+// also a second_amendment.json and a second_report.txt.
+const case_files: [(Str, Str)] = embed "../test/cases/"
+
+fn case_file(path: Str) -> Text {
+  (_, contents) =
+    case_files.first_where(((name, _)) => name == path) else panic("test/cases has no {path}")
+  contents
 }
 
-const loss_of_30_000 = `{"income": 10000, "deductions": 40000, "tax": 0}`
-const deducts_30_000 = `{"income": 50000, "loss_deduction": 30000, "tax": 4000}`
-const deducts_nothing = `{"income": 50000, "tax": 10000}`
+// Puts a case's input in the files "history" and "amendment".
+fn load_case(name: Str) {
+  write_file("history", case_file("{name}/history.json"))
+  write_file("amendment", case_file("{name}/amendment.json"))
+}
 
-const forgotten_loss: [u8] = embed "../test/reports/forgotten_loss.txt"
-const forgotten_loss_json: [u8] = embed "../test/reports/forgotten_loss.json"
-const late_loss: [u8] = embed "../test/reports/late_loss.txt"
-const made_right: [u8] = embed "../test/reports/made_right.txt"
-const wrong_tax: [u8] = embed "../test/reports/wrong_tax.txt"
-const filed_right: [u8] = embed "../test/reports/filed_right.txt"
+// The result of a run that succeeds and prints this file of test/cases.
+fn printed(path: Str) -> CommandResult { CommandResult { stdout: case_file(path) } }
+
+// Loads a case and runs it. Its input stays in place for further runs.
+fn expect_report(name: Str, options: Str = "") {
+  load_case(name)
+  expect run_command("{options} history amendment") == printed("{name}/report.txt")
+}
+
+fn expect_json_report(name: Str) {
+  load_case(name)
+  expect run_command("--json history amendment") == printed("{name}/report.json")
+}
+
+// Amends the history that a case has saved as next.json.
+fn expect_second_report(name: Str) {
+  expect run_command("next.json -", input: case_file("{name}/second_amendment.json"))
+    == printed("{name}/second_report.txt")
+}
+
+const deducts_nothing = `{"income": 50000, "tax": 10000}`
 
 test "a forgotten loss isn't passed off as claimed" with scenarios {
   with_tool(() => {
-    write_history([loss_of_30_000, deducts_nothing])
-    amendment = `{"year": 2022, "correct_miscalculations": true}`
-    expect_report(amendment, forgotten_loss)
-    expect_report(amendment, forgotten_loss_json, "--json history -")
+    expect_report("forgotten_loss")
+    expect_json_report("forgotten_loss")
   })
 }
 
 test "a loss that's deducted a year late makes both years miscalculated" with scenarios {
-  with_tool(() => {
-    write_history([
-      loss_of_30_000,
-      deducts_nothing,
-      `{"income": 60000, "loss_deduction": 30000, "tax": 6000}`,
-      `{"income": 20000, "tax": 4000}`,
-    ])
-    expect_report(`{"year": 2024, "deductions": 1000, "correct_miscalculations": true}`, late_loss)
-  })
+  with_tool(() => expect_report("loss_deducted_a_year_late"))
 }
 
 test "a year is miscalculated even if the amendment makes its lines right" with scenarios {
-  with_tool(() => {
-    write_history([`{"income": 10000, "deductions": 10000, "tax": 0}`, deducts_30_000])
-    expect_report(
-      `{"year": 2021, "deductions": 40000, "correct_miscalculations": true}`,
-      made_right,
-    )
-  })
+  with_tool(() => expect_report("miscalculation_made_right"))
 }
 
 test "a wrong tax makes its year miscalculated, and a wrong income doesn't" with scenarios {
-  with_tool(() => {
-    write_history([`{"income": 10000, "tax": 2100}`, deducts_nothing])
-    expect_report(`{"year": 2022, "income": 51000, "correct_miscalculations": true}`, wrong_tax)
-  })
+  with_tool(() => expect_report("wrong_tax_and_wrong_income"))
 }
 
-test "the option changes nothing if every year was filed right" with scenarios {
+test "correct_miscalculations changes nothing if every year was filed right" with scenarios {
   with_tool(() => {
-    write_history([loss_of_30_000, deducts_30_000])
-    expect_report(
-      `{"year": 2021, "deductions": 45000, "correct_miscalculations": true}`,
-      filed_right,
-    )
-    expect_report(`{"year": 2021, "deductions": 45000}`, filed_right)
+    expect_report("every_year_filed_right")
+    correcting = `{"year": 2021, "deductions": 45000, "correct_miscalculations": true}`
+    expect run_command("history -", input: correcting)
+      == printed("every_year_filed_right/report.txt")
   })
 }
 
@@ -150,7 +153,7 @@ test "a bad amendment is refused with its reason" with scenarios {
 
 test "an income out of range is refused with its range" with scenarios {
   with_tool(() => {
-    write_history([loss_of_30_000, deducts_30_000])
+    load_case("every_year_filed_right")
     for income in ["9000000000001", "100000000000000000"] {
       expect run_command("history -", input: `{"year": 2022, "income": ` + income + "}")
         == refusal(2, `in the amendment: "income": must be -9000000000000 to 9000000000000`)
@@ -275,12 +278,8 @@ test "a bad history is refused with its reason" with scenarios {
 
 test "a barred refund of over 9 trillion is reported, but can't be fed back in" with scenarios {
   with_tool(() => {
-    write_file(
-      "history",
-      `{"years": [{"year": 2020, "brackets": [{"over": 0, "rate": 1}], "closed_to_refunds": true,`
-        + `"barred_refund": 9000000000000, "filed": {"income": 1, "tax": 1}}]}`,
-    )
-    answer = run_command("--json history -", input: `{"year":2020,"income":0}`)
+    load_case("largest_barred_refund")
+    answer = run_command("--json history amendment")
     left = json.decode<ripple.Report>(answer.stdout).changes[0].barred_refund
     expect left == 9_000_000_000_001
     expect_bad_history(
@@ -300,64 +299,24 @@ test "a damaged history is answered or refused, and never panics" (position: u16
   _ = ripple.amend(history, Amendment { year: 2021, deductions: 120_000 }) catch _ {}
 }
 
-const two_closed_years = `{"rules": {"losses": [{}]}, "years": [`
-  + `{"year": 2021, "brackets": [{"over": 0, "rate": 0.2}], "closed_to_refunds": true,`
-  + `"filed": {"income": 50000, "deductions": 80000, "tax": 0}},`
-  + `{"year": 2022, "brackets": [{"over": 0, "rate": 0.2}], "closed_to_refunds": true,`
-  + `"filed": {"income": 70000, "deductions": 20000, "loss_deduction": 30000, "tax": 4000}}]}`
-
-const moved_deductions: [u8] = embed "../test/reports/moved_deductions.txt"
-const miscalculated_share: [u8] = embed "../test/reports/miscalculated_share.txt"
-const miscalculated_share_json: [u8] = embed "../test/reports/miscalculated_share.json"
-
 test "deductions that move between two closed years leave nothing due" with scenarios {
-  with_tool(() => {
-    write_file("history", two_closed_years)
-    expect_report(
-      `{"corrections": [{"year": 2022, "deductions": 40000}, {"year": 2021, "deductions": 60000}]}`,
-      moved_deductions,
-    )
-  })
+  with_tool(() => expect_report("deductions_moved_between_closed_years"))
 }
 
 test "the share for miscalculations is printed first" with scenarios {
-  with_tool(() => {
-    write_history([
-      `{"income": 20000, "deductions": 50000, "tax": 0}`,
-      deducts_nothing,
-      `{"income": 40000, "tax": 8000}`,
-    ])
-    expect_report(
-      `{"corrections": [{"year": 2023, "income": 45000}, {"year": 2022, "income": 50000}],`
-        + `"correct_miscalculations": true}`,
-      miscalculated_share,
-    )
-  })
+  with_tool(() => expect_report("share_for_forgotten_loss"))
 }
 
 test "in JSON, the share for miscalculations has no year" with scenarios {
-  with_tool(() => {
-    write_history([
-      `{"income": 0, "deductions": 10000, "tax": 0}`,
-      `{"income": 0, "deductions": 5000, "tax": 0}`,
-      `{"income": 50000, "loss_deduction": 15000, "tax": 7000}`,
-      `{"income": 10000, "tax": 2100}`,
-    ])
-    expect_report(
-      `{"corrections": [{"year": 2021, "deductions": 7000}, {"year": 2022, "deductions": 8000}],`
-        + `"correct_miscalculations": true}`,
-      miscalculated_share_json,
-      "--json history -",
-    )
-  })
+  with_tool(() => expect_json_report("share_for_wrong_tax"))
 }
 
 test "a list of one gives the same report as the short form" with scenarios {
   with_tool(() => {
-    write_history([loss_of_30_000, deducts_nothing])
-    amendment = `{"corrections": [{"year": 2022}], "correct_miscalculations": true}`
-    expect_report(amendment, forgotten_loss)
-    expect_report(amendment, forgotten_loss_json, "--json history -")
+    load_case("forgotten_loss")
+    list = `{"corrections": [{"year": 2022}], "correct_miscalculations": true}`
+    expect run_command("history -", input: list) == printed("forgotten_loss/report.txt")
+    expect run_command("--json history -", input: list) == printed("forgotten_loss/report.json")
   })
 }
 
@@ -368,7 +327,7 @@ fn expect_invalid(amendment: Str, reason: Str) {
 test "a year that's given twice is named" with scenarios {
   byte_order_mark = each("", "\u{feff}")
   with_tool(() => {
-    write_file("history", two_closed_years)
+    load_case("deductions_moved_between_closed_years")
     expect_invalid(
       byte_order_mark
         + `{"corrections": [{"year": 2022, "income": 1000}, {"year": 2021},`
@@ -418,10 +377,6 @@ test "the two forms of amendment can't be mixed" with scenarios {
   })
 }
 
-const five_years: [u8] = embed "../test/five_years.json"
-const first_of_two: [u8] = embed "../test/reports/first_of_two.txt"
-const second_of_two: [u8] = embed "../test/reports/second_of_two.txt"
-
 const save = "--save-history next.json history -"
 
 fn save_refusal(exit_code: u8, reason: Str) -> CommandResult {
@@ -433,30 +388,20 @@ fn files() -> Map<Text, List<u8>> { scenarios.main_host().edit_disk(disk => disk
 
 test "a second amendment starts from the history that the first one saved" with scenarios {
   with_tool(() => {
-    write_file("history", five_years)
-    expect_report(
-      `{"corrections": [{"year": 2021, "deductions": 58000}, {"year": 2022, "deductions": 28000},`
-        + `{"year": 2023, "deductions": 28000}]}`,
-      first_of_two,
-      save,
-    )
+    expect_report("saved_and_amended_again", "--save-history next.json")
 
     before = files()
     expect run_command(save, input: `{"year": 2024, "income": 1000}`)
       == save_refusal(2, `"next.json": it already exists`)
     expect files() == before
 
-    expect_report(
-      `{"corrections": [{"year": 2020, "income": 35000}, {"year": 2022, "income": 105000}]}`,
-      second_of_two,
-      "next.json -",
-    )
+    expect_second_report("saved_and_amended_again")
   })
 }
 
 test "README.md's two amendments in a row give what it shows" with scenarios {
   with_tool(() => {
-    expect_report(example_amendment.utf8_lossy(), example_report, save)
+    expect run_command(save, input: example_amendment) == CommandResult { stdout: example_report }
     second =
       `{"corrections": [{"year": 2022, "income": 105000}, {"year": 2025, "deductions": 30000}]}`
     expect run_command("--save-history third.json next.json -", input: second).stdout.lines()[..6]
@@ -474,7 +419,7 @@ test "README.md's two amendments in a row give what it shows" with scenarios {
 test "saving prints the usual report, and writes indented JSON even if no year is listed"
     with scenarios {
   format = each("", "--json")
-  amendment = each(example_amendment.utf8_lossy(), `{"year": 2021}`)
+  amendment = each(example_amendment, `{"year": 2021}`)
   with_tool(() => {
     usual = run_command("{format} history -", input: amendment)
     expect usual.exit_code == 0 and run_command("{format} {save}", input: amendment) == usual
@@ -503,7 +448,7 @@ test "the history that was read isn't replaced either" with scenarios {
 
 test "a refused or invalid amendment saves nothing" with scenarios {
   with_tool(() => {
-    write_file("history", two_closed_years)
+    load_case("deductions_moved_between_closed_years")
     before = files()
     expect run_command(
       save,
@@ -517,13 +462,9 @@ test "a refused or invalid amendment saves nothing" with scenarios {
 test "a barred refund that a history can't hold saves nothing, and its year is named"
     with scenarios {
   with_tool(() => {
-    write_file(
-      "history",
-      `{"years": [{"year": 2020, "brackets": [{"over": 0, "rate": 1}], "closed_to_refunds": true,`
-        + `"barred_refund": 9000000000000, "filed": {"income": 1, "tax": 1}}]}`,
-    )
+    load_case("largest_barred_refund")
     before = files()
-    expect run_command(save, input: `{"year": 2020, "income": 0}`) == save_refusal(
+    expect run_command("--save-history next.json history amendment") == save_refusal(
       1,
       "2020 would have a barred_refund of 9000000000001.00, "
         + "but a history can hold at most 9000000000000.00",
@@ -556,7 +497,7 @@ test "whichever change to the disk fails, there's no report and no file" with sc
       expect outcome.exit_code == 3 and outcome.stdout == ""
       expect files().keys() == before.keys()
     } else {
-      expect outcome == CommandResult { stdout: example_report.utf8_lossy() }
+      expect outcome == CommandResult { stdout: example_report }
     }
 
     // The choices have to go past the last change.
@@ -590,21 +531,16 @@ test "of two runs that save to one file at once, only one succeeds" with scenari
   })
 }
 
-const tax_history: [u8] = embed "../test/whole_dollars/tax_history.json"
-const tax_report: [u8] = embed "../test/whole_dollars/tax_report.txt"
-const half_history: [u8] = embed "../test/whole_dollars/half_history.json"
-const half_report: [u8] = embed "../test/whole_dollars/half_report.txt"
-
 test "returns that were filed in whole dollars are accepted" with scenarios {
-  with_tool(() => {
-    write_file("history", tax_history)
-    expect_report(`{"year": 2022, "deductions": 4001}`, tax_report)
-  })
+  with_tool(() => expect_report("whole_dollar_returns"))
 }
 
 test "a whole-dollar year that was filed with cents is miscalculated" with scenarios {
   with_tool(() => {
-    write_file("history", tax_history.replace("11001", "11000.66"))
+    write_file(
+      "history",
+      case_file("whole_dollar_returns/history.json").replace("11001", "11000.66"),
+    )
     expect run_command("history -", input: `{"year": 2023, "deductions": 1000}`) == refusal(
       1,
       "2022 was filed with tax 11000.66, but the figures and rules give 11001.00. "
@@ -614,72 +550,35 @@ test "a whole-dollar year that was filed with cents is miscalculated" with scena
 }
 
 test "a whole-dollar tax is rounded once, and the income stays as given" with scenarios {
-  with_tool(() => {
-    write_file("history", half_history)
-    expect_report(
-      `{"corrections": [{"year": 2022, "income": 10005}, {"year": 2023, "income": 10004.96},`
-        + `{"year": 2024, "income": 10006}]}`,
-      half_report,
-    )
-  })
+  with_tool(() => expect_report("whole_dollar_tax_rounded_once"))
 }
 
-const loss_history: [u8] = embed "../test/whole_dollars/loss_history.json"
-const loss_report: [u8] = embed "../test/whole_dollars/loss_report.txt"
-const credit_history: [u8] = embed "../test/whole_dollars/credit_history.json"
-const credit_report: [u8] = embed "../test/whole_dollars/credit_report.json"
-const mixed_history: [u8] = embed "../test/whole_dollars/mixed_history.json"
-const mixed_report: [u8] = embed "../test/whole_dollars/mixed_report.txt"
-const saving_report: [u8] = embed "../test/whole_dollars/saving_report.txt"
-const saved_report: [u8] = embed "../test/whole_dollars/saved_report.txt"
-
 test "a loss ripples through whole-dollar years by its rounded deductions" with scenarios {
-  with_tool(() => {
-    write_file("history", loss_history)
-    expect_report(`{"year": 2021, "deductions": 130000}`, loss_report)
-  })
+  with_tool(() => expect_report("whole_dollar_loss_deductions"))
 }
 
 test "whole-dollar credits keep their two decimal places in JSON" with scenarios {
-  with_tool(() => {
-    write_file("history", credit_history)
-    expect_report(
-      `{"year": 2022, "credits_earned": {"research": 9000}}`,
-      credit_report,
-      "--json history -",
-    )
-  })
+  with_tool(() => expect_json_report("whole_dollar_credits_used"))
 }
 
 test "the cents that a whole-dollar year leaves go to a year that takes cents" with scenarios {
-  with_tool(() => {
-    write_file("history", mixed_history)
-    expect_report(`{"year": 2021, "deductions": 40000.40}`, mixed_report)
-  })
+  with_tool(() => expect_report("whole_dollar_year_leaves_cents"))
 }
 
 test "a saved history keeps its years in whole dollars" with scenarios {
   with_tool(() => {
-    write_file("history", loss_history)
-    expect_report(`{"year": 2023, "income": 20001}`, saving_report, save)
-    expect_report(`{"year": 2024, "deductions": 1003}`, saved_report, "next.json -")
+    expect_report("saved_in_whole_dollars", "--save-history next.json")
+    expect_second_report("saved_in_whole_dollars")
   })
 }
 
-// The command wrote this before a year could be in whole dollars.
-const saved_without_setting: [u8] = embed "../test/whole_dollars/saved_without_setting.json"
-
-test "a history that was saved without the setting still opens, in cents" with scenarios {
+// The command wrote this history before a year could be in whole dollars.
+test "a history that was saved without whole_dollars still opens, in cents" with scenarios {
   with_tool(() => {
-    write_file("history", saved_without_setting)
-    expect run_command(save, input: `{"year": 2022, "income": 50004}`).stdout.lines()[..2]
-      == ["Years to amend: 2022", "Net balance: 0.22 due"]
+    expect_report("saved_without_whole_dollars_field", "--save-history next.json")
     expect (read_file("next.json") else panic("it was saved")).contains(`"whole_dollars": false`)
   })
 }
-
-const two_credits: [u8] = embed "../test/nulls/history.json"
-const null_credits_report: [u8] = embed "../test/nulls/report.txt"
 
 test "a null credit stays as filed" with scenarios {
   credits = each("null", `{"research": null}`)
@@ -687,12 +586,7 @@ test "a null credit stays as filed" with scenarios {
     outcome = run_command("history -", input: `{"year": 2023, "credits_earned": ` + credits + "}")
     expect outcome.stderr == "" and outcome.stdout.starts_with("No year needs amendment.\n")
 
-    write_file("history", two_credits)
-    expect_report(
-      `{"corrections": [{"year": 2022, "credits_earned": null},`
-        + `{"year": 2023, "deductions": 1000, "credits_earned": {"research": null}}]}`,
-      null_credits_report,
-    )
+    expect_report("null_credits")
   })
 }
 
@@ -734,60 +628,32 @@ test "any amendment reads back as it was written" (one: Amendment, several: Mult
   expect decode_amendment(indented(several)) == several
 }
 
-const closed_history: [u8] = embed "../test/own_year/closed_history.json"
-const forgotten_report: [u8] = embed "../test/own_year/forgotten_report.txt"
-const used_report: [u8] = embed "../test/own_year/used_report.txt"
-const first_year_report: [u8] = embed "../test/own_year/first_year_report.txt"
-const rounded_history: [u8] = embed "../test/own_year/rounded_history.json"
-const rounded_report: [u8] = embed "../test/own_year/rounded_report.txt"
-const displaced_history: [u8] = embed "../test/own_year/displaced_history.json"
-const displaced_report: [u8] = embed "../test/own_year/displaced_report.json"
-const steps_history: [u8] = embed "../test/own_year/steps_history.json"
-const steps_report: [u8] = embed "../test/own_year/steps_report.txt"
-
 test "a forgotten credit is refunded in its own year, and not spent in a closed one"
     with scenarios {
-  with_tool(() => {
-    write_file("history", closed_history)
-    expect_report(`{"year": 2023, "credits_earned": {"research": 3000}}`, forgotten_report)
-  })
+  with_tool(() => expect_report("credit_stays_out_of_closed_year"))
 }
 
 test "a return that used its own credit isn't miscalculated" with scenarios {
   with_tool(() => {
-    used = `"credits_earned": {"research": 3000}, "credits_used": 3000, "tax": 7000}}` + "\n"
-    write_file("history", closed_history.replace(`"tax": 10000}}` + "\n", used))
-    expect_report(`{"year": 2023, "deductions": 1000}`, used_report)
-    expect_report(
-      `{"year": 2023, "deductions": 1000, "correct_miscalculations": true}`,
-      used_report,
-    )
+    expect_report("credit_filed_in_own_year")
+    correcting = `{"year": 2023, "deductions": 1000, "correct_miscalculations": true}`
+    expect run_command("history -", input: correcting)
+      == printed("credit_filed_in_own_year/report.txt")
   })
 }
 
 test "a whole-dollar year uses its own credit up to its rounded line, and the rest goes back"
     with scenarios {
-  with_tool(() => {
-    write_file("history", rounded_history)
-    expect_report(`{"year": 2023, "credits_earned": {"research": 15000}}`, rounded_report)
-  })
+  with_tool(() => expect_report("credit_beyond_rounded_limit"))
 }
 
 test "a credit that an older one pushes out of its own year is carried back" with scenarios {
-  with_tool(() => {
-    write_file("history", displaced_history)
-    expect_report(
-      `{"year": 2022, "credits_earned": {"wind": 14000}}`,
-      displaced_report,
-      "--json history -",
-    )
-  })
+  with_tool(() => expect_json_report("credit_pushed_back_by_older_one"))
 }
 
 test "a credit needs the earlier years only if its own year leaves some unused" with scenarios {
   with_tool(() => {
-    write_file("history", closed_history.replace(`"closed_to_refunds": true, `, ""))
-    expect_report(`{"year": 2022, "credits_earned": {"research": 3000}}`, first_year_report)
+    expect_report("credit_used_up_in_first_year")
     too_much = `{"year": 2022, "credits_earned": {"research": 10000.01}}`
     expect run_command("history -", input: too_much) == refusal(
       1,
@@ -798,12 +664,5 @@ test "a credit needs the earlier years only if its own year leaves some unused" 
 }
 
 test "a share is worked out as if the earlier years were skipped" with scenarios {
-  with_tool(() => {
-    write_file("history", steps_history)
-    expect_report(
-      `{"corrections": [{"year": 2022, "credits_earned": {"research": 8000}},`
-        + `{"year": 2023, "deductions": 20000}]}`,
-      steps_report,
-    )
-  })
+  with_tool(() => expect_report("share_skips_earlier_years"))
 }

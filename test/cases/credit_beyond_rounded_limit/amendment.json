@@ -1,0 +1,1 @@
+{"year": 2023, "credits_earned": {"research": 15000}}

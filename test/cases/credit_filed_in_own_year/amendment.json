@@ -1,0 +1,1 @@
+{"year": 2023, "deductions": 1000}

@@ -1,0 +1,4 @@
+{"rules": {"credits": {"research": [{"carry_back": 1, "expires_after": 20}]}}, "years": [
+  {"year": 2022, "brackets": [{"over": 0, "rate": 0.2}], "closed_to_refunds": true, "filed": {"income": 50000, "tax": 10000}},
+  {"year": 2023, "brackets": [{"over": 0, "rate": 0.2}], "filed": {"income": 50000, "credits_earned": {"research": 3000}, "credits_used": 3000, "tax": 7000}}
+]}

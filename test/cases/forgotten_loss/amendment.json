@@ -1,0 +1,1 @@
+{"year": 2022, "correct_miscalculations": true}

@@ -1,0 +1,1 @@
+{"year": 2020, "income": 0}

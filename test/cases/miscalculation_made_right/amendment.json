@@ -1,0 +1,1 @@
+{"year": 2021, "deductions": 40000, "correct_miscalculations": true}

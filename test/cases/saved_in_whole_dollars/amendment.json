@@ -1,0 +1,1 @@
+{"year": 2023, "income": 20001}

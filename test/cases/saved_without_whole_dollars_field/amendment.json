@@ -1,0 +1,1 @@
+{"year": 2022, "income": 50004}

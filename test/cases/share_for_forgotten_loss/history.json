@@ -1,0 +1,5 @@
+{"rules": {"losses": [{}]}, "years": [
+  {"year": 2021, "brackets": [{"over": 0, "rate": 0.2}], "filed": {"income": 20000, "deductions": 50000, "tax": 0}},
+  {"year": 2022, "brackets": [{"over": 0, "rate": 0.2}], "filed": {"income": 50000, "tax": 10000}},
+  {"year": 2023, "brackets": [{"over": 0, "rate": 0.2}], "filed": {"income": 40000, "tax": 8000}}
+]}

@@ -1,0 +1,1 @@
+{"year": 2021, "deductions": 130000}
