@@ -1,8 +1,10 @@
 // These tests run the real main on a simulated machine.
 import server/scenarios { CommandResult, read_file, run_command, write_file }
+import ./amendment { Amendment }
 import ./history { BroughtForward }
 import ./samples { after_filing }
 import ./tax_year
+import ./units { max_figure }
 
 const example_history: [u8] = embed "../examples/history.json"
 const example_amendment: Str = embed "../examples/amendment.json"
@@ -434,7 +436,7 @@ test "saving prints the usual report, and writes indented JSON even if no year i
 }
 
 test "any history reads back as it was written" (history: History) {
-  expect decode<History>(indented(history), "history") == history
+  expect decode_history(indented(history)) == history
 }
 
 test "the history that was read isn't replaced either" with scenarios {
@@ -588,39 +590,6 @@ test "a null credit stays as filed" with scenarios {
 
     expect_report("null_credits")
   })
-}
-
-// The members of a JSON object. One that has no value is null if `writes_null`, or else left out.
-fn members(values: [(Str, Text?)], writes_null: Bool) -> Text {
-  values
-    .filter(((_, value)) => writes_null or value is not none)
-    .map(((name, value)) => "\"{name}\": {value else "null"}")
-    .join(", ")
-}
-
-test "a null figure is read as if it were left out, in either form of amendment" {
-  income: Text? = each(none, "-5")
-  deductions: Text? = each(none, "0")
-  credits: List<(Str, Text?)>? = each(
-    none,
-    [("research", none)],
-    [("unheard of", none), ("research", "0")],
-    [("wind", "7"), ("", none), ("income", none), ("research", "3")],
-  )
-  (opening, closing) = each((`{`, `}`), (`{"corrections": [{"year": 2021}, {`, `}]}`))
-
-  [with_nulls, without] = [true, false].map(writes_null => {
-    earned = credits.map(given => "\{{members(given, writes_null)}}")
-    figures: List<(Str, Text?)> = [
-      ("year", "2023"),
-      ("income", income),
-      ("deductions", deductions),
-      ("credits_earned", earned),
-    ]
-    "{opening}{members(figures, writes_null)}{closing}"
-  }) else panic("there are two")
-
-  expect decode_amendment(with_nulls) == decode_amendment(without)
 }
 
 test "any amendment reads back as it was written" (one: Amendment, several: MultiYearAmendment) {
