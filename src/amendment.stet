@@ -2,6 +2,8 @@
 
 pub module
 
+part amendment_json
+
 import json { Json }
 import ./tax_year { Credits, Return, cents_of_credit }
 import ./units { Amount, SignedAmount, Year }
@@ -15,55 +17,6 @@ pub data Correction {
 }
 
 Correction is Json
-
-// A correction as it's written in JSON, where any figure may be null.
-data WrittenCorrection {
-  year: Year,
-  income: SignedAmount? = none,
-  deductions: Amount? = none,
-  credits_earned: WrittenCredits? = none,
-}
-
-type WrittenCredits = Map<Text, Amount?>
-
-pub WrittenCorrection is Json
-
-pub Correction is StandIn {
-  fn stand_in(self) -> WrittenCorrection {
-    WrittenCorrection {
-      year: @year,
-      income: @income,
-      deductions: @deductions,
-      credits_earned: as_written(@credits_earned),
-    }
-  }
-
-  fn from_stand_in(take written: WrittenCorrection) -> Correction? {
-    Correction {
-      year: written.year,
-      income: written.income,
-      deductions: written.deductions,
-      credits_earned: without_nulls(written.credits_earned),
-    }
-  }
-}
-
-fn as_written(credits: Credits) -> WrittenCredits {
-  var written: WrittenCredits = Map()
-  for name, amount in credits { written[name] = amount }
-  written
-}
-
-// A null is as if it were left out.
-fn without_nulls(written: WrittenCredits?) -> Credits {
-  var credits: Credits = Map()
-  named = written else return credits
-  for name, given in named {
-    if given is some(amount) { credits[name] = amount }
-  }
-
-  credits
-}
 
 // They may come in any order.
 pub type Corrections = List<Correction>
@@ -79,7 +32,8 @@ pub data MultiYearAmendment {
 
 MultiYearAmendment is Json
 
-// The short form of a MultiYearAmendment that has just one correction.
+// The short form of a MultiYearAmendment that has just one correction. It has that correction's
+// fields as its own, so that a caller can write `Amendment { year: 2022, deductions: 4_000 }`.
 pub data Amendment {
   year: Year,
   income: SignedAmount? = none,
@@ -90,36 +44,14 @@ pub data Amendment {
 
 Amendment is Json
 
-data WrittenAmendment {
-  year: Year,
-  income: SignedAmount? = none,
-  deductions: Amount? = none,
-  credits_earned: WrittenCredits? = none,
-  correct_miscalculations: Bool = false,
+fn Amendment.of(take correction: Correction, correct_miscalculations: Bool) -> Amendment {
+  Correction { year, income, deductions, credits_earned } = take correction
+  Amendment { year, income, deductions, credits_earned, correct_miscalculations }
 }
 
-pub WrittenAmendment is Json
-
-pub Amendment is StandIn {
-  fn stand_in(self) -> WrittenAmendment {
-    WrittenAmendment {
-      year: @year,
-      income: @income,
-      deductions: @deductions,
-      credits_earned: as_written(@credits_earned),
-      correct_miscalculations: @correct_miscalculations,
-    }
-  }
-
-  fn from_stand_in(take written: WrittenAmendment) -> Amendment? {
-    Amendment {
-      year: written.year,
-      income: written.income,
-      deductions: written.deductions,
-      credits_earned: without_nulls(written.credits_earned),
-      correct_miscalculations: written.correct_miscalculations,
-    }
-  }
+fn Amendment.correction(self) -> Correction {
+  Amendment { year, income, deductions, credits_earned, .. } = self
+  Correction { year, income, deductions, credits_earned }
 }
 
 pub fn Amendment.to_multi_year(self) -> MultiYearAmendment {
@@ -130,15 +62,8 @@ pub fn Amendment.to_multi_year(self) -> MultiYearAmendment {
     and only.deductions == @deductions
     and identical(only.credits_earned, @credits_earned)
 
-  correction = Correction {
-    year: @year,
-    income: @income,
-    deductions: @deductions,
-    credits_earned: @credits_earned,
-  }
-
   MultiYearAmendment {
-    corrections: [correction],
+    corrections: [@correction()],
     correct_miscalculations: @correct_miscalculations,
   }
 }

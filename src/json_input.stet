@@ -1,4 +1,5 @@
 // Reads the command's two inputs from JSON, and says what's wrong with one that's invalid.
+import format
 import json { Json }
 import ./amendment { Amendment, Correction, MultiYearAmendment, repeated_year }
 import ./history { History }
@@ -32,9 +33,11 @@ fn parse_loosely(source: [u8]) -> json.Doc? {
   json.parse_with(source, options) catch _ { return none }
 }
 
+const correction_fields = format.names_of<Correction, json.Format>()
+
 // `decode` would refuse these too, but without naming the field or the year.
 fn find_clash(amendment: json.Node) -> Text? {
-  for name in ["year", "income", "deductions", "credits_earned"] {
+  for name in correction_fields {
     if amendment.get(name) is not none { return "\"{name}\": isn't allowed beside corrections" }
   }
 

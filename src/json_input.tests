@@ -30,3 +30,10 @@ test "a null figure is read as if it were left out, in either form of amendment"
 
   expect decode_amendment(with_nulls) == decode_amendment(without)
 }
+
+test "of several faults in an amendment, the first is given" {
+  later = each(`"correct_miscalculations": 1`, `"unheard_of": 1`, `"deductions": -1`)
+  (opening, closing) = each((`{`, `}`), (`{"corrections": [{`, `}]}`))
+  expect decode_amendment("{opening}\"year\": true, {later}{closing}") fails invalid
+    and invalid.reason.ends_with(`year": must be a whole number`)
+}
