@@ -1,7 +1,7 @@
 // Places the credits. Unlike a loss, a credit goes to its own year first, and only the rest is
 // carried.
 import ./carryover { Carryover, Window }
-import ./pool { cents_used, entries_of, is_oldest_first, is_up_to_date }
+import ./queue { cents_used, entries_of, is_oldest_first, is_up_to_date }
 import ./turn_lemmas
 import ./turns {
   Cap, cents_offered, fills_years, has_had_turns, have_same_uses, is_placed, is_turn, takes,

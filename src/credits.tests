@@ -1,8 +1,9 @@
 import random
-import ./pool { Entry, Pool }
+import ./loss_pool { LossPool }
+import ./queue { Entry, line_up }
 
-// A pool still takes the years in order, as the losses need and as the credits once did.
-test "credits that aren't carried back are used just as a pool would use them" (seed: u64) {
+// A LossPool takes the years in order and never looks at an amount's kind, so it serves as a model.
+test "credits that aren't carried back are used just as losses would be" (seed: u64) {
   var rng = random.new(seed)
   entries = List.filled_by(rng.below(12), at => {
     origin = 2018 + rng.below(8)
@@ -17,8 +18,8 @@ test "credits that aren't carried back are used just as a pool would use them" (
     Allowance { most: Money.units(rng.below(600)), whole_dollars: false }
   })
 
-  var pool = Pool(entries, 2020)
-  placement = place(pool.carryovers, 2020, allowances)
+  var pool = LossPool(entries, 2020)
+  placement = place(line_up(entries, 2020), 2020, allowances)
   for at, allowance in allowances {
     usable = pool.usable(allowance.most)
     line = if allowance.whole_dollars { without_cents(usable) } else { usable }

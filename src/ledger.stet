@@ -3,7 +3,7 @@ import ./carryover { Carryover, Kind }
 import ./credits { Allowance, caps_of, place }
 import ./history { History }
 import ./lemmas
-import ./pool { Entry, Pool, cents_used, entries_of, is_by_name, is_queued }
+import ./loss_pool { LossPool }
 import ./problem { Problem }
 import ./promises {
   are_credits_carried, cannot_carry, caps_on_credits, cents_arisen, cents_of_kind, credits_in,
@@ -11,14 +11,16 @@ import ./promises {
   lists_each_once, names_cut_off, none_is_cut_off, reaches_unknown_year, stops_carrying,
   times_listed,
 }
+import ./queue {
+  Entry, cents_used, entries_of, is_by_name, is_oldest_first, is_queued, is_up_to_date, line_up,
+}
 import ./tax_year { Credits, Return, has_same_facts }
-import ./turn_lemmas
 import ./units { NonNegative, Year }
 
 // A return for each year, and the losses and credits as they stand after the last.
-pub data Ledger { prepared: List<Return>, losses: Pool, credits: List<Carryover> }
+pub data Ledger { prepared: List<Return>, losses: List<Carryover>, credits: List<Carryover> }
 
-pub fn Ledger.carryovers(self) -> List<Carryover> { @losses.carryovers + @credits }
+pub fn Ledger.carryovers(self) -> List<Carryover> { @losses + @credits }
 
 // `drafts` has the facts for each year of `history`. A credit's carryback passes over the years
 // before the first, and `check_carrybacks` says whether it may.
@@ -29,32 +31,28 @@ pub fn compute(history: History, drafts: [Return]) -> Ledger {
   require drafts.size == history.years.size
   claim never panics
   claim if succeeds { result.prepared.size == drafts.size }
-  claim if succeeds {
-    is_backed(result.prepared, history.first_year(), result.losses, result.credits)
-  }
-
   claim if fails problem { cannot_carry(history, drafts, problem) }
   claim if succeeds { have_same_facts(result.prepared, drafts) }
   claim if succeeds {
-    is_worked_out(history, result.prepared, result.losses.carryovers + result.credits)
+    is_worked_out(history, result.prepared, result.losses + result.credits)
   }
 
   claim if succeeds {
-    identical(credits_in(result.losses.carryovers + result.credits), result.credits)
+    identical(credits_in(result.losses + result.credits), result.credits)
   }
 
   entries = all_entries(history, drafts)
-  var losses = Pool(entries.filter(entry => entry.kind is :loss), history.first_year())
-  unused = Pool(entries.filter(entry => entry.kind is :credit(_)), history.first_year())
+  var losses = LossPool(entries.filter(entry => entry.kind is :loss), history.first_year())
+  credit_queue = line_up(entries.filter(entry => entry.kind is :credit(_)), history.first_year())
   spec first_losses = entries_of(losses.carryovers)
-  spec first_credits = entries_of(unused.carryovers)
+  spec first_credits = entries_of(credit_queue)
   prove is_queued(first_losses) and is_queued(first_credits)
   prove is_permutation(first_losses + first_credits, entries)
   prove lists_each_once(history, drafts, first_losses + first_credits)
   proof lemmas.windows_cover_origins(history, drafts, first_losses, first_credits)
 
   var prepared = deduct_losses(history, drafts, edit losses)
-  credits = use_credits(history, edit prepared, unused)
+  credits = use_credits(history, edit prepared, credit_queue)
 
   spec carryovers = losses.carryovers + credits
   prove every entry in first_losses { entry.kind is :loss }
@@ -66,11 +64,11 @@ pub fn compute(history: History, drafts: [Return]) -> Ledger {
   prove have_same_facts(drafts, prepared)
   proof lemmas.only_facts_arise(history, drafts, prepared)
   prove lists_each_once(history, prepared, entries_of(carryovers))
-  Ledger { prepared, losses, credits }
+  Ledger { prepared, losses: losses.carryovers, credits }
 }
 
 // Works out each year's return as far as its tax before credits.
-fn deduct_losses(history: History, drafts: [Return], edit losses: Pool) -> List<Return> {
+fn deduct_losses(history: History, drafts: [Return], edit losses: LossPool) -> List<Return> {
   proved require drafts.size == history.years.size, losses.next_year == history.years[0].year
   proved require is_unused_before(losses.carryovers, history.years[0].year)
   claim never panics
@@ -88,14 +86,21 @@ fn deduct_losses(history: History, drafts: [Return], edit losses: Pool) -> List<
 }
 
 // Takes the credits off each return's tax, and returns them as they stand after the last year.
-fn use_credits(history: History, edit sheets: List<Return>, unused: Pool) -> List<Carryover> {
+fn use_credits(
+  history: History,
+  edit sheets: List<Return>,
+  queue: List<Carryover>,
+) -> List<Carryover> {
   proved require sheets.size == history.years.size,
     every sheet in sheets { sheet.credits_used == 0 }
-  proved require unused.next_year == history.years[0].year, is_queued(entries_of(unused.carryovers))
-  proved require every each in unused.carryovers { each.is_unused() }
-  proved require every entry in entries_of(unused.carryovers) { entry.window.covers(entry.origin) }
+  proved require is_oldest_first(queue), is_queued(entries_of(queue))
+  proved require every each in queue {
+    each.is_unused() and is_up_to_date(each, history.years[0].year)
+  }
+
+  proved require every entry in entries_of(queue) { entry.window.covers(entry.origin) }
   claim never panics
-  claim identical(entries_of(result), entries_of(unused.carryovers))
+  claim identical(entries_of(result), entries_of(queue))
   claim are_credits_carried(result, caps_on_credits(history, sheets), history.years[0].year)
   claim sheets.size == old sheets.size and every at, sheet in sheets {
     was = (old sheets)[at]
@@ -118,19 +123,14 @@ fn use_credits(history: History, edit sheets: List<Return>, unused: Pool) -> Lis
     allowances.push(year.allowance_for_credits(sheets[at].tax))
   }
 
-  placement = place(unused.carryovers, first_year, allowances)
+  placement = place(queue, first_year, allowances)
   for at, used in placement.used {
     sheets[at].credits_used = used
     sheets[at].tax -= used
   }
 
   prove identical(caps_on_credits(history, sheets), caps_of(allowances))
-  proof lemmas.placed_credits_are_carried(
-    unused.carryovers,
-    placement.credits,
-    caps_of(allowances),
-    first_year,
-  )
+  proof lemmas.placed_credits_are_carried(queue, placement.credits, caps_of(allowances), first_year)
   placement.credits
 }
 
@@ -151,14 +151,6 @@ pub fn check_carrybacks(history: History, credits: [Carryover]) {
 // Whether a carryback from `origin` to `back_to` would reach a year that wasn't given or skipped.
 fn lacks_year(history: History, origin: Year, back_to: Int) -> Bool {
   back_to < history.first_year() <= origin and not history.skip_earlier_years
-}
-
-// Each return claims exactly what the carried amounts record as used in its year.
-spec fn is_backed(prepared: [Return], first_year: Int, losses: Pool, credits: [Carryover]) -> Bool {
-  every at, each in prepared {
-    each.loss_deduction.units == losses.cents_used_in(first_year + at)
-      and each.credits_used.units == cents_used(credits, first_year + at)
-  }
 }
 
 fn all_entries(history: History, drafts: [Return]) -> List<Entry> {

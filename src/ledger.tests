@@ -11,7 +11,7 @@ test "a loss goes to the earliest year that it can reach, and then onward" {
     recompute(history_of(incomes.map(income => Return { income: units.Money(income), tax: 0 })))
   expect ledger.prepared.map(each => each.loss_deduction) == [0, 100, 100, 0, 100]
   expect ledger.prepared.map(each => each.tax) == [10, 0, 0, 0, 0]
-  expect ledger.losses.carryovers[0].available == 50
+  expect ledger.losses[0].available == 50
 }
 
 test "a loss that's carried back frees a credit, which moves on or expires" {
@@ -70,7 +70,7 @@ test "a whole-dollar year rounds its total, and the cents left over carry on or 
   history.years[2].whole_dollars = true
   ledger = recompute(history)
   expect ledger.prepared.map(each => each.loss_deduction) == [0, 0, 31, 0.30]
-  expect ledger.losses.carryovers.map(each => each.uses[0].amount) == [10.60, 20.40]
+  expect ledger.losses.map(each => each.uses[0].amount) == [10.60, 20.40]
   expect ledger.prepared.map(each => each.credits_used) == [0, 0, 5, 0]
   expect ledger.credits[0].expired == 0.70
 }

@@ -3,12 +3,12 @@ import ./amendment { Correction }
 import ./carryover { Carryover, Kind }
 import ./credits { are_expired }
 import ./history { History }
-import ./pool { Entry, entries_of, is_queued }
 import ./promises {
   are_credits_carried, are_equal, are_right_shares, are_rounded, caps_on_credits, cents_arisen,
   cents_due, cents_shared, credits_in, filed_returns, have_same_facts, is_amended,
   is_amended_through, is_worked_out, lists_each_once, losses_in,
 }
+import ./queue { Entry, entries_of, is_queued }
 import ./ripple { Share }
 import ./tax_year { Return, TaxYear }
 import ./turn_lemmas { are_whole, turns_do_no_harm, uses_are_within }

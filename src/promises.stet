@@ -3,10 +3,9 @@
 import ./amendment { Correction, MultiYearAmendment }
 import ./carryover { Carryover, Kind, Window }
 import ./history { History }
-import ./pool {
-  Entry, cents_used, entries_of, is_oldest_first, is_queued, is_up_to_date, is_used_in_order,
-}
+import ./loss_pool { is_used_in_order }
 import ./problem { Problem }
+import ./queue { Entry, cents_used, entries_of, is_oldest_first, is_queued, is_up_to_date }
 import ./ripple { Change, Share }
 import ./tax_year { Credits, Return, Room, TaxYear, cents_of_credit, has_same_facts }
 import ./turns { Cap, fills_years, go_to_own_years, is_placed, spares_none_ahead }
@@ -128,7 +127,7 @@ pub spec fn is_unused_before(queue: [Carryover], first_year: Int) -> Bool {
 }
 
 // The losses were used oldest first and only in the history's years, and expired when they should.
-pub spec fn is_carried_through(history: History, queue: [Carryover]) -> Bool {
+pub spec fn are_losses_carried(history: History, queue: [Carryover]) -> Bool {
   is_oldest_first(queue)
     and is_queued(entries_of(queue))
     and is_used_in_order(queue)
@@ -152,7 +151,7 @@ pub spec fn is_worked_out(history: History, sheets: [Return], carryovers: [Carry
   credits = credits_in(carryovers)
   sheets.size == history.years.size
     and lists_each_once(history, sheets, entries_of(carryovers))
-    and is_carried_through(history, losses)
+    and are_losses_carried(history, losses)
     and are_credits_carried(credits, caps_on_credits(history, sheets), history.years[0].year)
     and every at, year in history.years {
       is_right_before_credits(year, sheets[at], losses)

@@ -4,7 +4,6 @@ import ./carryover { Carryover }
 import ./filing { history_after, is_report_on }
 import ./history { History }
 import ./lemmas { equal_returns_owe_the_same, only_facts_arise }
-import ./pool { Entry, entries_of }
 import ./problem { Problem }
 import ./promises {
   are_alike, are_equal, cannot_carry, caps_on_credits, cents_due, cents_due_for, corrected_returns,
@@ -12,6 +11,7 @@ import ./promises {
   is_earliest_first, is_filed, is_justified, is_worked_out, lists_each_once, losses_in,
   names_known_credits, names_miscalculated, none_is_cut_off, settles,
 }
+import ./queue { Entry, entries_of }
 import ./ripple { Change, amend_years }
 import ./tax_year { Return, TaxYear }
 import ./uniqueness { is_the_only_answer }

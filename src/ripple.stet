@@ -8,15 +8,15 @@ import ./carryover { Carryover }
 import ./history { History, Years }
 import ./ledger
 import ./lemmas
-import ./pool { entries_of }
 import ./problem { Problem }
 import ./promises {
   are_equal, are_right_shares, are_rounded, are_share_years, cannot_carry, cents_due, cents_shared,
-  corrects, is_amended_through, is_balance_through, corrected_returns, filed_returns, has_year,
-  have_same_facts, is_amended, is_earliest_first, is_justified, is_miscalculation,
+  corrected_returns, corrects, credits_in, filed_returns, has_year, have_same_facts, is_amended,
+  is_amended_through, is_balance_through, is_earliest_first, is_justified, is_miscalculation,
   is_unknown_credit, is_worked_out, lists_each_once, names_known_credits, names_miscalculated,
-  credits_in, none_is_cut_off, own_years_go_first, settles,
+  none_is_cut_off, own_years_go_first, settles,
 }
+import ./queue { entries_of }
 import ./tax_year { Return, TaxYear, has_same_facts }
 import ./units { Money, NonNegative, Year, max_figure }
 
@@ -197,13 +197,13 @@ pub fn amend_years(history: History, amendment: MultiYearAmendment) -> Report fa
   miscalculated_years = list_miscalculated(history.years, before.prepared)
   prove amendment.correct_miscalculations or miscalculated_years.is_empty()
   prove if miscalculated_years.is_empty() {
-    is_worked_out(history, filed_returns(history), before.losses.carryovers + before.credits)
+    is_worked_out(history, filed_returns(history), before.losses + before.credits)
   } by {
     lemmas.equal_returns_are_worked_out(
       history,
       before.prepared,
       filed_returns(history),
-      before.losses.carryovers + before.credits,
+      before.losses + before.credits,
     )
   }
 
@@ -223,13 +223,9 @@ pub fn amend_years(history: History, amendment: MultiYearAmendment) -> Report fa
     history,
     after.prepared,
     corrected,
-    after.losses.carryovers + after.credits,
+    after.losses + after.credits,
   )
-  proof lemmas.worked_out_returns_are_rounded(
-    history,
-    corrected,
-    after.losses.carryovers + after.credits,
-  )
+  proof lemmas.worked_out_returns_are_rounded(history, corrected, after.losses + after.credits)
   proof lemmas.equal_returns_owe_the_same(
     history.years, after.prepared, corrected, history.years.size,
   )
@@ -243,7 +239,7 @@ pub fn amend_years(history: History, amendment: MultiYearAmendment) -> Report fa
       drafts,
       shares,
       after.prepared,
-      after.losses.carryovers + after.credits,
+      after.losses + after.credits,
     )
     shares
   } else {

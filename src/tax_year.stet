@@ -5,9 +5,8 @@ pub module
 import ./brackets { Brackets, cents_of_tax, tax_on }
 import ./carryover { Carryover }
 import ./credits { Allowance }
-import ./pool {
-  Pool, cents_usable, cents_used, draining_uses_all, entries_of, is_drained, keeps_the_past,
-}
+import ./loss_pool { LossPool, cents_usable, draining_uses_all, is_drained, keeps_the_past }
+import ./queue { cents_used, entries_of }
 import ./turns { Cap }
 import ./units {
   Amount, Money, NonNegative, Rate, SignedAmount, Year, nearest_dollar, without_cents,
@@ -105,7 +104,7 @@ internal spec fn TaxYear.adds_up(self, sheet: Return) -> Bool {
 
 // Works out this year's return from the facts in `draft`, and takes what it uses from `losses`. No
 // credit is used yet.
-internal fn TaxYear.prepare(self, draft: Return, edit losses: Pool) -> Return {
+internal fn TaxYear.prepare(self, draft: Return, edit losses: LossPool) -> Return {
   require losses.next_year == @year
   claim losses.next_year == @year + 1
   claim keeps_the_past(old losses.carryovers, losses.carryovers, @year)
@@ -132,7 +131,7 @@ internal fn TaxYear.allowance_for_credits(self, tax: Amount) -> Allowance {
 }
 
 // Draws on `pool` to offset as much of an income as `limit` allows, and returns how much.
-fn TaxYear.offset(self, amount: Amount, limit: Rate, edit pool: Pool) -> NonNegative {
+fn TaxYear.offset(self, amount: Amount, limit: Rate, edit pool: LossPool) -> NonNegative {
   proved require pool.next_year == @year
   claim pool.next_year == @year + 1 and keeps_the_past(old pool.carryovers, pool.carryovers, @year)
   claim identical(entries_of(pool.carryovers), entries_of(old pool.carryovers))

@@ -1,6 +1,6 @@
 // What follows from the turns in which credits are used.
 import ./carryover { Carryover }
-import ./pool { cents_used, entries_of, is_oldest_first }
+import ./queue { cents_used, entries_of, is_oldest_first }
 import ./turns {
   Cap, cents_offered, cents_wanted, go_to_own_years, goes_to_own_year, has_had_turns,
   have_same_uses, is_turn, is_used_within, offer_of, spares_none_ahead, takes,

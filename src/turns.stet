@@ -1,7 +1,7 @@
 // The order in which credits are used. Only claims use these, and none of them is run. Start at
 // `is_placed`.
 import ./carryover { Carryover }
-import ./pool { cents_used }
+import ./queue { cents_used }
 import ./units { Year }
 
 // The most that a year may use of the credits, in cents.

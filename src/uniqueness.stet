@@ -3,13 +3,12 @@ import ./carry_rules { CarryRules }
 import ./carryover { Carryover, Kind, Window }
 import ./history { History }
 import ./lemmas { only_facts_arise }
-import ./pool {
-  Entry, cents_usable, cents_used, entries_of, is_drained, is_queued, is_used_in_order,
-}
+import ./loss_pool { cents_usable, is_drained, is_used_in_order }
 import ./promises {
   are_alike, are_credits_carried, are_equal, caps_on_credits, credits_in, have_same_facts,
-  is_carried_through, is_unused_before, is_worked_out, lists_each_once, losses_in, times_listed,
+  are_losses_carried, is_unused_before, is_worked_out, lists_each_once, losses_in, times_listed,
 }
+import ./queue { Entry, cents_used, entries_of, is_queued }
 import ./tax_year { Return, Room }
 import ./turn_lemmas { turns_go_one_way }
 import ./turns { Cap }
@@ -112,11 +111,11 @@ proof fn agree_each_year(a: [Carryover], b: [Carryover], first_year: Year, rooms
   }
 }
 
-// Each year's room settles all that becomes of a queue.
-proof fn queues_are_alike(history: History, a: [Carryover], b: [Carryover], rooms: [Room]) {
+// Each year's room settles all that becomes of the losses.
+proof fn losses_are_alike(history: History, a: [Carryover], b: [Carryover], rooms: [Room]) {
   require identical(entries_of(a), entries_of(b)), rooms.size == history.years.size
-  require is_carried_through(history, a), fills_each_year(a, history.years[0].year, rooms)
-  require is_carried_through(history, b), fills_each_year(b, history.years[0].year, rooms)
+  require are_losses_carried(history, a), fills_each_year(a, history.years[0].year, rooms)
+  require are_losses_carried(history, b), fills_each_year(b, history.years[0].year, rooms)
   claim are_alike(a, b)
   claim every year: Int { cents_used(a, year) == cents_used(b, year) }
 
@@ -228,7 +227,7 @@ pub proof fn is_the_only_answer(
   // The facts settle the room for losses, and the losses then settle the room for credits.
   positions = range_list(0, history.years.size)
   loss_rooms = positions.map(at => history.years[at].room_for_losses(a_sheets[at]))
-  queues_are_alike(history, losses_in(a), losses_in(b), loss_rooms)
+  losses_are_alike(history, losses_in(a), losses_in(b), loss_rooms)
   prove every at in 0..a_sheets.size { a_sheets[at].loss_deduction == b_sheets[at].loss_deduction }
   caps = caps_on_credits(history, a_sheets)
   prove identical(caps, caps_on_credits(history, b_sheets))

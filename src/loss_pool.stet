@@ -1,51 +1,14 @@
-// Amounts that compete for the same room in each year, queued oldest first. The losses are drawn
-// from a pool year by year. The credits are queued by one too, and credits.stet then places them.
-import ./carryover { Carryover, Kind, Window }
-import ./units { Amount, Money, NonNegative, Year }
+// The losses, which the years draw on in order, so that each goes to the earliest that can use it.
+import ./carryover { Carryover }
+import ./queue {
+  Entry, cents_used, entries_of, is_by_name, is_oldest_first, is_queued, is_up_to_date, line_up,
+}
+import ./units { Amount, NonNegative, Year }
 
-// An amount before any year has used it.
-pub data Entry { kind: Kind, origin: Year, window: Window, amount: NonNegative }
-
-pub type Pool { pub readonly carryovers: List<Carryover>, pub readonly next_year: Int }
+pub type LossPool { pub readonly carryovers: List<Carryover>, pub readonly next_year: Int }
   claim is_oldest_first(@carryovers)
   claim is_used_in_order(@carryovers)
   claim every each in @carryovers { is_up_to_date(each, @next_year) }
-
-pub spec fn is_oldest_first(queue: [Carryover]) -> Bool {
-  every j in 0..queue.size {
-    every i in 0..j { queue[i].origin <= queue[j].origin }
-  }
-}
-
-// The older amount goes first. Of two from one year, it's the one that expires sooner, and then the
-// first by name.
-pub spec fn goes_before(a: Entry, b: Entry) -> Bool {
-  a_last = a.window.last else Int.max_value()
-  b_last = b.window.last else Int.max_value()
-  if a.origin != b.origin { return a.origin < b.origin }
-  if a_last != b_last { return a_last < b_last }
-  is_named_before(a.kind, b.kind)
-}
-
-spec fn is_named_before(a: Kind, b: Kind) -> Bool {
-  :credit(second) = b else return false
-  if a is :credit(first) { first < second } else { true }
-}
-
-pub spec fn is_queued(entries: [Entry]) -> Bool {
-  every j in 0..entries.size {
-    every i in 0..j { goes_before(entries[i], entries[j]) }
-  }
-}
-
-// Each year's loss comes first, and then its credits in order of name.
-pub spec fn is_by_name(entries: [Entry]) -> Bool {
-  every j in 0..entries.size {
-    every i in 0..j {
-      entries[i].origin != entries[j].origin or is_named_before(entries[i].kind, entries[j].kind)
-    }
-  }
-}
 
 pub spec fn is_used_in_order(queue: [Carryover]) -> Bool {
   every j in 0..queue.size {
@@ -67,27 +30,7 @@ pub spec fn is_drained(queue: [Carryover], year: Int) -> Bool {
   }
 }
 
-// As `next_year` begins, nothing is still available past its expiry, and nothing has expired early.
-pub spec fn is_up_to_date(amount: Carryover, next_year: Int) -> Bool {
-  (if amount.window.ends_before(next_year) { amount.available == 0 } else { amount.expired == 0 })
-    and every use in amount.uses { use.year < next_year }
-}
-
-// The amounts as they were before any year used them.
-pub spec fn entries_of(queue: [Carryover]) -> [Entry] {
-  queue.map(each => Entry {
-    kind: each.kind,
-    origin: each.origin,
-    window: each.window,
-    amount: each.original,
-  })
-}
-
-pub spec fn cents_used(queue: [Carryover], year: Int) -> Int {
-  queue.sum(each => each.cents_used_in(year))
-}
-
-pub spec fn Pool.cents_used_in(self, year: Int) -> Int { cents_used(@carryovers, year) }
+pub spec fn LossPool.cents_used_in(self, year: Int) -> Int { cents_used(@carryovers, year) }
 
 // All that `year` could use, had it the room.
 pub spec fn cents_usable(queue: [Carryover], year: Int) -> Int {
@@ -110,27 +53,19 @@ pub spec fn keeps_the_past(before: [Carryover], after: [Carryover], year: Int) -
   }
 }
 
-// `entries` holds the amounts of every year, including later ones, since those may be carried back.
-// Of two amounts from the same year, the one that expires sooner goes first.
-pub fn Pool.new(entries: [Entry], first_year: Year) -> Pool {
+// `entries` holds the losses of every year, including later ones, since those may be carried back.
+pub fn LossPool.new(entries: [Entry], first_year: Year) -> LossPool {
   claim result.next_year == first_year
   claim is_permutation(entries_of(result.carryovers), entries)
   claim if is_by_name(entries) { is_queued(entries_of(result.carryovers)) }
   claim every year: Int { result.cents_used_in(year) == 0 }
   claim every each in result.carryovers { each.is_unused() }
 
-  queue = entries.sorted_by(entry => (entry.origin, entry.window.last else Int.max_value()))
-  Pool { carryovers: queue.map(entry => start(entry, first_year)), next_year: first_year }
-}
-
-fn start(entry: Entry, first_year: Year) -> Carryover {
-  var amount = Carryover(entry.kind, entry.origin, entry.window, entry.amount)
-  amount.expire_before(first_year)
-  amount
+  LossPool { carryovers: line_up(entries, first_year), next_year: first_year }
 }
 
 // How much of `room` the next year could fill.
-pub fn Pool.usable(self, room: Amount) -> Amount {
+pub fn LossPool.usable(self, room: Amount) -> Amount {
   claim result.units == min(room.units, cents_usable(@carryovers, @next_year))
 
   var unfilled = room
@@ -145,7 +80,7 @@ pub fn Pool.usable(self, room: Amount) -> Amount {
 }
 
 // Lets the next year use up to `room`, oldest amounts first, and returns how much it used.
-pub fn Pool.draw(edit self, year: Year, room: NonNegative) -> NonNegative {
+pub fn LossPool.draw(edit self, year: Year, room: NonNegative) -> NonNegative {
   require year == @next_year
   claim @next_year == year + 1
   claim result <= room
