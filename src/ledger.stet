@@ -7,14 +7,13 @@ import ./loss_pool { LossPool }
 import ./problem { Problem }
 import ./promises {
   are_credits_carried, cannot_carry, caps_on_credits, cents_arisen, cents_of_kind, credits_in,
-  have_same_facts, is_right_before_credits, is_right_entry, is_unused_before, is_worked_out,
-  lists_each_once, names_cut_off, none_is_cut_off, reaches_unknown_year, stops_carrying,
-  times_listed,
+  have_same_facts, is_right_entry, is_unused_before, is_worked_out, lists_each_once, names_cut_off,
+  none_is_cut_off, reaches_unknown_year, stops_carrying, times_listed,
 }
 import ./queue {
   Entry, cents_used, entries_of, is_by_name, is_oldest_first, is_queued, is_up_to_date, line_up,
 }
-import ./tax_year { Credits, Return, has_same_facts }
+import ./tax_year { Assessment, Credits, Return }
 import ./units { NonNegative, Year }
 
 // A return for each year, and the losses and credits as they stand after the last.
@@ -51,8 +50,8 @@ pub fn compute(history: History, drafts: [Return]) -> Ledger {
   prove lists_each_once(history, drafts, first_losses + first_credits)
   proof lemmas.windows_cover_origins(history, drafts, first_losses, first_credits)
 
-  var prepared = deduct_losses(history, drafts, edit losses)
-  credits = use_credits(history, edit prepared, credit_queue)
+  assessments = assess_years(history, drafts, edit losses)
+  (prepared, credits) = use_credits(history, drafts, assessments, credit_queue)
 
   spec carryovers = losses.carryovers + credits
   prove every entry in first_losses { entry.kind is :loss }
@@ -67,32 +66,33 @@ pub fn compute(history: History, drafts: [Return]) -> Ledger {
   Ledger { prepared, losses: losses.carryovers, credits }
 }
 
-// Works out each year's return as far as its tax before credits.
-fn deduct_losses(history: History, drafts: [Return], edit losses: LossPool) -> List<Return> {
+// Deducts the losses, which gives each year's tax before credits.
+fn assess_years(history: History, drafts: [Return], edit losses: LossPool) -> List<Assessment> {
   proved require drafts.size == history.years.size, losses.next_year == history.years[0].year
   proved require is_unused_before(losses.carryovers, history.years[0].year)
   claim never panics
-  claim have_same_facts(result, drafts) and losses.next_year == history.years[0].year + drafts.size
+  claim result.size == drafts.size and losses.next_year == history.years[0].year + drafts.size
   claim identical(entries_of(losses.carryovers), entries_of(old losses.carryovers))
   claim is_unused_before(losses.carryovers, history.years[0].year)
-  claim every at, sheet in result {
-    sheet.credits_used == 0 and is_right_before_credits(history.years[at], sheet, losses.carryovers)
+  claim every at, lines in result {
+    history.years[at].is_assessed(drafts[at], lines, losses.carryovers)
   }
 
-  var prepared = List<Return>()
-  for at, year in history.years { prepared.push(year.prepare(drafts[at], edit losses)) }
+  var assessments = List<Assessment>()
+  for at, year in history.years { assessments.push(year.assess(drafts[at], edit losses)) }
 
-  prepared
+  assessments
 }
 
-// Takes the credits off each return's tax, and returns them as they stand after the last year.
+// Takes the credits off each year's tax, which completes its return. Gives those returns, and the
+// credits as they stand after the last year.
 fn use_credits(
   history: History,
-  edit sheets: List<Return>,
+  drafts: [Return],
+  assessments: [Assessment],
   queue: List<Carryover>,
-) -> List<Carryover> {
-  proved require sheets.size == history.years.size,
-    every sheet in sheets { sheet.credits_used == 0 }
+) -> (List<Return>, List<Carryover>) {
+  proved require drafts.size == history.years.size, assessments.size == drafts.size
   proved require is_oldest_first(queue), is_queued(entries_of(queue))
   proved require every each in queue {
     each.is_unused() and is_up_to_date(each, history.years[0].year)
@@ -100,38 +100,38 @@ fn use_credits(
 
   proved require every entry in entries_of(queue) { entry.window.covers(entry.origin) }
   claim never panics
-  claim identical(entries_of(result), entries_of(queue))
-  claim are_credits_carried(result, caps_on_credits(history, sheets), history.years[0].year)
-  claim sheets.size == old sheets.size and every at, sheet in sheets {
-    was = (old sheets)[at]
-    has_same_facts(sheet, was)
-      and sheet.loss_deduction == was.loss_deduction
-      and sheet.tax.units + sheet.credits_used.units == was.tax.units
-      and sheet.credits_used.units == cents_used(result, history.years[at].year)
-  }
+  claim result is (sheets, credits)
+    and identical(entries_of(credits), entries_of(queue))
+    and are_credits_carried(credits, caps_on_credits(history, sheets), history.years[0].year)
+  claim result is (sheets, credits)
+    and have_same_facts(sheets, drafts)
+    and every at, sheet in sheets {
+      sheet.loss_deduction == assessments[at].loss_deduction
+        and sheet.tax.units + sheet.credits_used.units == assessments[at].tax_before_credits.units
+        and sheet.credits_used.units == cents_used(credits, history.years[at].year)
+    }
 
   first_year = history.first_year()
   var allowances = List<Allowance>()
   for at, year in history.years {
     invariant allowances.size == at and every done, each in allowances {
-      each.most <= sheets[done].tax
-        and each.most.units == history.years[done].cap_on_credits(sheets[done]).most
-        and each.whole_dollars == history.years[done].whole_dollars
-        and (not each.whole_dollars or each.most.units % 100 == 0)
+      history.years[done].allows(each, assessments[done].tax_before_credits)
     }
 
-    allowances.push(year.allowance_for_credits(sheets[at].tax))
+    allowances.push(year.allowance_for_credits(assessments[at].tax_before_credits))
   }
 
   placement = place(queue, first_year, allowances)
-  for at, used in placement.used {
-    sheets[at].credits_used = used
-    sheets[at].tax -= used
-  }
+  prepared = List.filled_by(drafts.size, at => Return {
+    ..drafts[at],
+    loss_deduction: assessments[at].loss_deduction,
+    credits_used: placement.used[at],
+    tax: assessments[at].tax_before_credits - placement.used[at],
+  })
 
-  prove identical(caps_on_credits(history, sheets), caps_of(allowances))
+  prove identical(caps_on_credits(history, prepared), caps_of(allowances))
   proof lemmas.placed_credits_are_carried(queue, placement.credits, caps_of(allowances), first_year)
-  placement.credits
+  (prepared, placement.credits)
 }
 
 // A year that wasn't given might use what a credit's own year leaves, and later years would then

@@ -86,71 +86,94 @@ internal spec fn Room.most(self) -> Int {
   if @whole_dollars { @rounded_line(@against) } else { @limit }
 }
 
-// The year used all that its limit allows, unless there was nothing more to use. In whole dollars,
+// The year used all the losses that its limit allows, unless there were no more. In whole dollars,
 // it used that figure rounded.
-internal spec fn Room.is_filled(self, queue: [Carryover], year: Int) -> Bool {
-  used = cents_used(queue, year)
-  if @whole_dollars { return used == @rounded_line(cents_usable(queue, year)) }
-  used <= @limit and (used == @limit or is_drained(queue, year))
+internal spec fn Room.is_filled(self, losses: [Carryover], year: Int) -> Bool {
+  used = cents_used(losses, year)
+  if @whole_dollars { return used == @rounded_line(cents_usable(losses, year)) }
+  used <= @limit and (used == @limit or is_drained(losses, year))
 }
 
 // The return's tax is what the brackets give, less its credits.
 internal spec fn TaxYear.adds_up(self, sheet: Return) -> Bool {
-  taxable = max(sheet.income.units - sheet.deductions.units, 0) - sheet.loss_deduction.units
-  taxable >= 0
-    and sheet.tax.units + sheet.credits_used.units
-      == cents_of_tax(taxable, @brackets, @whole_dollars)
+  @brackets_give(sheet, sheet.loss_deduction.units, sheet.tax.units + sheet.credits_used.units)
 }
 
-// Works out this year's return from the facts in `draft`, and takes what it uses from `losses`. No
-// credit is used yet.
-internal fn TaxYear.prepare(self, draft: Return, edit losses: LossPool) -> Return {
+spec fn TaxYear.brackets_give(self, facts: Return, loss_deduction: Int, tax: Int) -> Bool {
+  taxable = max(facts.income.units - facts.deductions.units, 0) - loss_deduction
+  taxable >= 0 and tax == cents_of_tax(taxable, @brackets, @whole_dollars)
+}
+
+// The lines of a return that are known before any credit is placed.
+internal data Assessment { loss_deduction: Amount, tax_before_credits: Amount }
+
+internal spec fn TaxYear.is_assessed(
+  self,
+  draft: Return,
+  lines: Assessment,
+  losses: [Carryover],
+) -> Bool {
+  lines.loss_deduction.units == cents_used(losses, @year)
+    and @room_for_losses(draft).is_filled(losses, @year)
+    and @brackets_give(draft, lines.loss_deduction.units, lines.tax_before_credits.units)
+}
+
+// Goes from the facts in `draft` as far as the tax before credits, and takes what it deducts from
+// `losses`.
+internal fn TaxYear.assess(self, draft: Return, edit losses: LossPool) -> Assessment {
   require losses.next_year == @year
   claim losses.next_year == @year + 1
   claim keeps_the_past(old losses.carryovers, losses.carryovers, @year)
   claim identical(entries_of(losses.carryovers), entries_of(old losses.carryovers))
-
-  claim result.loss_deduction.units == losses.cents_used_in(@year) and result.credits_used == 0
-  claim has_same_facts(result, draft) and @adds_up(result)
-  claim @room_for_losses(result).is_filled(losses.carryovers, @year)
+  claim @is_assessed(draft, result, losses.carryovers)
 
   // No loss is spent on income that isn't there.
   claim result.loss_deduction <= max(draft.income - draft.deductions, 0)
-  claim result.tax == tax_on(result.taxable_income(), @brackets, @whole_dollars)
+  claim result.tax_before_credits
+    == tax_on(draft.net_income() - result.loss_deduction, @brackets, @whole_dollars)
 
-  loss_deduction = @offset(draft.net_income(), @loss_limit, edit losses)
-  tax = tax_on(draft.net_income() - loss_deduction, @brackets, @whole_dollars)
-  Return { ..draft, loss_deduction, credits_used: 0, tax }
+  loss_deduction = @deduct_losses(draft.net_income(), edit losses)
+  tax_before_credits = tax_on(draft.net_income() - loss_deduction, @brackets, @whole_dollars)
+  Assessment { loss_deduction, tax_before_credits }
+}
+
+internal spec fn TaxYear.allows(self, allowance: Allowance, tax: Amount) -> Bool {
+  allowance.most.units == @room(tax.units, @credit_limit).most()
+    and allowance.most <= tax
+    and allowance.whole_dollars == @whole_dollars
+    and (not @whole_dollars or allowance.most.units % 100 == 0)
 }
 
 internal fn TaxYear.allowance_for_credits(self, tax: Amount) -> Allowance {
-  claim result.most.units == @room(tax.units, @credit_limit).most() and result.most <= tax
-  claim result.whole_dollars == @whole_dollars
+  claim @allows(result, tax)
 
   Allowance { most: @most_offset(tax, @credit_limit), whole_dollars: @whole_dollars }
 }
 
-// Draws on `pool` to offset as much of an income as `limit` allows, and returns how much.
-fn TaxYear.offset(self, amount: Amount, limit: Rate, edit pool: LossPool) -> NonNegative {
-  proved require pool.next_year == @year
-  claim pool.next_year == @year + 1 and keeps_the_past(old pool.carryovers, pool.carryovers, @year)
-  claim identical(entries_of(pool.carryovers), entries_of(old pool.carryovers))
-  claim result.units == pool.cents_used_in(@year)
-  claim @room(amount.units, limit).is_filled(pool.carryovers, @year)
+// Draws on `losses` to offset as much of the income as the limit allows, and returns how much.
+fn TaxYear.deduct_losses(self, net_income: Amount, edit losses: LossPool) -> NonNegative {
+  proved require losses.next_year == @year
+  claim losses.next_year == @year + 1
+    and keeps_the_past(old losses.carryovers, losses.carryovers, @year)
+  claim identical(entries_of(losses.carryovers), entries_of(old losses.carryovers))
+  claim result.units == losses.cents_used_in(@year)
+  claim @room(net_income.units, @loss_limit).is_filled(losses.carryovers, @year)
 
   // Rounding never offsets what isn't there, passes the limit by at most 50 cents, and holds back
   // less than a dollar.
-  claim result <= amount and result <= share_of(amount, limit) + 0.50
+  claim result <= net_income and result <= share_of(net_income, @loss_limit) + 0.50
   claim if @whole_dollars {
-    min(share_of(amount, limit).units, cents_usable(pool.carryovers, @year)) - result.units < 100
+    min(share_of(net_income, @loss_limit).units, cents_usable(losses.carryovers, @year))
+        - result.units
+      < 100
   }
 
-  room = @most_offset(amount, limit)
-  if not @whole_dollars { return pool.draw(@year, room) }
+  room = @most_offset(net_income, @loss_limit)
+  if not @whole_dollars { return losses.draw(@year, room) }
 
   // Rounding up can't use more than is left.
-  drawn = pool.draw(@year, without_cents(pool.usable(room)))
-  proof draining_uses_all(pool.carryovers, @year)
+  drawn = losses.draw(@year, without_cents(losses.usable(room)))
+  proof draining_uses_all(losses.carryovers, @year)
   drawn
 }
 
