@@ -4,21 +4,22 @@ pub module
 
 import json { Json }
 import ./amendment { Amendment, Correction, Corrections, MultiYearAmendment }
+import ./balances { list_changes, net_balance }
 import ./carryover { Carryover }
 import ./history { History, Years }
 import ./ledger
 import ./lemmas
 import ./problem { Problem }
 import ./promises {
-  are_equal, are_right_shares, are_rounded, are_share_years, cannot_carry, cents_due, cents_shared,
-  corrected_returns, corrects, credits_in, filed_returns, has_year, have_same_facts, is_amended,
-  is_amended_through, is_balance_through, is_earliest_first, is_justified, is_miscalculation,
-  is_unknown_credit, is_worked_out, lists_each_once, names_known_credits, names_miscalculated,
-  none_is_cut_off, own_years_go_first, settles,
+  are_right_shares, are_rounded, are_share_years, cents_due, cents_shared, corrected_returns,
+  corrects, credits_in, filed_returns, has_year, have_same_facts, is_amended, is_earliest_first,
+  is_justified, is_miscalculation, is_unknown_credit, is_worked_out, lists_each_once,
+  names_known_credits, names_miscalculated, none_is_cut_off, own_years_go_first, settles,
 }
 import ./queue { entries_of }
+import ./shares { list_shares, share_years }
 import ./tax_year { Return, TaxYear, has_same_facts }
-import ./units { Money, NonNegative, Year, max_figure }
+import ./units { Money, NonNegative, Year }
 
 pub data Report {
   changes: List<Change>,  // earliest first
@@ -270,79 +271,6 @@ fn amended_drafts(history: History, corrections: Corrections) -> List<Return> {
   drafts
 }
 
-// The year of each share, in order.
-fn share_years(corrections: Corrections, is_miscalculated: Bool) -> List<Year?> {
-  claim are_share_years(corrections, is_miscalculated, result)
-
-  var years: List<Year?> = if is_miscalculated { [none] } else { [] }
-  for year in corrections.map(correction => correction.year).sorted() { years.push(year) }
-  years
-}
-
-// `amended` has every year's facts with all of the corrections made.
-fn list_shares(history: History, amended: [Return], years: [Year?]) -> List<Share> {
-  proved require amended.size == history.years.size
-  claim never panics
-  claim if succeeds { result.map(share => share.year) == years }
-  claim if succeeds { are_right_shares(history, amended, result) }
-  claim if fails problem {
-    cannot_carry(history, filed_returns(history), problem)
-      or cannot_carry(history, amended, problem)
-  }
-
-  proof lemmas.balance_is_possible(history.years, amended, history.years.size)
-  var shares = List<Share>(), so_far: Money = 0
-  for year in years {
-    invariant so_far.units == cents_shared(shares) and are_right_shares(history, amended, shares)
-    invariant lemmas.is_possible_balance(history.years, history.years.size, so_far.units)
-
-    with_this = balance_through(history, amended, year else 0)
-    shares.push(Share { year, balance: with_this - so_far })
-    so_far = with_this
-  }
-
-  shares
-}
-
-// The net balance with only the corrections up to the year `last`. That's never filed, so a
-// credit's carryback to before the first year is no reason to refuse it.
-fn balance_through(history: History, amended: [Return], last: Int) -> Money {
-  proved require amended.size == history.years.size
-  claim never panics
-  claim if succeeds { is_balance_through(history, amended, last, result.units) }
-  claim if succeeds {
-    lemmas.is_possible_balance(history.years, history.years.size, result.units)
-  }
-
-  claim if fails problem {
-    cannot_carry(history, filed_returns(history), problem)
-      or cannot_carry(history, amended, problem)
-  }
-
-  drafts = List.filled_by(amended.size, at => if history.years[at].year <= last {
-    amended[at]
-  } else {
-    history.years[at].filed
-  })
-
-  prove is_amended_through(history, amended, last, drafts)
-  proof lemmas.arises_in_one_or_the_other(history, amended, last, drafts)
-  worked_out = ledger.compute(history, drafts)
-  proof lemmas.balance_is_possible(history.years, worked_out.prepared, history.years.size)
-  prove is_amended_through(history, amended, last, worked_out.prepared)
-  net_balance(list_changes(history.years, worked_out.prepared))
-}
-
-// The sum can't overflow, since there are only so many years and no balance exceeds a figure.
-fn net_balance(changes: [Change]) -> Money {
-  proved require changes.size <= 9999
-  proved require every change in changes { -max_figure <= change.balance <= max_figure }
-  claim never panics
-  claim result == changes.sum(change => change.balance)
-
-  changes.sum(change => change.balance)
-}
-
 // Goes earliest year first, so that the order they were given in can't decide the reason.
 fn check_corrections(history: History, corrections: Corrections) {
   claim if succeeds {
@@ -412,58 +340,4 @@ fn list_miscalculated(years: Years, computed: [Return]) -> List<Year> {
   }
 
   found
-}
-
-fn list_changes(years: Years, corrected: [Return]) -> List<Change> {
-  require corrected.size == years.size
-  claim are_equal(corrected, corrected_returns(years, result))
-  claim is_earliest_first(result) and result.size <= years.size
-  claim result.sum(change => change.balance.units) == cents_due(years, corrected, years.size)
-  claim every change in result {
-    any year in years { settles(change, year) }
-  }
-
-  // Every year that changed is listed, and no other is.
-  claim every at, year in years {
-    corrected[at] == year.filed or result.any(change => change.year == year.year)
-  }
-
-  claim every change in result {
-    any at, year in years {
-      corrected[at] != year.filed and identical(change, settle(year, corrected[at]))
-    }
-  }
-
-  var changes = List<Change>()
-  for at, year in years {
-    invariant every change in changes { change.year < years[0].year + at }
-    invariant changes.sum(change => change.balance.units) == cents_due(years, corrected, at)
-
-    if corrected[at] != year.filed { changes.push(settle(year, corrected[at])) }
-  }
-
-  changes
-}
-
-// This is the only place where it matters that a year is closed, so its carryovers flow as usual.
-fn settle(year: TaxYear, corrected: Return) -> Change {
-  claim result.year == year.year
-  claim identical(result.filed, year.filed) and identical(result.corrected, corrected)
-  claim if not year.closed_to_refunds { result.balance == corrected.tax - year.filed.tax }
-
-  // All that was ever paid comes to the right tax, plus what can't be refunded.
-  claim year.filed.tax + year.barred_refund + result.balance == corrected.tax + result.barred_refund
-
-  // Nobody is billed for a year that they've overpaid.
-  claim result.barred_refund == 0 or result.balance == 0
-
-  underpaid = corrected.tax - year.filed.tax - year.barred_refund
-  balance = if year.closed_to_refunds { max(underpaid, 0) } else { underpaid }
-  Change {
-    year: year.year,
-    filed: year.filed,
-    corrected,
-    balance,
-    barred_refund: balance - underpaid,
-  }
 }
