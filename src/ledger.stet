@@ -21,24 +21,43 @@ pub data Ledger { prepared: List<Return>, losses: List<Carryover>, credits: List
 
 pub fn Ledger.carryovers(self) -> List<Carryover> { @losses + @credits }
 
+// The ledger has the facts in `drafts`, and all else in it follows from them.
+pub spec fn Ledger.follows_from(self, history: History, drafts: [Return]) -> Bool {
+  have_same_facts(@prepared, drafts)
+    and is_worked_out(history, @prepared, @losses + @credits)
+    and identical(credits_in(@losses + @credits), @credits)
+}
+
+// As `compute`, but it also refuses a credit that would go back to a year that wasn't given.
+pub fn compute_for_filing(history: History, drafts: [Return]) -> Ledger {
+  require drafts.size == history.years.size
+  claim never panics
+  claim if succeeds { result.follows_from(history, drafts) }
+  claim if succeeds { none_is_cut_off(history, result.credits) }
+  claim if fails problem {
+    cannot_carry(history, drafts, problem)
+      or any sheets: List<Return>, carryovers: List<Carryover> {
+        have_same_facts(sheets, drafts)
+          and is_worked_out(history, sheets, carryovers)
+          and names_cut_off(history, credits_in(carryovers), problem)
+      }
+  }
+
+  ledger = compute(history, drafts)
+  check_carrybacks(history, ledger.credits)
+  ledger
+}
+
 // `drafts` has the facts for each year of `history`. A credit's carryback passes over the years
-// before the first, and `check_carrybacks` says whether it may.
+// before the first.
 //
 // One pass for the losses and one for the credits leave nothing more to change. How much arises in
 // a year depends only on that year's facts, and credits change no year's tax before credits.
 pub fn compute(history: History, drafts: [Return]) -> Ledger {
   require drafts.size == history.years.size
   claim never panics
-  claim if succeeds { result.prepared.size == drafts.size }
+  claim if succeeds { result.follows_from(history, drafts) }
   claim if fails problem { cannot_carry(history, drafts, problem) }
-  claim if succeeds { have_same_facts(result.prepared, drafts) }
-  claim if succeeds {
-    is_worked_out(history, result.prepared, result.losses + result.credits)
-  }
-
-  claim if succeeds {
-    identical(credits_in(result.losses + result.credits), result.credits)
-  }
 
   entries = all_entries(history, drafts)
   var losses = LossPool(entries.filter(entry => entry.kind is :loss), history.first_year())
@@ -136,7 +155,7 @@ fn use_credits(
 
 // A year that wasn't given might use what a credit's own year leaves, and later years would then
 // claim too much.
-pub fn check_carrybacks(history: History, credits: [Carryover]) {
+fn check_carrybacks(history: History, credits: [Carryover]) {
   claim succeeds == none_is_cut_off(history, credits)
   claim if fails problem { names_cut_off(history, credits, problem) }
 

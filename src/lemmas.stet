@@ -3,13 +3,14 @@ import ./amendment { Correction }
 import ./carryover { Carryover, Kind }
 import ./credits { are_expired }
 import ./history { History }
+import ./ledger { Ledger }
 import ./promises {
   are_credits_carried, are_equal, are_right_shares, are_rounded, caps_on_credits, cents_arisen,
-  cents_due, cents_shared, credits_in, filed_returns, have_same_facts, is_amended,
-  is_amended_through, is_worked_out, lists_each_once, losses_in,
+  cents_due, cents_shared, corrected_returns, credits_in, filed_returns, have_same_facts,
+  is_amended, is_amended_through, is_worked_out, lists_each_once, losses_in,
 }
 import ./queue { Entry, entries_of, is_queued }
-import ./ripple { Share }
+import ./ripple { Change, Share }
 import ./tax_year { Return, TaxYear }
 import ./turn_lemmas { are_whole, turns_do_no_harm, uses_are_within }
 import ./turns { Cap, fills_years, is_placed }
@@ -59,8 +60,50 @@ pub proof fn placed_credits_are_carried(
   uses_are_within(credits, first, last)
 }
 
+// The filed returns have the ledger's amounts, and are worked out if their other lines match too.
+pub proof fn ledger_backs_filed_returns(history: History, before: Ledger) {
+  require before.follows_from(history, filed_returns(history))
+  claim lists_each_once(history, filed_returns(history), entries_of(before.losses + before.credits))
+  claim if are_equal(before.prepared, filed_returns(history)) {
+    is_worked_out(history, filed_returns(history), before.losses + before.credits)
+  }
+
+  filed = filed_returns(history)
+  only_facts_arise(history, before.prepared, filed)
+  if are_equal(before.prepared, filed) {
+    equal_returns_are_worked_out(history, before.prepared, filed, before.losses + before.credits)
+  }
+}
+
+// What holds of the ledger's returns holds of the ones that a report leaves the taxpayer with.
+pub proof fn ledger_backs_changes(
+  history: History,
+  corrections: [Correction],
+  drafts: [Return],
+  after: Ledger,
+  changes: [Change],
+) {
+  require is_amended(history, corrections, drafts), after.follows_from(history, drafts)
+  require are_equal(after.prepared, corrected_returns(history.years, changes))
+
+  spec corrected = corrected_returns(history.years, changes)
+  spec carryovers = after.losses + after.credits
+  claim is_amended(history, corrections, corrected)
+    and is_worked_out(history, corrected, carryovers)
+  claim are_rounded(history.years, corrected)
+  claim cents_due(history.years, corrected, history.years.size)
+    == cents_due(history.years, after.prepared, history.years.size)
+
+  same_facts_are_amended(history, corrections, drafts, after.prepared)
+  equal_returns_have_same_facts(after.prepared, corrected)
+  same_facts_are_amended(history, corrections, after.prepared, corrected)
+  equal_returns_are_worked_out(history, after.prepared, corrected, carryovers)
+  worked_out_returns_are_rounded(history, corrected, carryovers)
+  equal_returns_owe_the_same(history.years, after.prepared, corrected, history.years.size)
+}
+
 // Equal returns may still differ in the order of their credits, which makes no difference.
-pub proof fn equal_returns_are_worked_out(
+proof fn equal_returns_are_worked_out(
   history: History,
   a: [Return],
   b: [Return],
@@ -73,7 +116,7 @@ pub proof fn equal_returns_are_worked_out(
   prove identical(caps_on_credits(history, a), caps_on_credits(history, b))
 }
 
-pub proof fn worked_out_returns_are_rounded(
+proof fn worked_out_returns_are_rounded(
   history: History,
   sheets: [Return],
   carryovers: [Carryover],
@@ -86,7 +129,7 @@ pub proof fn worked_out_returns_are_rounded(
   }
 }
 
-pub proof fn equal_returns_have_same_facts(a: [Return], b: [Return]) {
+proof fn equal_returns_have_same_facts(a: [Return], b: [Return]) {
   require are_equal(a, b)
   claim have_same_facts(b, a)
 }
@@ -148,16 +191,16 @@ pub proof fn shares_add_up(
   history: History,
   corrections: [Correction],
   amended: [Return],
+  after: Ledger,
   shares: [Share],
-  corrected: [Return],
-  carryovers: [Carryover],
 ) {
-  require is_amended(history, corrections, amended), have_same_facts(corrected, amended)
-  require is_worked_out(history, corrected, carryovers), are_right_shares(history, amended, shares)
+  require is_amended(history, corrections, amended), after.follows_from(history, amended)
+  require are_right_shares(history, amended, shares)
   require shares.size > 0,
     every each in corrections { each.year <= (shares[shares.size - 1].year else 0) }
-  claim cents_shared(shares) == cents_due(history.years, corrected, history.years.size)
+  claim cents_shared(shares) == cents_due(history.years, after.prepared, history.years.size)
 
+  corrected = after.prepared
   last = shares[shares.size - 1].year else 0
   prove every sheets: List<Return>, others: List<Carryover> {
     if is_amended_through(history, amended, last, sheets)
@@ -168,7 +211,7 @@ pub proof fn shares_add_up(
   } by {
     all_are_made_by(history, corrections, amended, last, sheets)
     same_facts_as_a_third(sheets, corrected, amended)
-    is_the_only_answer(history, sheets, others, corrected, carryovers)
+    is_the_only_answer(history, sheets, others, corrected, after.losses + after.credits)
     equal_returns_owe_the_same(history.years, sheets, corrected, history.years.size)
   }
 }
@@ -185,7 +228,7 @@ proof fn all_are_made_by(
   claim have_same_facts(sheets, amended)
 }
 
-pub proof fn same_facts_as_a_third(a: [Return], b: [Return], third: [Return]) {
+proof fn same_facts_as_a_third(a: [Return], b: [Return], third: [Return]) {
   require have_same_facts(a, third), have_same_facts(b, third)
   claim have_same_facts(a, b)
 }

@@ -349,7 +349,7 @@ pub spec fn is_miscalculation(year: TaxYear, right: Return, problem: Problem) ->
     and is_line(right, line, computed)
 }
 
-spec fn has_same_lines(a: Return, b: Return) -> Bool {
+pub spec fn has_same_lines(a: Return, b: Return) -> Bool {
   a.loss_deduction == b.loss_deduction and a.credits_used == b.credits_used and a.tax == b.tax
 }
 

@@ -12,13 +12,14 @@ import ./lemmas
 import ./problem { Problem }
 import ./promises {
   are_right_shares, are_rounded, are_share_years, cents_due, cents_shared, corrected_returns,
-  corrects, credits_in, filed_returns, has_year, have_same_facts, is_amended, is_earliest_first,
-  is_justified, is_miscalculation, is_unknown_credit, is_worked_out, lists_each_once,
-  names_known_credits, names_miscalculated, none_is_cut_off, own_years_go_first, settles,
+  corrects, credits_in, filed_returns, has_same_lines, has_year, have_same_facts, is_amended,
+  is_earliest_first, is_justified, is_miscalculation, is_unknown_credit, is_worked_out,
+  lists_each_once, names_known_credits, names_miscalculated, none_is_cut_off, own_years_go_first,
+  settles,
 }
 import ./queue { entries_of }
 import ./shares { list_shares, share_years }
-import ./tax_year { Return, TaxYear, has_same_facts }
+import ./tax_year { Return, TaxYear }
 import ./units { Money, NonNegative, Year }
 
 pub data Report {
@@ -180,68 +181,20 @@ pub fn amend_years(history: History, amendment: MultiYearAmendment) -> Report fa
 
   check_corrections(history, amendment.corrections)
 
-  before = ledger.compute(history, history.years.map(year => year.filed))
-  prove have_same_facts(before.prepared, filed_returns(history))
-  carryovers_before = before.carryovers()
-  prove is_worked_out(history, before.prepared, carryovers_before)
-  prove identical(credits_in(carryovers_before), before.credits)
-  ledger.check_carrybacks(history, before.credits)
-  proof lemmas.only_facts_arise(history, before.prepared, filed_returns(history))
-  if not amendment.correct_miscalculations {
-    for at, year in history.years {
-      invariant every done in 0..at { before.prepared[done] == history.years[done].filed }
-
-      check_filed(year, before.prepared[at])
-    }
-  }
-
-  miscalculated_years = list_miscalculated(history.years, before.prepared)
-  prove amendment.correct_miscalculations or miscalculated_years.is_empty()
-  prove if miscalculated_years.is_empty() {
-    is_worked_out(history, filed_returns(history), before.losses + before.credits)
-  } by {
-    lemmas.equal_returns_are_worked_out(
-      history,
-      before.prepared,
-      filed_returns(history),
-      before.losses + before.credits,
-    )
-  }
+  before = ledger.compute_for_filing(history, history.years.map(year => year.filed))
+  miscalculated_years =
+    list_miscalculated(history.years, before.prepared, amendment.correct_miscalculations)
+  proof lemmas.ledger_backs_filed_returns(history, before)
 
   drafts = amended_drafts(history, amendment.corrections)
-  after = ledger.compute(history, drafts)
-  proof lemmas.same_facts_are_amended(history, amendment.corrections, drafts, after.prepared)
-  carryovers_after = after.carryovers()
-  prove is_worked_out(history, after.prepared, carryovers_after)
-  prove identical(credits_in(carryovers_after), after.credits)
-  ledger.check_carrybacks(history, after.credits)
-
+  after = ledger.compute_for_filing(history, drafts)
   changes = list_changes(history.years, after.prepared)
-  spec corrected = corrected_returns(history.years, changes)
-  proof lemmas.equal_returns_have_same_facts(after.prepared, corrected)
-  proof lemmas.same_facts_are_amended(history, amendment.corrections, after.prepared, corrected)
-  proof lemmas.equal_returns_are_worked_out(
-    history,
-    after.prepared,
-    corrected,
-    after.losses + after.credits,
-  )
-  proof lemmas.worked_out_returns_are_rounded(history, corrected, after.losses + after.credits)
-  proof lemmas.equal_returns_owe_the_same(
-    history.years, after.prepared, corrected, history.years.size,
-  )
+  proof lemmas.ledger_backs_changes(history, amendment.corrections, drafts, after, changes)
 
   by_correction = if amendment.corrections.size > 1 {
     years = share_years(amendment.corrections, not miscalculated_years.is_empty())
     shares = list_shares(history, drafts, years)
-    proof lemmas.shares_add_up(
-      history,
-      amendment.corrections,
-      drafts,
-      shares,
-      after.prepared,
-      after.losses + after.credits,
-    )
+    proof lemmas.shares_add_up(history, amendment.corrections, drafts, after, shares)
     shares
   } else {
     none
@@ -252,8 +205,8 @@ pub fn amend_years(history: History, amendment: MultiYearAmendment) -> Report fa
     balance: net_balance(changes),
     miscalculated_years,
     by_correction,
-    carryovers_before,
-    carryovers_after,
+    carryovers_before: before.carryovers(),
+    carryovers_after: after.carryovers(),
   }
 }
 
@@ -312,32 +265,47 @@ fn check_correction(history: History, correction: Correction) {
   }
 }
 
-// Without this check, a mistyped bracket or rule would show up as a refund from the amendment.
-fn check_filed(year: TaxYear, computed: Return) {
-  claim if fails problem { is_miscalculation(year, computed, problem) }
-  claim if succeeds and has_same_facts(computed, year.filed) { computed == year.filed }
+// Unless they're to be corrected, the first of these years is refused. Otherwise a mistyped bracket
+// or rule would show up as a refund from the amendment.
+fn list_miscalculated(years: Years, computed: [Return], may_correct: Bool) -> List<Year> {
+  proved require have_same_facts(computed, years.map(year => year.filed))
+  claim if succeeds { names_miscalculated(years, computed, result) }
+  claim if succeeds { may_correct or result.is_empty() }
+  claim if succeeds {
+    result.is_empty() == every at, year in years { computed[at] == year.filed }
+  }
+
+  claim if fails problem {
+    not may_correct and any at, year in years { is_miscalculation(year, computed[at], problem) }
+  }
+
+  var found = List<Year>()
+  for at, year in years {
+    invariant names_miscalculated(years[..at], computed[..at], found)
+
+    if find_miscalculation(year, computed[at]) is some(problem) {
+      if not may_correct { fail problem }
+      found.push(year.year)
+    }
+  }
+
+  found
+}
+
+// Names the first line that wasn't filed as it's computed.
+fn find_miscalculation(year: TaxYear, computed: Return) -> Problem? {
+  claim (result is none) == has_same_lines(year.filed, computed)
+  claim if result is some(problem) { is_miscalculation(year, computed, problem) }
 
   for (line, filed, expected) in [
     ("loss_deduction", year.filed.loss_deduction, computed.loss_deduction),
     ("credits_used", year.filed.credits_used, computed.credits_used),
     ("tax", year.filed.tax, computed.tax),
   ] {
-    if filed != expected { fail Problem.miscalculated(year.year, line, filed, expected) }
-  }
-}
-
-// `computed` has the filed facts, so only a line that's worked out from them can differ.
-fn list_miscalculated(years: Years, computed: [Return]) -> List<Year> {
-  proved require have_same_facts(computed, years.map(year => year.filed))
-  claim names_miscalculated(years, computed, result)
-  claim result.is_empty() == every at, year in years { computed[at] == year.filed }
-
-  var found = List<Year>()
-  for at, year in years {
-    invariant names_miscalculated(years[..at], computed[..at], found)
-
-    if computed[at] != year.filed { found.push(year.year) }
+    if filed != expected {
+      return Problem.miscalculated(year.year, line, filed, expected)
+    }
   }
 
-  found
+  none
 }
