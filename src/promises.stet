@@ -1,15 +1,72 @@
 // What a right answer is, in terms of the input. Only claims use these, and none of them is run.
-// Start at `is_worked_out`. A `sheet` is one year's Return, since `return` and `returns` are taken.
+// The first four are about a whole report, and `is_worked_out` is the heart of the rest. A `sheet`
+// is one year's Return, since `return` and `returns` are taken.
 import ./amendment { Correction, MultiYearAmendment }
 import ./carryover { Carryover, Kind, Window }
 import ./history { History }
 import ./loss_pool { is_used_in_order }
 import ./problem { Problem }
 import ./queue { Entry, cents_used, entries_of, is_oldest_first, is_queued, is_up_to_date }
-import ./ripple { Change, Share }
+import ./ripple { Change, Report, Share }
 import ./tax_year { Credits, Return, Room, TaxYear, cents_of_credit, has_same_facts }
 import ./turns { Cap, fills_years, go_to_own_years, is_placed, spares_none_ahead }
 import ./units { Money, Year }
+
+pub spec fn shows_filed_history(report: Report, history: History) -> Bool {
+  filed = filed_returns(history)
+  before = report.carryovers_before
+
+  // The carryovers follow from the filed facts. Every year whose other filed lines don't is named,
+  // and no other is.
+  (any right: List<Return> {
+    have_same_facts(right, filed)
+      and is_worked_out(history, right, before)
+      and names_miscalculated(history.years, right, report.miscalculated_years)
+  })
+    and lists_each_once(history, filed, entries_of(before))
+    and none_is_cut_off(history, credits_in(before))
+    // A report never passes off as filed what wasn't.
+    and (not report.miscalculated_years.is_empty() or is_worked_out(history, filed, before))
+}
+
+// With the listed returns in place of the filed ones, every year is right for the amended facts,
+// and agrees with `carryovers_after`. So no year that needs amendment is left out.
+pub spec fn shows_amended_history(
+  report: Report,
+  history: History,
+  corrections: [Correction],
+) -> Bool {
+  corrected = corrected_returns(history.years, report.changes)
+  after = report.carryovers_after
+  is_amended(history, corrections, corrected)
+    and is_worked_out(history, corrected, after)
+    and own_years_go_first(history, corrected, credits_in(after))
+    and none_is_cut_off(history, credits_in(after))
+    and are_rounded(history.years, corrected)
+}
+
+// No year is listed twice or for nothing, and each has the right balance. The net balance depends
+// only on the returns that result, and not on the way to them.
+pub spec fn settles_each_year(report: Report, history: History) -> Bool {
+  corrected = corrected_returns(history.years, report.changes)
+  is_earliest_first(report.changes)
+    and (every change in report.changes {
+      any year in history.years { settles(change, year) }
+    })
+    and report.balance.units == report.changes.sum(change => change.balance.units)
+    and report.balance.units == cents_due(history.years, corrected, history.years.size)
+}
+
+// Two or more corrections each have their share, after one for any miscalculations.
+pub spec fn explains_balance(report: Report, history: History, corrections: [Correction]) -> Bool {
+  shares = report.by_correction else return corrections.size == 1
+  is_miscalculated = not report.miscalculated_years.is_empty()
+  corrections.size != 1
+    and are_share_years(corrections, is_miscalculated, shares.map(share => share.year))
+    and any amended: List<Return> {
+      is_amended(history, corrections, amended) and are_right_shares(history, amended, shares)
+    }
+}
 
 // Picks one kind's amount from a year's loss and credits.
 pub spec fn cents_of_kind(kind: Kind, cents_lost: Int, credits: Credits) -> Int {

@@ -11,13 +11,10 @@ import ./ledger
 import ./lemmas
 import ./problem { Problem }
 import ./promises {
-  are_right_shares, are_rounded, are_share_years, cents_due, cents_shared, corrected_returns,
-  corrects, credits_in, filed_returns, has_same_lines, has_year, have_same_facts, is_amended,
-  is_earliest_first, is_justified, is_miscalculation, is_unknown_credit, is_worked_out,
-  lists_each_once, names_known_credits, names_miscalculated, none_is_cut_off, own_years_go_first,
-  settles,
+  cents_shared, corrects, explains_balance, has_same_lines, has_year, have_same_facts, is_amended,
+  is_justified, is_miscalculation, is_unknown_credit, names_known_credits, names_miscalculated,
+  settles_each_year, shows_amended_history, shows_filed_history,
 }
-import ./queue { entries_of }
 import ./shares { list_shares, share_years }
 import ./tax_year { Return, TaxYear }
 import ./units { Money, NonNegative, Year }
@@ -62,6 +59,7 @@ pub fn amend(history: History, amendment: Amendment) -> Report fails Problem {
   amend_years(history, amendment.to_multi_year())
 }
 
+// Amends several years together. promises.stet defines the words in these claims.
 pub fn amend_years(history: History, amendment: MultiYearAmendment) -> Report fails Problem {
   claim never panics
 
@@ -76,64 +74,17 @@ pub fn amend_years(history: History, amendment: MultiYearAmendment) -> Report fa
     every correction in amendment.corrections { names_known_credits(history, correction) }
   }
 
-  // With the listed returns in place of the filed ones, every year is right for the amended facts,
-  // and agrees with `carryovers_after`. So no year that needs amendment is left out.
+  // Each part of the report is right.
+  claim if succeeds { shows_filed_history(result, history) }
   claim if succeeds {
-    corrected = corrected_returns(history.years, result.changes)
-    is_amended(history, amendment.corrections, corrected)
-      and is_worked_out(history, corrected, result.carryovers_after)
+    shows_amended_history(result, history, amendment.corrections)
   }
 
-  // No credit is carried back, or forward, while its own year could use more of it.
-  claim if succeeds {
-    corrected = corrected_returns(history.years, result.changes)
-    own_years_go_first(history, corrected, credits_in(result.carryovers_after))
-  }
-
-  // What a credit's own year leaves never passes over a year that wasn't given or skipped.
-  claim if succeeds {
-    none_is_cut_off(history, credits_in(result.carryovers_before))
-      and none_is_cut_off(history, credits_in(result.carryovers_after))
-  }
-
-  // `carryovers_before` follows from the filed facts. Every year whose other filed lines don't is
-  // named, and no other is.
-  claim if succeeds {
-    any right: List<Return> {
-      have_same_facts(right, filed_returns(history))
-        and is_worked_out(history, right, result.carryovers_before)
-        and names_miscalculated(history.years, right, result.miscalculated_years)
-    }
-  }
-
-  claim if succeeds {
-    lists_each_once(history, filed_returns(history), entries_of(result.carryovers_before))
-  }
-
-  // A report never passes off as filed what wasn't. If it names no year, `carryovers_before` agrees
-  // with every return as it was filed.
-  claim if succeeds and result.miscalculated_years.is_empty() {
-    is_worked_out(history, filed_returns(history), result.carryovers_before)
-  }
+  claim if succeeds { settles_each_year(result, history) }
+  claim if succeeds { explains_balance(result, history, amendment.corrections) }
 
   claim if succeeds and not amendment.correct_miscalculations {
     result.miscalculated_years.is_empty()
-  }
-
-  // In a whole-dollar year, none of the three lines has cents, whether or not the year is listed.
-  claim if succeeds {
-    are_rounded(history.years, corrected_returns(history.years, result.changes))
-  }
-
-  // No year is listed twice or for nothing, and each has the right balance.
-  claim if succeeds {
-    is_earliest_first(result.changes) and every change in result.changes {
-      any year in history.years { settles(change, year) }
-    }
-  }
-
-  claim if succeeds {
-    result.balance == result.changes.sum(change => change.balance)
   }
 
   // A year that's closed to refunds yields none.
@@ -142,35 +93,6 @@ pub fn amend_years(history: History, amendment: MultiYearAmendment) -> Report fa
       every each in history.years {
         if each.year == change.year and each.closed_to_refunds { change.balance >= 0 }
       }
-    }
-  }
-
-  // The net balance depends only on the returns that result, and not on the way to them.
-  claim if succeeds {
-    result.balance.units == cents_due(
-      history.years,
-      corrected_returns(history.years, result.changes),
-      history.years.size,
-    )
-  }
-
-  // Two or more corrections each have their share, after one for any miscalculations.
-  claim if succeeds {
-    (result.by_correction is none) == (amendment.corrections.size == 1)
-  }
-
-  claim if succeeds and result.by_correction is some(shares) {
-    are_share_years(
-      amendment.corrections,
-      not result.miscalculated_years.is_empty(),
-      shares.map(share => share.year),
-    )
-  }
-
-  claim if succeeds and result.by_correction is some(shares) {
-    any amended: List<Return> {
-      is_amended(history, amendment.corrections, amended)
-        and are_right_shares(history, amended, shares)
     }
   }
 
