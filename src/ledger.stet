@@ -11,7 +11,8 @@ import ./promises {
   none_is_cut_off, reaches_unknown_year, stops_carrying, times_listed,
 }
 import ./queue {
-  Entry, cents_used, entries_of, is_by_name, is_oldest_first, is_queued, is_up_to_date, line_up,
+  Entry, cents_used, entries_of, is_by_name, is_by_priority, is_oldest_first, is_up_to_date,
+  line_up,
 }
 import ./tax_year { Assessment, Credits, Return }
 import ./units { NonNegative, Year }
@@ -64,7 +65,7 @@ pub fn compute(history: History, drafts: [Return]) -> Ledger {
   credit_queue = line_up(entries.filter(entry => entry.kind is :credit(_)), history.first_year())
   spec first_losses = entries_of(losses.carryovers)
   spec first_credits = entries_of(credit_queue)
-  prove is_queued(first_losses) and is_queued(first_credits)
+  prove is_by_priority(first_losses) and is_by_priority(first_credits)
   prove is_permutation(first_losses + first_credits, entries)
   prove lists_each_once(history, drafts, first_losses + first_credits)
   proof lemmas.windows_cover_origins(history, drafts, first_losses, first_credits)
@@ -112,7 +113,7 @@ fn use_credits(
   queue: List<Carryover>,
 ) -> (List<Return>, List<Carryover>) {
   proved require drafts.size == history.years.size, assessments.size == drafts.size
-  proved require is_oldest_first(queue), is_queued(entries_of(queue))
+  proved require is_oldest_first(queue), is_by_priority(entries_of(queue))
   proved require every each in queue {
     each.is_unused() and is_up_to_date(each, history.years[0].year)
   }

@@ -9,10 +9,10 @@ import ./promises {
   cents_due, cents_shared, corrected_returns, credits_in, filed_returns, have_same_facts,
   is_amended, is_amended_through, is_worked_out, lists_each_once, losses_in,
 }
-import ./queue { Entry, entries_of, is_queued }
+import ./queue { Entry, entries_of, is_by_priority }
 import ./ripple { Change, Share }
 import ./tax_year { Return, TaxYear }
-import ./turn_lemmas { are_whole, turns_do_no_harm, uses_are_within }
+import ./turn_lemmas { caps_are_rounded, placing_gives_order_of_use, uses_are_within }
 import ./turns { Cap, fills_years, is_placed }
 import ./uniqueness { is_the_only_answer }
 import ./units { Year, max_figure }
@@ -48,15 +48,15 @@ pub proof fn placed_credits_are_carried(
   caps: [Cap],
   first: Year,
 ) {
-  require identical(entries_of(credits), entries_of(unused)), is_queued(entries_of(unused))
+  require identical(entries_of(credits), entries_of(unused)), is_by_priority(entries_of(unused))
   require every entry in entries_of(unused) { entry.window.covers(entry.origin) }
-  require is_placed(credits, caps, first), fills_years(credits, caps, first), are_whole(caps)
+  require is_placed(credits, caps, first), fills_years(credits, caps, first), caps_are_rounded(caps)
   require first + caps.size <= 10_000, are_expired(credits, first + caps.size)
   claim are_credits_carried(credits, caps, first)
 
   last = first + caps.size - 1
 
-  turns_do_no_harm(credits, caps, first, last, last)
+  placing_gives_order_of_use(credits, caps, first, last, last)
   uses_are_within(credits, first, last)
 }
 

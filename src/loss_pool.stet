@@ -1,7 +1,8 @@
 // The losses, which the years draw on in order, so that each goes to the earliest that can use it.
 import ./carryover { Carryover }
 import ./queue {
-  Entry, cents_used, entries_of, is_by_name, is_oldest_first, is_queued, is_up_to_date, line_up,
+  Entry, cents_used, entries_of, is_by_name, is_by_priority, is_oldest_first, is_up_to_date,
+  line_up,
 }
 import ./units { Amount, NonNegative, Year }
 
@@ -57,7 +58,7 @@ pub spec fn keeps_the_past(before: [Carryover], after: [Carryover], year: Int) -
 pub fn LossPool.new(entries: [Entry], first_year: Year) -> LossPool {
   claim result.next_year == first_year
   claim is_permutation(entries_of(result.carryovers), entries)
-  claim if is_by_name(entries) { is_queued(entries_of(result.carryovers)) }
+  claim if is_by_name(entries) { is_by_priority(entries_of(result.carryovers)) }
   claim every year: Int { result.cents_used_in(year) == 0 }
   claim every each in result.carryovers { each.is_unused() }
 

@@ -97,7 +97,7 @@ fn carry_problems(history: History, drafts: [Return]) -> List<Problem> {
       continue
     }
 
-    if kind is :loss and is_cut_off(history, origin, origin - rule.carry_back) {
+    if kind is :loss and goes_back_past_first_year(history, origin, origin - rule.carry_back) {
       found.push(:needs_earlier_years(kind, origin, origin - rule.carry_back))
     }
   }
@@ -108,7 +108,7 @@ fn carry_problems(history: History, drafts: [Return]) -> List<Problem> {
     in_own_year = lot.uses.filter(use => use.year == lot.origin).sum(use => use.amount)
     if lot.kind is :credit(_)
         and in_own_year < lot.original
-        and is_cut_off(history, lot.origin, lot.first) {
+        and goes_back_past_first_year(history, lot.origin, lot.first) {
       found.push(:needs_earlier_years(lot.kind, lot.origin, lot.first))
     }
   }
@@ -117,7 +117,7 @@ fn carry_problems(history: History, drafts: [Return]) -> List<Problem> {
 }
 
 // What's brought forward has already been through the years before the first.
-fn is_cut_off(history: History, origin: Int, reaches: Int) -> Bool {
+fn goes_back_past_first_year(history: History, origin: Int, reaches: Int) -> Bool {
   history.years.any(year => year.year == origin)
     and not history.skip_earlier_years
     and history.years.all(year => year.year != reaches)

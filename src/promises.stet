@@ -6,10 +6,10 @@ import ./carryover { Carryover, Kind, Window }
 import ./history { History }
 import ./loss_pool { is_used_in_order }
 import ./problem { Problem }
-import ./queue { Entry, cents_used, entries_of, is_oldest_first, is_queued, is_up_to_date }
+import ./queue { Entry, cents_used, entries_of, is_by_priority, is_oldest_first, is_up_to_date }
 import ./ripple { Change, Report, Share }
 import ./tax_year { Credits, Return, Room, TaxYear, cents_of_credit, has_same_facts }
-import ./turns { Cap, fills_years, go_to_own_years, is_placed, spares_none_ahead }
+import ./turns { Cap, carries_only_unused, fills_years, is_placed, spares_none_ahead }
 import ./units { Money, Year }
 
 pub spec fn shows_filed_history(report: Report, history: History) -> Bool {
@@ -40,7 +40,7 @@ pub spec fn shows_amended_history(
   after = report.carryovers_after
   is_amended(history, corrections, corrected)
     and is_worked_out(history, corrected, after)
-    and own_years_go_first(history, corrected, credits_in(after))
+    and no_credit_skips_its_year(history, corrected, credits_in(after))
     and none_is_cut_off(history, credits_in(after))
     and are_rounded(history.years, corrected)
 }
@@ -158,11 +158,11 @@ pub spec fn are_credits_carried(credits: [Carryover], caps: [Cap], first: Year) 
 
   first + caps.size <= 10_000
     and is_oldest_first(credits)
-    and is_queued(entries_of(credits))
+    and is_by_priority(entries_of(credits))
     and is_placed(credits, caps, first)
     and fills_years(credits, caps, first)
     and spares_none_ahead(credits)
-    and go_to_own_years(credits, caps, first, first + caps.size - 1)
+    and carries_only_unused(credits, caps, first, first + caps.size - 1)
     and is_unused_before(credits, first)
     and every each in credits { is_up_to_date(each, first + caps.size) }
 }
@@ -186,7 +186,7 @@ pub spec fn is_unused_before(queue: [Carryover], first_year: Int) -> Bool {
 // The losses were used oldest first and only in the history's years, and expired when they should.
 pub spec fn are_losses_carried(history: History, queue: [Carryover]) -> Bool {
   is_oldest_first(queue)
-    and is_queued(entries_of(queue))
+    and is_by_priority(entries_of(queue))
     and is_used_in_order(queue)
     and is_unused_before(queue, history.years[0].year)
     and every each in queue {
@@ -217,9 +217,18 @@ pub spec fn is_worked_out(history: History, sheets: [Return], carryovers: [Carry
 }
 
 // No credit is carried while its own year could use more of it.
-pub spec fn own_years_go_first(history: History, sheets: [Return], credits: [Carryover]) -> Bool {
+pub spec fn no_credit_skips_its_year(
+  history: History,
+  sheets: [Return],
+  credits: [Carryover],
+) -> Bool {
   first = history.years[0].year
-  go_to_own_years(credits, caps_on_credits(history, sheets), first, first + history.years.size - 1)
+  carries_only_unused(
+    credits,
+    caps_on_credits(history, sheets),
+    first,
+    first + history.years.size - 1,
+  )
 }
 
 pub spec fn have_same_facts(a: [Return], b: [Return]) -> Bool {

@@ -36,7 +36,7 @@ spec fn is_named_before(a: Kind, b: Kind) -> Bool {
   if a is :credit(first) { first < second } else { true }
 }
 
-pub spec fn is_queued(entries: [Entry]) -> Bool {
+pub spec fn is_by_priority(entries: [Entry]) -> Bool {
   every j in 0..entries.size {
     every i in 0..j { goes_before(entries[i], entries[j]) }
   }
@@ -65,7 +65,7 @@ pub spec fn cents_used(queue: [Carryover], year: Int) -> Int {
 // year, the one that expires sooner goes first.
 pub fn line_up(entries: [Entry], first_year: Year) -> List<Carryover> {
   claim is_permutation(entries_of(result), entries) and is_oldest_first(result)
-  claim if is_by_name(entries) { is_queued(entries_of(result)) }
+  claim if is_by_name(entries) { is_by_priority(entries_of(result)) }
   claim every each in result {
     each.is_unused() and each.uses.is_empty() and is_up_to_date(each, first_year)
   }

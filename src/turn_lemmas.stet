@@ -2,8 +2,8 @@
 import ./carryover { Carryover }
 import ./queue { cents_used, entries_of, is_oldest_first }
 import ./turns {
-  Cap, cents_offered, cents_wanted, go_to_own_years, goes_to_own_year, has_had_turns,
-  have_same_uses, is_turn, is_used_within, offer_of, spares_none_ahead, takes,
+  Cap, carries_only_unused, cents_offered, cents_wanted, has_had_turns, have_same_uses, is_turn,
+  is_used_within, offer_of, own_year_takes_its_fill, spares_none_ahead, takes,
 }
 import ./units { Year }
 
@@ -176,11 +176,11 @@ pub proof fn same_uses_had_same_turns(
   }
 }
 
-pub spec fn is_queue(queue: [Carryover]) -> Bool {
-  is_oldest_first(queue) and every each in queue { each.window.covers(each.origin) }
+spec fn are_usable_when_earned(queue: [Carryover]) -> Bool {
+  every each in queue { each.window.covers(each.origin) }
 }
 
-pub spec fn are_whole(caps: [Cap]) -> Bool {
+pub spec fn caps_are_rounded(caps: [Cap]) -> Bool {
   every cap in caps { not cap.whole_dollars or cap.most % 100 == 0 }
 }
 
@@ -215,7 +215,7 @@ proof fn own_turn_comes_first(
   require not cap.whole_dollars or cap.most % 100 == 0
   require every each in before { each.cents_used_in(year) == 0 }
   require before[at].origin == year, before[at].window.covers(year), before[at].is_unused()
-  claim goes_to_own_year(after, at, cap)
+  claim own_year_takes_its_fill(after, at, cap)
 
   prove cents_used(before, year) == 0 and cents_used(before[..at + 1], year) == 0
 
@@ -231,13 +231,23 @@ proof fn own_year_keeps_its_use(
   at: Int,
   cap: Cap,
 ) {
-  require takes(before, after, year, latest, cents), cents >= 0, goes_to_own_year(before, at, cap)
-  claim goes_to_own_year(after, at, cap)
+  require takes(before, after, year, latest, cents),
+    cents >= 0,
+    own_year_takes_its_fill(before, at, cap)
+  claim own_year_takes_its_fill(after, at, cap)
 
   taking_adds_up(before, after, year, latest, cents, at + 1)
 }
 
-proof fn turn_does_no_harm(
+// Only the years up to `latest` have used anything, none has passed over an older credit, and each
+// credit went to its own year first.
+spec fn obeys_order_of_use(queue: [Carryover], caps: [Cap], first: Year, latest: Int) -> Bool {
+  is_used_within(queue, first, latest)
+    and spares_none_ahead(queue)
+    and carries_only_unused(queue, caps, first, latest)
+}
+
+proof fn one_turn_keeps_order_of_use(
   before: [Carryover],
   after: [Carryover],
   caps: [Cap],
@@ -246,19 +256,18 @@ proof fn turn_does_no_harm(
   year: Int,
   latest: Int,
 ) {
-  require first <= year <= latest < first + caps.size <= 10_000, are_whole(caps), is_queue(before)
+  require first <= year <= latest < first + caps.size <= 10_000, caps_are_rounded(caps)
+  require is_oldest_first(before), are_usable_when_earned(before)
   require was_latest == if year == latest { latest - 1 } else { latest }
   require is_turn(before, after, caps[year - first], year, latest)
-  require is_used_within(before, first, was_latest), spares_none_ahead(before)
-  require go_to_own_years(before, caps, first, was_latest)
-  claim is_used_within(after, first, latest) and spares_none_ahead(after)
-  claim go_to_own_years(after, caps, first, latest)
+  require obeys_order_of_use(before, caps, first, was_latest)
+  claim obeys_order_of_use(after, caps, first, latest)
 
   cents = cents_wanted(before, caps[year - first], year, latest)
   taking_spares_none(before, after, year, latest, cents)
   prove every at in 0..before.size {
     if first <= before[at].origin <= latest {
-      goes_to_own_year(after, at, caps[before[at].origin - first])
+      own_year_takes_its_fill(after, at, caps[before[at].origin - first])
     }
   } by {
     if before[at].origin <= was_latest {
@@ -277,17 +286,16 @@ proof fn turn_does_no_harm(
   }
 }
 
-pub proof fn turns_do_no_harm(
+pub proof fn placing_gives_order_of_use(
   queue: [Carryover],
   caps: [Cap],
   first: Year,
   latest: Int,
   next: Int,
 ) {
-  require has_had_turns(queue, caps, first, latest, next), is_queue(queue), are_whole(caps)
-  claim is_used_within(queue, first, latest)
-    and spares_none_ahead(queue)
-    and go_to_own_years(queue, caps, first, latest)
+  require has_had_turns(queue, caps, first, latest, next), caps_are_rounded(caps)
+  require is_oldest_first(queue), are_usable_when_earned(queue)
+  claim obeys_order_of_use(queue, caps, first, latest)
   decreases (latest - first + 1, next - first)
 
   if latest >= first {
@@ -297,13 +305,11 @@ pub proof fn turns_do_no_harm(
     prove every x: List<Carryover> {
       if has_had_turns(x, caps, first, was_latest, was_next)
           and is_turn(x, queue, caps[year - first], year, latest) {
-        is_used_within(queue, first, latest)
-          and spares_none_ahead(queue)
-          and go_to_own_years(queue, caps, first, latest)
+        obeys_order_of_use(queue, caps, first, latest)
       }
     } by {
-      turns_do_no_harm(x, caps, first, was_latest, was_next)
-      turn_does_no_harm(x, queue, caps, first, was_latest, year, latest)
+      placing_gives_order_of_use(x, caps, first, was_latest, was_next)
+      one_turn_keeps_order_of_use(x, queue, caps, first, was_latest, year, latest)
     }
   }
 }

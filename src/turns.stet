@@ -117,19 +117,20 @@ pub spec fn spares_none_ahead(queue: [Carryover]) -> Bool {
   }
 }
 
-// Only an unused credit is carried. Its own year uses all of it, but for the cents of a
-// whole-dollar year, or else is filled by that credit and those ahead of it.
-pub spec fn goes_to_own_year(queue: [Carryover], at: Int, cap: Cap) -> Bool {
+// The year that earned the credit at `at` uses all of it, but for the cents of a whole-dollar year,
+// or else is filled by that credit and those ahead of it.
+pub spec fn own_year_takes_its_fill(queue: [Carryover], at: Int, cap: Cap) -> Bool {
   credit = queue.get(at) else return false
   credit.original.units - credit.cents_used_in(credit.origin)
       < (if cap.whole_dollars { 100 } else { 1 })
     or cents_used(queue[..at + 1], credit.origin) >= cap.most
 }
 
-pub spec fn go_to_own_years(queue: [Carryover], caps: [Cap], first: Year, latest: Int) -> Bool {
+// Of each credit from the years up to `latest`, only what its own year couldn't use is carried.
+pub spec fn carries_only_unused(queue: [Carryover], caps: [Cap], first: Year, latest: Int) -> Bool {
   every at, credit in queue {
     if first <= credit.origin <= latest and credit.origin - first < caps.size {
-      goes_to_own_year(queue, at, caps[credit.origin - first])
+      own_year_takes_its_fill(queue, at, caps[credit.origin - first])
     }
   }
 }

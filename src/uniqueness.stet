@@ -5,10 +5,10 @@ import ./history { History }
 import ./lemmas { only_facts_arise }
 import ./loss_pool { cents_usable, is_drained, is_used_in_order }
 import ./promises {
-  are_alike, are_credits_carried, are_equal, caps_on_credits, credits_in, have_same_facts,
-  are_losses_carried, is_unused_before, is_worked_out, lists_each_once, losses_in, times_listed,
+  are_alike, are_credits_carried, are_equal, are_losses_carried, caps_on_credits, credits_in,
+  have_same_facts, is_unused_before, is_worked_out, lists_each_once, losses_in, times_listed,
 }
-import ./queue { Entry, cents_used, entries_of, is_queued }
+import ./queue { Entry, cents_used, entries_of, is_by_priority }
 import ./tax_year { Return, Room }
 import ./turn_lemmas { turns_go_one_way }
 import ./turns { Cap }
@@ -193,7 +193,7 @@ proof fn takes_same_entries(history: History, sheets: [Return], a: [Carryover], 
 }
 
 proof fn one_order(a: [Entry], b: [Entry]) {
-  require is_queued(a), is_queued(b)
+  require is_by_priority(a), is_by_priority(b)
   require every entry in a {
     any other in b { identical(other, entry) }
   }
