@@ -3,7 +3,7 @@ import ./history { Years }
 import ./promises { are_equal, cents_due, corrected_returns, is_earliest_first, settles }
 import ./ripple { Change }
 import ./tax_year { Return, TaxYear }
-import ./units { Money, max_figure }
+import ./units { Money, max_figure, max_year }
 
 pub fn list_changes(years: Years, corrected: [Return]) -> List<Change> {
   require corrected.size == years.size
@@ -61,7 +61,7 @@ fn settle(year: TaxYear, corrected: Return) -> Change {
 
 // The sum can't overflow, since there are only so many years and no balance exceeds a figure.
 pub fn net_balance(changes: [Change]) -> Money {
-  proved require changes.size <= 9999
+  proved require changes.size <= max_year
   proved require every change in changes { -max_figure <= change.balance <= max_figure }
   claim never panics
   claim result == changes.sum(change => change.balance)

@@ -3,9 +3,10 @@
 pub module
 
 import ./carryover { Kind, Window }
-import ./units { Year }
+import ./units { Year, max_year }
 
-pub type YearCount = Int where 0 <= it <= 9999
+// The largest count reaches from any Year to any other.
+pub type YearCount = Int where 0 <= it <= max_year
 
 // The rule for amounts that arise in the year `from` or later, until a later rule replaces it. With
 // no `expires_after`, they're carried forward without end.

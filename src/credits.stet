@@ -6,7 +6,7 @@ import ./turn_lemmas
 import ./turns {
   Cap, cents_offered, fills_years, has_had_turns, have_same_uses, is_placed, is_turn, takes,
 }
-import ./units { Amount, Money, NonNegative, Year, without_cents }
+import ./units { Amount, Money, NonNegative, Year, max_year, without_cents }
 
 // The most that a year may use of the credits.
 pub data Allowance { most: Amount, whole_dollars: Bool }
@@ -34,7 +34,7 @@ pub spec fn Placement.adds_up(self, allowances: [Allowance]) -> Bool {
 }
 
 spec fn are_offers(offers: [i128], credits: [Carryover], first_year: Int, latest: Int) -> Bool {
-  first_year + offers.size <= 10_000 and every at in 0..offers.size {
+  first_year + offers.size <= max_year + 1 and every at in 0..offers.size {
     offers[at]
       == if latest < first_year { 0 } else { cents_offered(credits, first_year + at, latest) }
   }
@@ -61,7 +61,9 @@ spec fn Placement.is_settled(self, allowances: [Allowance], at: Int) -> Bool {
 
 // `queue` has the credits of every year, in the order in which a year takes them.
 pub fn place(queue: List<Carryover>, first_year: Year, allowances: [Allowance]) -> Placement {
-  proved require is_oldest_first(queue), allowances.size > 0, first_year + allowances.size <= 10_000
+  proved require is_oldest_first(queue),
+    allowances.size > 0,
+    first_year + allowances.size <= max_year + 1
   proved require every each in queue { each.is_unused() and is_up_to_date(each, first_year) }
   claim never panics
   claim result.first_year == first_year and result.adds_up(allowances)
@@ -174,6 +176,8 @@ fn offer_credits_of(
       offers[at] == (old offers)[at] + cents_offered(arriving[..done], first_year + at, year)
     }
 
+    // This keeps each offer under `max_offer`. It began with at most two Ints for each credit, as
+    // `offers_are_bounded` shows, and each credit that's done has added at most one more.
     invariant every at in 0..offers.size {
       0 <= offers[at] <= (2 * credits.size + done) * Int.max_value()
     }
@@ -262,11 +266,14 @@ fn draw(
   }
 }
 
+// This only serves to prove that an offer can't overflow. No offer reaches it, since it's at most
+// three Ints for each credit, and no list has more than 2^56 items. And it's under 2^123, so one
+// more Int still fits in an i128.
+spec fn max_offer() -> Int { (1 << 60) * Int.max_value() }
+
 fn add_over_window(edit offers: List<i128>, first_year: Year, window: Window, cents: Int) {
-  proved require first_year + offers.size <= 10_000
-  proved require every offer in offers {
-    0 <= offer and (cents <= 0 or offer <= (1 << 60) * Int.max_value())
-  }
+  proved require first_year + offers.size <= max_year + 1
+  proved require every offer in offers { 0 <= offer and (cents <= 0 or offer <= max_offer()) }
 
   claim never panics
   claim offers.size == old offers.size and every at in 0..offers.size {

@@ -15,7 +15,7 @@ import ./tax_year { Return, TaxYear }
 import ./turn_lemmas { caps_are_rounded, placing_gives_order_of_use, uses_are_within }
 import ./turns { Cap, fills_years, is_placed }
 import ./uniqueness { is_the_only_answer }
-import ./units { Year, max_figure }
+import ./units { Year, max_figure, max_year }
 
 // What arises in a year depends on its facts alone.
 pub proof fn only_facts_arise(history: History, a: [Return], b: [Return]) {
@@ -51,7 +51,7 @@ pub proof fn placed_credits_are_carried(
   require identical(entries_of(credits), entries_of(unused)), is_by_priority(entries_of(unused))
   require every entry in entries_of(unused) { entry.window.covers(entry.origin) }
   require is_placed(credits, caps, first), fills_years(credits, caps, first), caps_are_rounded(caps)
-  require first + caps.size <= 10_000, are_expired(credits, first + caps.size)
+  require first + caps.size <= max_year + 1, are_expired(credits, first + caps.size)
   claim are_credits_carried(credits, caps, first)
 
   last = first + caps.size - 1

@@ -10,7 +10,7 @@ import ./queue { Entry, cents_used, entries_of, is_by_priority, is_oldest_first,
 import ./ripple { Change, Report, Share }
 import ./tax_year { Credits, Return, Room, TaxYear, cents_of_credit, has_same_facts }
 import ./turns { Cap, carries_only_unused, fills_years, is_placed, spares_none_ahead }
-import ./units { Money, Year }
+import ./units { Money, Year, max_year }
 
 pub spec fn shows_filed_history(report: Report, history: History) -> Bool {
   filed = filed_returns(history)
@@ -156,7 +156,7 @@ pub spec fn caps_on_credits(history: History, sheets: [Return]) -> [Cap] {
 pub spec fn are_credits_carried(credits: [Carryover], caps: [Cap], first: Year) -> Bool {
   opaque
 
-  first + caps.size <= 10_000
+  first + caps.size <= max_year + 1
     and is_oldest_first(credits)
     and is_by_priority(entries_of(credits))
     and is_placed(credits, caps, first)

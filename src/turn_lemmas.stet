@@ -5,7 +5,7 @@ import ./turns {
   Cap, carries_only_unused, cents_offered, cents_wanted, has_had_turns, have_same_uses, is_turn,
   is_used_within, offer_of, own_year_takes_its_fill, spares_none_ahead, takes,
 }
-import ./units { Year }
+import ./units { Year, max_year }
 
 pub proof fn taking_adds_up(
   before: [Carryover],
@@ -33,6 +33,7 @@ pub proof fn taking_adds_up(
   }
 }
 
+// What's left of a credit has two parts, available and expired, and each fits in an Int.
 pub proof fn offers_are_bounded(queue: [Carryover]) {
   claim every year: Int, latest: Int {
     cents_offered(queue, year, latest) <= queue.size * 2 * Int.max_value()
@@ -84,7 +85,7 @@ pub proof fn idle_turns_pass(
   latest: Int,
   next: Int,
 ) {
-  require first <= next <= latest < first + caps.size <= 10_000
+  require first <= next <= latest < first + caps.size <= max_year + 1
   require has_had_turns(queue, caps, first, latest, first)
   require every at in 0..next - first { cents_wanted(queue, caps[at], first + at, latest) == 0 }
   claim has_had_turns(queue, caps, first, latest, next)
@@ -256,7 +257,7 @@ proof fn one_turn_keeps_order_of_use(
   year: Int,
   latest: Int,
 ) {
-  require first <= year <= latest < first + caps.size <= 10_000, caps_are_rounded(caps)
+  require first <= year <= latest < first + caps.size <= max_year + 1, caps_are_rounded(caps)
   require is_oldest_first(before), are_usable_when_earned(before)
   require was_latest == if year == latest { latest - 1 } else { latest }
   require is_turn(before, after, caps[year - first], year, latest)

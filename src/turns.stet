@@ -2,7 +2,7 @@
 // `is_placed`.
 import ./carryover { Carryover }
 import ./queue { cents_used }
-import ./units { Year }
+import ./units { Year, max_year }
 
 // The most that a year may use of the credits, in cents.
 pub spec data Cap { most: Int, whole_dollars: Bool }
@@ -68,7 +68,7 @@ pub spec fn has_had_turns(
     return every each in queue { each.is_unused() }
   }
 
-  if not (first <= next <= latest < first + caps.size <= 10_000) { return false }
+  if not (first <= next <= latest < first + caps.size <= max_year + 1) { return false }
   if next == first {
     any before: List<Carryover> {
       has_had_turns(before, caps, first, latest - 1, latest - 1)
@@ -88,7 +88,7 @@ pub spec fn have_same_uses(a: [Carryover], b: [Carryover]) -> Bool {
 
 // Each year of `caps` has had all of its turns.
 pub spec fn is_placed(queue: [Carryover], caps: [Cap], first: Year) -> Bool {
-  first + caps.size <= 10_000
+  first + caps.size <= max_year + 1
     and has_had_turns(queue, caps, first, first + caps.size - 1, first + caps.size - 1)
 }
 
@@ -96,7 +96,7 @@ pub spec fn is_placed(queue: [Carryover], caps: [Cap], first: Year) -> Bool {
 
 // No year is over its cap or has cents that it mustn't, or could use any more of what's left.
 pub spec fn fills_years(queue: [Carryover], caps: [Cap], first: Year) -> Bool {
-  first + caps.size <= 10_000 and every at, cap in caps {
+  first + caps.size <= max_year + 1 and every at, cap in caps {
     used = cents_used(queue, first + at)
     used <= cap.most
       and (not cap.whole_dollars or used % 100 == 0)

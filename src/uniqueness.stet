@@ -12,7 +12,7 @@ import ./queue { Entry, cents_used, entries_of, is_by_priority }
 import ./tax_year { Return, Room }
 import ./turn_lemmas { turns_go_one_way }
 import ./turns { Cap }
-import ./units { Year }
+import ./units { Year, max_year }
 
 proof fn use_in_a_year(amount: Carryover, year: Int) {
   claim amount.cents_used_before(year + 1)
@@ -77,7 +77,7 @@ spec fn fills_each_year(queue: [Carryover], first_year: Int, rooms: [Room]) -> B
 }
 
 proof fn agree_each_year(a: [Carryover], b: [Carryover], first_year: Year, rooms: [Room]) {
-  require identical(entries_of(a), entries_of(b)), rooms.size <= 9999
+  require identical(entries_of(a), entries_of(b)), rooms.size <= max_year
   require fills_each_year(a, first_year, rooms), fills_each_year(b, first_year, rooms)
   claim agree_before(a, b, first_year + rooms.size)
   claim every year in first_year..first_year + rooms.size {

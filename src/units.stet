@@ -17,7 +17,11 @@ pub type SignedAmount = Money where -9_000_000_000_000 <= it <= max_figure
 // A fraction, so 21% is 0.21.
 pub type Rate = Decimal(6) where 0 <= it <= 1
 
-pub type Year = Int where 1 <= it <= 9999
+// The last year that has four digits. Since years start at 1, it's also the most that a history can
+// have, and a run of `count` years from `first` has `first + count <= max_year + 1`.
+internal const max_year = 9999
+
+pub type Year = Int where 1 <= it <= max_year
 
 // 50 cents go up.
 internal fn nearest_dollar(amount: Amount) -> Amount {
