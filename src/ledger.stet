@@ -17,16 +17,12 @@ import ./queue {
 import ./tax_year { Assessment, Credits, Return }
 import ./units { NonNegative, Year }
 
-// A return for each year, and the losses and credits as they stand after the last.
-pub data Ledger { prepared: List<Return>, losses: List<Carryover>, credits: List<Carryover> }
-
-pub fn Ledger.carryovers(self) -> List<Carryover> { @losses + @credits }
+// A return for each year, and each loss and then each credit as they stand after the last.
+pub data Ledger { prepared: List<Return>, carryovers: List<Carryover> }
 
 // The ledger has the facts in `drafts`, and all else in it follows from them.
 pub spec fn Ledger.follows_from(self, history: History, drafts: [Return]) -> Bool {
-  have_same_facts(@prepared, drafts)
-    and is_worked_out(history, @prepared, @losses + @credits)
-    and identical(credits_in(@losses + @credits), @credits)
+  have_same_facts(@prepared, drafts) and is_worked_out(history, @prepared, @carryovers)
 }
 
 // As `compute`, but it also refuses a credit that would go back to a year that wasn't given.
@@ -34,7 +30,7 @@ pub fn compute_for_filing(history: History, drafts: [Return]) -> Ledger {
   require drafts.size == history.years.size
   claim never panics
   claim if succeeds { result.follows_from(history, drafts) }
-  claim if succeeds { none_is_cut_off(history, result.credits) }
+  claim if succeeds { none_is_cut_off(history, credits_in(result.carryovers)) }
   claim if fails problem {
     cannot_carry(history, drafts, problem)
       or any sheets: List<Return>, carryovers: List<Carryover> {
@@ -45,7 +41,7 @@ pub fn compute_for_filing(history: History, drafts: [Return]) -> Ledger {
   }
 
   ledger = compute(history, drafts)
-  check_carrybacks(history, ledger.credits)
+  check_carrybacks(history, ledger.carryovers)
   ledger
 }
 
@@ -83,7 +79,7 @@ pub fn compute(history: History, drafts: [Return]) -> Ledger {
   prove have_same_facts(drafts, prepared)
   proof lemmas.only_facts_arise(history, drafts, prepared)
   prove lists_each_once(history, prepared, entries_of(carryovers))
-  Ledger { prepared, losses: losses.carryovers, credits }
+  Ledger { prepared, carryovers: losses.carryovers + credits }
 }
 
 // Deducts the losses, which gives each year's tax before credits.
@@ -156,14 +152,15 @@ fn use_credits(
 
 // A year that wasn't given might use what a credit's own year leaves, and later years would then
 // claim too much.
-fn check_carrybacks(history: History, credits: [Carryover]) {
-  claim succeeds == none_is_cut_off(history, credits)
-  claim if fails problem { names_cut_off(history, credits, problem) }
+fn check_carrybacks(history: History, carryovers: [Carryover]) {
+  claim succeeds == none_is_cut_off(history, credits_in(carryovers))
+  claim if fails problem { names_cut_off(history, credits_in(carryovers), problem) }
 
-  for credit in credits {
-    if lacks_year(history, credit.origin, credit.window.first)
-        and not credit.is_spent_in_own_year() {
-      fail Problem.needs_earlier_years(credit.kind, credit.origin, credit.window.first)
+  for each in carryovers {
+    if each.kind is :credit(_)
+        and lacks_year(history, each.origin, each.window.first)
+        and not each.is_spent_in_own_year() {
+      fail Problem.needs_earlier_years(each.kind, each.origin, each.window.first)
     }
   }
 }

@@ -5,13 +5,17 @@ import ./samples { history_of, solar }
 
 fn recompute(history: History) -> Ledger { compute(history, history.years.map(year => year.filed)) }
 
+fn Ledger.losses(self) -> List<Carryover> { @carryovers.filter(each => each.kind is :loss) }
+
+fn Ledger.credits(self) -> List<Carryover> { @carryovers.filter(each => each.kind is :credit(_)) }
+
 test "a loss goes to the earliest year that it can reach, and then onward" {
   incomes: List<Int> = [100, 100, 100, -350, 100]
   ledger =
     recompute(history_of(incomes.map(income => Return { income: units.Money(income), tax: 0 })))
   expect ledger.prepared.map(each => each.loss_deduction) == [0, 100, 100, 0, 100]
   expect ledger.prepared.map(each => each.tax) == [10, 0, 0, 0, 0]
-  expect ledger.losses[0].available == 50
+  expect ledger.losses()[0].available == 50
 }
 
 test "a loss that's carried back frees a credit, which moves on or expires" {
@@ -21,7 +25,7 @@ test "a loss that's carried back frees a credit, which moves on or expires" {
     Return { income: -800, tax: 0 },
     Return { income: 1_000, tax: 0 },
   ]))
-  credit = ledger.credits[0]
+  credit = ledger.credits()[0]
   expect credit.uses == [Use { year: 2020, amount: 20 }, Use { year: 2021, amount: 30 }]
   expect credit.expired == 50
   expect ledger.prepared[3].tax == 100
@@ -38,15 +42,15 @@ test "amounts that are brought forward keep their age" {
   })
 
   expect ledger.prepared[0].loss_deduction == 400
-  expect ledger.credits.map(each => each.used()) == [0, 40, 20]
-  expect ledger.credits.map(each => each.expired) == [5, 0, 0]
+  expect ledger.credits().map(each => each.used()) == [0, 40, 20]
+  expect ledger.credits().map(each => each.expired) == [5, 0, 0]
 }
 
 test "an amount with no rule is refused, unless it's zero" {
   wind = Return { income: 0, credits_earned: Map.of_pairs([("wind", 1)]), tax: 0 }
   expect recompute(history_of([wind])) fails :no_rule(:credit("wind"), 2020)
   calm = Return { ..wind, credits_earned: Map.of_pairs([("wind", 0)]) }
-  expect recompute(history_of([calm])).credits.is_empty()
+  expect recompute(history_of([calm])).credits().is_empty()
 }
 
 test "a carryback to a year that wasn't given is refused" {
@@ -70,9 +74,9 @@ test "a whole-dollar year rounds its total, and the cents left over carry on or 
   history.years[2].whole_dollars = true
   ledger = recompute(history)
   expect ledger.prepared.map(each => each.loss_deduction) == [0, 0, 31, 0.30]
-  expect ledger.losses.map(each => each.uses[0].amount) == [10.60, 20.40]
+  expect ledger.losses().map(each => each.uses[0].amount) == [10.60, 20.40]
   expect ledger.prepared.map(each => each.credits_used) == [0, 0, 5, 0]
-  expect ledger.credits[0].expired == 0.70
+  expect ledger.credits()[0].expired == 0.70
 }
 
 fn credits_of(amounts: [(Text, units.Amount)]) -> Credits { Map.of_pairs(amounts) }
@@ -86,7 +90,7 @@ fn carrying_back(filed: [Return]) -> History {
 }
 
 fn Ledger.credit_uses(self) -> List<List<(Int, units.Money)>> {
-  @credits.map(credit => credit.uses.map(use => (Int(use.year), use.amount)))
+  @credits().map(credit => credit.uses.map(use => (Int(use.year), use.amount)))
 }
 
 test "what a credit's own year uses doesn't hold up another's carryback" {
@@ -108,7 +112,7 @@ test "a whole-dollar year takes a carryback together with the cents that it left
   ledger = recompute(history)
   expect ledger.prepared[0].credits_used == 172
   expect ledger.credit_uses() == [[(2020, 100.60)], [(2020, 50.70)], [(2020, 20.70)]]
-  expect ledger.credits.map(credit => credit.expired + credit.available) == [0, 0, 0.10]
+  expect ledger.credits().map(credit => credit.expired + credit.available) == [0, 0, 0.10]
 }
 
 test "the cents that a whole-dollar year leaves of its own credit go back, or else forward" {

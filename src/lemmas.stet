@@ -63,15 +63,15 @@ pub proof fn placed_credits_are_carried(
 // The filed returns have the ledger's amounts, and are worked out if their other lines match too.
 pub proof fn ledger_backs_filed_returns(history: History, before: Ledger) {
   require before.follows_from(history, filed_returns(history))
-  claim lists_each_once(history, filed_returns(history), entries_of(before.losses + before.credits))
+  claim lists_each_once(history, filed_returns(history), entries_of(before.carryovers))
   claim if are_equal(before.prepared, filed_returns(history)) {
-    is_worked_out(history, filed_returns(history), before.losses + before.credits)
+    is_worked_out(history, filed_returns(history), before.carryovers)
   }
 
   filed = filed_returns(history)
   only_facts_arise(history, before.prepared, filed)
   if are_equal(before.prepared, filed) {
-    equal_returns_are_worked_out(history, before.prepared, filed, before.losses + before.credits)
+    equal_returns_are_worked_out(history, before.prepared, filed, before.carryovers)
   }
 }
 
@@ -87,9 +87,8 @@ pub proof fn ledger_backs_changes(
   require are_equal(after.prepared, corrected_returns(history.years, changes))
 
   spec corrected = corrected_returns(history.years, changes)
-  spec carryovers = after.losses + after.credits
   claim is_amended(history, corrections, corrected)
-    and is_worked_out(history, corrected, carryovers)
+    and is_worked_out(history, corrected, after.carryovers)
   claim are_rounded(history.years, corrected)
   claim cents_due(history.years, corrected, history.years.size)
     == cents_due(history.years, after.prepared, history.years.size)
@@ -97,8 +96,8 @@ pub proof fn ledger_backs_changes(
   same_facts_are_amended(history, corrections, drafts, after.prepared)
   equal_returns_have_same_facts(after.prepared, corrected)
   same_facts_are_amended(history, corrections, after.prepared, corrected)
-  equal_returns_are_worked_out(history, after.prepared, corrected, carryovers)
-  worked_out_returns_are_rounded(history, corrected, carryovers)
+  equal_returns_are_worked_out(history, after.prepared, corrected, after.carryovers)
+  worked_out_returns_are_rounded(history, corrected, after.carryovers)
   equal_returns_owe_the_same(history.years, after.prepared, corrected, history.years.size)
 }
 
@@ -211,7 +210,7 @@ pub proof fn shares_add_up(
   } by {
     all_are_made_by(history, corrections, amended, last, sheets)
     same_facts_as_a_third(sheets, corrected, amended)
-    is_the_only_answer(history, sheets, others, corrected, after.losses + after.credits)
+    is_the_only_answer(history, sheets, others, corrected, after.carryovers)
     equal_returns_owe_the_same(history.years, sheets, corrected, history.years.size)
   }
 }

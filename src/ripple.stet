@@ -127,8 +127,8 @@ pub fn amend_years(history: History, amendment: MultiYearAmendment) -> Report fa
     balance: net_balance(changes),
     miscalculated_years,
     by_correction,
-    carryovers_before: before.carryovers(),
-    carryovers_after: after.carryovers(),
+    carryovers_before: before.carryovers,
+    carryovers_after: after.carryovers,
   }
 }
 
