@@ -1,12 +1,20 @@
 // The input that the command refuses, and the reasons that it gives.
 import json
-import server/scenarios { run_command, write_file }
+import server/scenarios { CommandResult, run_command, write_file }
 import ./amendment { Amendment }
 import ./history { BroughtForward, History }
 import ./main { case_file, example_history, load_case, refusal, with_tool }
 import ./ripple
 import ./tax_year
 import ./units { max_figure }
+
+fn lacks_2021(amount: Str) -> CommandResult {
+  refusal(
+    1,
+    "the {amount} is carried back to 2021, before the first year given. "
+      + "Add the earlier years, or set skip_earlier_years if they can't use any of it",
+  )
+}
 
 fn expect_invalid(amendment: Str, reason: Str) {
   expect run_command("history -", input: amendment) == refusal(2, "in the amendment: {reason}")
@@ -165,6 +173,38 @@ test "the two forms of amendment can't be mixed" with scenarios {
     reason = "\"{name}\": isn't allowed beside corrections"
     expect_invalid("\{{list}, \"{name}\": {value}}", reason)
     expect_invalid("\{\"{name}\": {value}, {list}}", reason)
+  })
+}
+
+test "a null beside corrections is refused, though the corrections are good" with scenarios {
+  with_tool(() => {
+    load_case("null_beside_corrections")
+    expect run_command("history amendment")
+      == refusal(2, `in the amendment: "credits_earned": isn't allowed beside corrections`)
+  })
+}
+
+// Carrybacks to before the first year
+
+test "a credit needs the earlier years if its own year leaves a cent unused" with scenarios {
+  with_tool(() => {
+    load_case("credit_used_up_in_first_year")
+    too_much = `{"year": 2022, "credits_earned": {"research": 10000.01}}`
+    expect run_command("history -", input: too_much) == lacks_2021("2022 research credit")
+  })
+}
+
+test "a loss's carryback is refused ahead of an older credit's" with scenarios {
+  with_tool(() => {
+    load_case("loss_and_credit_need_earlier_years")
+    expect run_command("history amendment") == lacks_2021("2023 loss")
+  })
+}
+
+test "a filed credit's carryback is refused, though the amendment would end it" with scenarios {
+  with_tool(() => {
+    load_case("filed_credit_needs_earlier_years")
+    expect run_command("history amendment") == lacks_2021("2022 research credit")
   })
 }
 

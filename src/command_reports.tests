@@ -2,9 +2,7 @@
 import json
 import server/scenarios { run_command, write_file }
 import ./history { History }
-import ./main {
-  example_history, expect_json_report, expect_report, load_case, printed, refusal, with_tool,
-}
+import ./main { example_history, expect_json_report, expect_report, load_case, printed, with_tool }
 import ./ripple
 import ./samples { after_filing }
 
@@ -32,6 +30,19 @@ test "JSON always has the miscalculated years, but a report without them is stil
 
 // Losses and closed years
 
+test "each loss that's brought forward follows the rule of its own year" with scenarios {
+  with_tool(() => expect_report("losses_brought_forward"))
+}
+
+test "a loss that's carried back to a closed year is spent there, and frees a credit"
+    with scenarios {
+  with_tool(() => expect_report("loss_carried_back_to_closed_year"))
+}
+
+test "a loss whose carryback is waived goes forward" with scenarios {
+  with_tool(() => expect_report("loss_carryback_waived"))
+}
+
 test "undoing an amendment takes back the refund that was paid, but not the barred one"
     with scenarios {
   with_tool(() => {
@@ -48,6 +59,11 @@ test "undoing an amendment takes back the refund that was paid, but not the barr
 }
 
 // Credits
+
+test "of one year's credits, the one that expires sooner goes first, and then by name"
+    with scenarios {
+  with_tool(() => expect_report("credits_tied_in_one_year"))
+}
 
 test "a forgotten credit is refunded in its own year, and not spent in a closed one"
     with scenarios {
@@ -67,16 +83,8 @@ test "a credit that an older one pushes out of its own year is carried back" wit
   with_tool(() => expect_json_report("credit_pushed_back_by_older_one"))
 }
 
-test "a credit needs the earlier years only if its own year leaves some unused" with scenarios {
-  with_tool(() => {
-    expect_report("credit_used_up_in_first_year")
-    too_much = `{"year": 2022, "credits_earned": {"research": 10000.01}}`
-    expect run_command("history -", input: too_much) == refusal(
-      1,
-      "the 2022 research credit is carried back to 2021, before the first year given. "
-        + "Add the earlier years, or set skip_earlier_years if they can't use any of it",
-    )
-  })
+test "a credit that its own year uses up doesn't need the earlier years" with scenarios {
+  with_tool(() => expect_report("credit_used_up_in_first_year"))
 }
 
 test "a null credit stays as filed" with scenarios {
@@ -171,4 +179,8 @@ test "the cents that a whole-dollar year leaves go to a year that takes cents" w
 test "a whole-dollar year uses its own credit up to its rounded line, and the rest goes back"
     with scenarios {
   with_tool(() => expect_report("credit_beyond_rounded_limit"))
+}
+
+test "the cents that a whole-dollar year left count toward a carryback" with scenarios {
+  with_tool(() => expect_json_report("whole_dollar_cents_join_carryback"))
 }

@@ -1,0 +1,1 @@
+{"year": 2022, "credits_earned": {"research": 3000}}

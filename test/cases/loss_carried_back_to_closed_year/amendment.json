@@ -1,0 +1,1 @@
+{"year": 2022, "deductions": 80000}

@@ -1,0 +1,1 @@
+{"corrections": [{"year": 2022, "income": 40000}], "credits_earned": null}

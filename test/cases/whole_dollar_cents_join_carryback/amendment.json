@@ -1,0 +1,1 @@
+{"year": 2023, "credits_earned": {"solar": 50.70}}
