@@ -26,15 +26,15 @@ pub spec fn Ledger.follows_from(self, history: History, drafts: [Return]) -> Boo
 }
 
 // As `compute`, but it also refuses a credit that would go back to a year that wasn't given.
-pub fn compute_for_filing(history: History, drafts: [Return]) -> Ledger {
+pub fn compute_for_filing(history: History, take drafts: List<Return>) -> Ledger {
   require drafts.size == history.years.size
   claim never panics
-  claim if succeeds { result.follows_from(history, drafts) }
+  claim if succeeds { result.follows_from(history, old drafts) }
   claim if succeeds { none_is_cut_off(history, credits_in(result.carryovers)) }
   claim if fails problem {
-    cannot_carry(history, drafts, problem)
+    cannot_carry(history, old drafts, problem)
       or any sheets: List<Return>, carryovers: List<Carryover> {
-        have_same_facts(sheets, drafts)
+        have_same_facts(sheets, old drafts)
           and is_worked_out(history, sheets, carryovers)
           and names_cut_off(history, credits_in(carryovers), problem)
       }
@@ -50,11 +50,11 @@ pub fn compute_for_filing(history: History, drafts: [Return]) -> Ledger {
 //
 // One pass for the losses and one for the credits leave nothing more to change. How much arises in
 // a year depends only on that year's facts, and credits change no year's tax before credits.
-pub fn compute(history: History, drafts: [Return]) -> Ledger {
+pub fn compute(history: History, take drafts: List<Return>) -> Ledger {
   require drafts.size == history.years.size
   claim never panics
-  claim if succeeds { result.follows_from(history, drafts) }
-  claim if fails problem { cannot_carry(history, drafts, problem) }
+  claim if succeeds { result.follows_from(history, old drafts) }
+  claim if fails problem { cannot_carry(history, old drafts, problem) }
 
   entries = all_entries(history, drafts)
   var losses = LossPool(entries.filter(entry => entry.kind is :loss), history.first_year())
@@ -67,7 +67,8 @@ pub fn compute(history: History, drafts: [Return]) -> Ledger {
   proof lemmas.windows_cover_origins(history, drafts, first_losses, first_credits)
 
   assessments = assess_years(history, drafts, edit losses)
-  (prepared, credits) = use_credits(history, drafts, assessments, credit_queue)
+  var prepared = drafts
+  credits = complete_returns(history, edit prepared, assessments, credit_queue)
 
   spec carryovers = losses.carryovers + credits
   prove every entry in first_losses { entry.kind is :loss }
@@ -76,8 +77,8 @@ pub fn compute(history: History, drafts: [Return]) -> Ledger {
   prove every each in credits { each.kind is :credit(_) }
   proof lemmas.kinds_come_apart(losses.carryovers, credits)
   prove identical(entries_of(carryovers), first_losses + first_credits)
-  prove have_same_facts(drafts, prepared)
-  proof lemmas.only_facts_arise(history, drafts, prepared)
+  prove have_same_facts(old drafts, prepared)
+  proof lemmas.only_facts_arise(history, old drafts, prepared)
   prove lists_each_once(history, prepared, entries_of(carryovers))
   Ledger { prepared, carryovers: losses.carryovers + credits }
 }
@@ -100,15 +101,15 @@ fn assess_years(history: History, drafts: [Return], edit losses: LossPool) -> Li
   assessments
 }
 
-// Takes the credits off each year's tax, which completes its return. Gives those returns, and the
-// credits as they stand after the last year.
-fn use_credits(
+// Fills in each return's lines, with the credits taken off its tax. Returns the credits as they
+// stand after the last year.
+fn complete_returns(
   history: History,
-  drafts: [Return],
+  edit sheets: List<Return>,
   assessments: [Assessment],
   queue: List<Carryover>,
-) -> (List<Return>, List<Carryover>) {
-  proved require drafts.size == history.years.size, assessments.size == drafts.size
+) -> List<Carryover> {
+  proved require sheets.size == history.years.size, assessments.size == sheets.size
   proved require is_oldest_first(queue), is_by_priority(entries_of(queue))
   proved require every each in queue {
     each.is_unused() and is_up_to_date(each, history.years[0].year)
@@ -116,16 +117,13 @@ fn use_credits(
 
   proved require every entry in entries_of(queue) { entry.window.covers(entry.origin) }
   claim never panics
-  claim result is (sheets, credits)
-    and identical(entries_of(credits), entries_of(queue))
-    and are_credits_carried(credits, caps_on_credits(history, sheets), history.years[0].year)
-  claim result is (sheets, credits)
-    and have_same_facts(sheets, drafts)
-    and every at, sheet in sheets {
-      sheet.loss_deduction == assessments[at].loss_deduction
-        and sheet.tax.units + sheet.credits_used.units == assessments[at].tax_before_credits.units
-        and sheet.credits_used.units == cents_used(credits, history.years[at].year)
-    }
+  claim identical(entries_of(result), entries_of(queue))
+  claim are_credits_carried(result, caps_on_credits(history, sheets), history.years[0].year)
+  claim have_same_facts(sheets, old sheets) and every at, sheet in sheets {
+    sheet.loss_deduction == assessments[at].loss_deduction
+      and sheet.tax.units + sheet.credits_used.units == assessments[at].tax_before_credits.units
+      and sheet.credits_used.units == cents_used(result, history.years[at].year)
+  }
 
   first_year = history.first_year()
   var allowances = List<Allowance>()
@@ -138,16 +136,15 @@ fn use_credits(
   }
 
   placement = place(queue, first_year, allowances)
-  prepared = List.filled_by(drafts.size, at => Return {
-    ..drafts[at],
-    loss_deduction: assessments[at].loss_deduction,
-    credits_used: placement.used[at],
-    tax: assessments[at].tax_before_credits - placement.used[at],
-  })
+  for at, used in placement.used {
+    sheets[at].loss_deduction = assessments[at].loss_deduction
+    sheets[at].credits_used = used
+    sheets[at].tax = assessments[at].tax_before_credits - used
+  }
 
-  prove identical(caps_on_credits(history, prepared), caps_of(allowances))
+  prove identical(caps_on_credits(history, sheets), caps_of(allowances))
   proof lemmas.placed_credits_are_carried(queue, placement.credits, caps_of(allowances), first_year)
-  (prepared, placement.credits)
+  placement.credits
 }
 
 // A year that wasn't given might use what a credit's own year leaves, and later years would then
