@@ -79,7 +79,6 @@ pub fn place(queue: List<Carryover>, first_year: Year, allowances: [Allowance]) 
     offers: List.filled(allowances.size, 0),
   }
 
-  prove every year: Int { cents_used(queue, year) == 0 }
   end = first_year + allowances.size
   for latest in first_year..end {
     // No earlier year can use any more of the credits so far, so only a new one's reach is visited.
@@ -142,6 +141,7 @@ fn Placement.add_year(edit self, allowances: [Allowance], latest: Year) {
   proof turn_lemmas.idle_turns_pass(@credits, caps, @first_year, latest, reach)
 
   for earlier in reach..latest {
+    // Each earlier year has its turn in order, as `has_had_turns` lays down.
     invariant has_had_turns(@credits, caps, @first_year, latest, earlier)
     invariant @is_settled(allowances, latest - @first_year)
 

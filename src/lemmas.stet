@@ -95,10 +95,8 @@ pub proof fn ledger_backs_changes(
 
   same_facts_are_amended(history, corrections, drafts, after.prepared)
   equal_returns_have_same_facts(after.prepared, corrected)
-  same_facts_are_amended(history, corrections, after.prepared, corrected)
   equal_returns_are_worked_out(history, after.prepared, corrected, after.carryovers)
   worked_out_returns_are_rounded(history, corrected, after.carryovers)
-  equal_returns_owe_the_same(history.years, after.prepared, corrected, history.years.size)
 }
 
 // Equal returns may still differ in the order of their credits, which makes no difference.
@@ -133,7 +131,7 @@ proof fn equal_returns_have_same_facts(a: [Return], b: [Return]) {
   claim have_same_facts(b, a)
 }
 
-pub proof fn same_facts_are_amended(
+proof fn same_facts_are_amended(
   history: History,
   corrections: [Correction],
   a: [Return],

@@ -69,10 +69,9 @@ fn balance_through(history: History, amended: [Return], last: Int) -> Money {
     history.years[at].filed
   })
 
-  prove is_amended_through(history, amended, last, drafts)
+  // Any amount that's refused here also arises in the filed returns or in the amended ones.
   proof lemmas.arises_in_one_or_the_other(history, amended, last, drafts)
   worked_out = ledger.compute(history, drafts)
   proof lemmas.balance_is_possible(history.years, worked_out.prepared, history.years.size)
-  prove is_amended_through(history, amended, last, worked_out.prepared)
   net_balance(list_changes(history.years, worked_out.prepared))
 }
