@@ -163,7 +163,7 @@ The year takes credits a whole dollar at a time, both in its own turn and from e
 
 ### Saved histories
 
-A year whose filed `tax` and `barred_refund` come to over 9 trillion is accepted, but its report may give a `barred_refund` that no history can hold. `--save-history` then names the year and exits with 1.
+A saved history is indented JSON with every default written out, and it passes on each year's `barred_refund`. A year whose filed `tax` and `barred_refund` come to over 9 trillion is accepted, but its report may give a `barred_refund` that no history can hold. `--save-history` then names the year and exits with 1.
 
 A history that an older version saved still opens. But if its filed lines carry a credit back that the credit's own year could have used, those years are miscalculated.
 
@@ -199,7 +199,7 @@ These are proved of the library's report, for every history and amendment. [src/
 - Every miscalculated year is named, and no other. If there are none, the "before" table agrees with the returns as filed.
 - Once the corrected returns are filed, as `history_after` files them, no year is miscalculated, and the same amendment is accepted and lists no year.
 - Corrections that are accepted in two orders give the same returns, losses, credits and net balance in both. Filing them in two steps ends with the same returns, losses and credits, and never costs less, provided that both steps and the whole are accepted.
-- The reason for every refusal is true, and amending never panics or overflows, short of running out of memory.
+- An amendment with an unknown credit, or with a carryback that needs a missing year, is always refused. The reason for every refusal is true, and amending never panics or overflows, short of running out of memory.
 
 Of the command, it's proved that it saves only after the amendment is accepted, and prints the report only after trying to save. Its only way of writing a file refuses an existing one, and it never removes a file that was there when it began to save.
 
@@ -210,7 +210,7 @@ These are only tested:
 - JSON is read and written correctly, including nulls and older saved histories. The printed report, the wording of refusals and the exit codes are right.
 - A failed save stops the report. A saved file holds the right history, and is whole or absent after a failing disk, a kill, a power loss or a second run at the same time.
 - The order of the corrections changes nothing else in a report, nor a refusal's reason. Filing them in more than two steps ends the same way too, and never costs less.
-- Over several amendments, what's paid for a closed year comes to its highest tax since it closed.
+- Over several amendments, what's paid for a closed year comes to its highest tax since it closed, as long as each `barred_refund` is passed on.
 - A report lists losses ahead of credits, and gives each amount one use a year, earliest first.
 - Another project can add the library and call it.
 - A history of 9,999 years is answered. Time grows with the number of years, times the number of losses and credits, times the number of corrections. With a credit in each of 9,999 years, a correction adds up to about a second.
